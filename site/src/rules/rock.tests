@@ -1,0 +1,24 @@
+import ./helpers { shape, square }
+
+test "a blunter corner needs a harder blow" {
+  expect Rock.marble.breaks(200, 90) and not Rock.marble.breaks(199, 90)
+  expect Rock.marble.breaks(600, 150) and not Rock.marble.breaks(599, 150)
+  expect Rock.marble.breaks(150, 60) and not Rock.marble.breaks(149, 60)
+}
+
+test "a harder blow breaks deeper, but never halfway to the middle" {
+  expect Rock.marble.break_depth(300, 90) < Rock.marble.break_depth(600, 90)
+  expect Rock.sandstone.break_depth(10_000, 0) < 0.5
+}
+
+test "plain corners have their plain angles" {
+  expect corner_angle(square(), each(0..4)) == 90
+  expect corner_angle(shape([(0, 0), (900, 0), (0, 900)]), each(1, 2)) == 45
+}
+
+test "a crumb leaves a corner sharp, and a real chip blunts it" {
+  nicked = shape([(-500, -500), (500, -500), (500, 495), (495, 500), (-500, 500)])
+  chipped = shape([(-500, -500), (500, -500), (500, 300), (300, 500), (-500, 500)])
+  expect corner_angle(nicked, 2) == 91
+  expect corner_angle(chipped, 2) == 135
+}
