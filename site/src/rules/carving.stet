@@ -1,0 +1,93 @@
+// A block, and the chips that it has lost. The stone's shape is read from that list, so it can't
+// change without a chip to show for it.
+import ./chisel
+import ./outline { Outline, Point }
+import ./polygon
+import ./rock { Degrees, Impact, Rock, corner_angle }
+import ./stair { StepNumber }
+import ./vector { Vector }
+
+// A step hits a corner. `toward_step` is a unit vector in the stone's own frame.
+pub data Blow { tick: Int, step: StepNumber, corner: Int, impact: Impact, toward_step: Vector }
+
+pub data Chip {
+  blow: Blow,
+  angle: Degrees,
+  doubled_area: Int,
+  // The piece that fell, which is only for drawing.
+  shard: List<Vector>,
+  stone_left: Outline,
+}
+
+pub type Carving {
+  pub readonly rock: Rock,
+  pub readonly block: Outline,
+  pub readonly chips: List<Chip>,
+}
+  claim every at in 0..@chips.size {
+    @chips[at].stone_left.is_cut_from(shape_after(@block, @chips, at))
+  }
+  claim every chip in @chips {
+    @rock.breaks(chip.blow.impact, chip.angle) and chip.doubled_area > 0
+  }
+  // The chips and the stone add up to the block, so no chip is missing or counted twice.
+  claim @chips.sum(chip => chip.doubled_area)
+    == @block.doubled_area - shape_after(@block, @chips, @chips.size).doubled_area
+
+spec fn shape_after(block: Outline, chips: [Chip], count: Int) -> Outline {
+  if count == 0 { block } else { chips[count - 1].stone_left }
+}
+
+pub fn Carving.new(rock: Rock, block: Outline) -> Carving { Carving { rock, block, chips: [] } }
+
+// The stone as it was when it had lost this many chips.
+pub fn Carving.stone_after(self, count: Int) -> read Outline {
+  require 0 <= count <= @chips.size
+
+  if count == 0 { @block } else { @chips[count - 1].stone_left }
+}
+
+pub fn Carving.stone(self) -> read Outline { @stone_after(@chips.size) }
+
+// Returns whether the corner broke.
+pub fn Carving.strike(edit self, blow: Blow) -> Bool {
+  spec count = old @chips.size
+  claim if not result { identical(self, old self) }
+  claim if result {
+    @chips.size == count + 1 and identical(@chips[count].blow, blow)
+  }
+
+  claim identical(@chips[..count], old @chips[..]) and @block == old @block
+
+  angle = corner_angle(@stone(), blow.corner)
+  if not @rock.breaks(blow.impact, angle) { return false }
+
+  corners = polygon.of(@stone())
+  (outward, limit) = crack(corners, blow, @rock.break_depth(blow.impact, angle))
+  stone_left = chisel.cut(@stone(), outward, limit) else return false
+  doubled_area = @stone().doubled_area - stone_left.doubled_area
+  shard = polygon.clip(corners, -outward, -limit)
+  @chips.push(Chip { blow, angle, doubled_area, shard, stone_left })
+  true
+}
+
+// The line that a corner breaks along. It lies between the face of the step and a cut straight
+// across the corner.
+fn crack(corners: [Vector], blow: Blow, depth: F64) -> (Vector, F64) {
+  tip = corners[blow.corner]
+  arm = tip - polygon.center(corners)
+  outward = (arm.unit() + blow.toward_step * 0.8).unit()
+  (outward, (tip - arm * depth).dot(outward))
+}
+
+// Stone that has gone never comes back, however many chips follow.
+pub proof fn stone_never_returns(carving: Carving, earlier: Int, later: Int, point: Point) {
+  require 0 <= earlier <= later <= carving.chips.size
+  require carving.stone_after(later).covers(point)
+  claim carving.stone_after(earlier).covers(point)
+
+  if earlier < later {
+    outline.a_cut_adds_no_stone(carving.stone_after(later), carving.stone_after(later - 1), point)
+    stone_never_returns(carving, earlier, later - 1, point)
+  }
+}

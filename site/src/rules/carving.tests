@@ -1,0 +1,44 @@
+import ./helpers { square }
+
+// A blow straight onto the square's bottom right corner.
+fn blow(impact: Impact, step: StepNumber = 7) -> Blow {
+  Blow { tick: 40, step, corner: 2, impact, toward_step: Vector(1.0, 1.0).unit() }
+}
+
+test "a soft blow leaves the block whole" {
+  var carving = Carving(:marble, square())
+  expect not carving.strike(blow(199))
+  expect carving.chips.is_empty() and carving.stone() == square()
+}
+
+test "a hard blow takes the corner that it hit, and records the step" {
+  var carving = Carving(:marble, square())
+  expect carving.strike(blow(500))
+  [chip] = carving.chips else panic("expected one chip")
+  expect chip.blow.step == 7 and chip.angle == 90
+  expect not carving.stone().covers(Point { x: 500, y: 500 })
+  expect square().corners.count(corner => carving.stone().covers(corner)) == 3
+
+  // The break goes 21.5% of the way in, which takes 215 mm of each side.
+  expect chip.doubled_area == 215 * 215
+  expect polygon.area(chip.shard).is_near(0.215 * 0.215 / 2.0, 1e-9)
+}
+
+test "the blow that broke a sharp corner doesn't break the blunt one that's left" {
+  var carving = Carving(:basalt, square())
+  expect carving.strike(blow(600))
+  expect not carving.strike(blow(600, step: 8))
+  expect carving.chips.map(chip => chip.blow.step) == [7]
+}
+
+test "the impact and the angle alone decide" (rock: Rock, hits: [(u8, u8, i8); 6]) {
+  var carving = Carving(rock, square())
+  for (pick, strength, slant) in hits {
+    corners = polygon.centered(polygon.of(carving.stone()))
+    corner = Int(pick) % corners.size
+    impact = Int(strength) * 4
+    toward_step = corners[corner].unit().turned(Vector.toward(F64(slant) / 80.0))
+    should_break = rock.breaks(impact, corner_angle(carving.stone(), corner))
+    expect carving.strike(Blow { tick: 0, step: 1, corner, impact, toward_step }) == should_break
+  }
+}
