@@ -43,3 +43,14 @@ pub fn clip(corners: [Vector], outward: Vector, limit: F64) -> List<Vector> {
 
   kept
 }
+
+// The moment of inertia about the origin, for each unit of mass.
+pub fn inertia(corners: [Vector]) -> F64 {
+  var total = 0.0
+  for at, from in corners {
+    to = corners[next(at, corners.size)]
+    total += from.cross(to) * (from.dot(from) + from.dot(to) + to.dot(to))
+  }
+
+  total / (12.0 * area(corners))
+}
