@@ -52,6 +52,10 @@ pub fn Body.fly(edit self, seconds: F64) {
   @angle += @spin * seconds
 }
 
+pub fn Body.is_slower_than(self, speed: F64) -> Bool {
+  @velocity.length() + @spin.abs() * @shape.inertia.sqrt() < speed
+}
+
 fn Body.velocity_at(self, point: Vector) -> Vector {
   @velocity + (point - @middle).quarter_turn() * @spin
 }

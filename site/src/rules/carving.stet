@@ -30,6 +30,9 @@ pub type Carving {
   claim every chip in @chips {
     @rock.breaks(chip.blow.impact, chip.angle) and chip.doubled_area > 0
   }
+  claim every later in 0..@chips.size {
+    every earlier in 0..later { @chips[earlier].blow.tick < @chips[later].blow.tick }
+  }
   // The chips and the stone add up to the block, so no chip is missing or counted twice.
   claim @chips.sum(chip => chip.doubled_area)
     == @block.doubled_area - shape_after(@block, @chips, @chips.size).doubled_area
@@ -51,6 +54,7 @@ pub fn Carving.stone(self) -> read Outline { @stone_after(@chips.size) }
 
 // Returns whether the corner broke.
 pub fn Carving.strike(edit self, blow: Blow) -> Bool {
+  proved require every chip in @chips { chip.blow.tick < blow.tick }
   spec count = old @chips.size
   claim if not result { identical(self, old self) }
   claim if result {

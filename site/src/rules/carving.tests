@@ -2,7 +2,7 @@ import ./helpers { square }
 
 // A blow straight onto the square's bottom right corner.
 fn blow(impact: Impact, step: StepNumber = 7) -> Blow {
-  Blow { tick: 40, step, corner: 2, impact, toward_step: Vector(1.0, 1.0).unit() }
+  Blow { tick: 40 * step, step, corner: 2, impact, toward_step: Vector(1.0, 1.0).unit() }
 }
 
 test "a soft blow leaves the block whole" {
@@ -33,12 +33,12 @@ test "the blow that broke a sharp corner doesn't break the blunt one that's left
 
 test "the impact and the angle alone decide" (rock: Rock, hits: [(u8, u8, i8); 6]) {
   var carving = Carving(rock, square())
-  for (pick, strength, slant) in hits {
+  for tick, (pick, strength, slant) in hits {
     corners = polygon.centered(polygon.of(carving.stone()))
     corner = Int(pick) % corners.size
     impact = Int(strength) * 4
     toward_step = corners[corner].unit().turned(Vector.toward(F64(slant) / 80.0))
     should_break = rock.breaks(impact, corner_angle(carving.stone(), corner))
-    expect carving.strike(Blow { tick: 0, step: 1, corner, impact, toward_step }) == should_break
+    expect carving.strike(Blow { tick, step: 1, corner, impact, toward_step }) == should_break
   }
 }

@@ -2,10 +2,10 @@
 // the edge of the loft, where the sculptor sits.
 import ./vector { Vector }
 
-pub const step_count = 30
+pub const step_count = 24
 
 // Each turn of the tower ends in a long landing.
-pub const steps_per_turn = 10
+pub const steps_per_turn = 8
 
 pub type StepNumber = Int where 1 <= it <= step_count
 
@@ -14,9 +14,9 @@ pub const loft = 0
 pub const yard = step_count + 1
 pub type Floor = Int where loft <= it <= yard
 
-pub const rise = 0.42
+pub const rise = 0.5
 const tread = 0.9
-const landing = 2.4
+const landing = 2.0
 
 // Where a floor ends, and drops to the next.
 pub fn nose(floor: Int) -> Vector {
@@ -27,3 +27,6 @@ pub fn nose(floor: Int) -> Vector {
 const ends: List<F64> = List.filled_by(yard, floor => nose(floor).x)
 
 pub fn floor_at(x: F64) -> Floor { min(ends.partition_point(end => end < x), yard) }
+
+// From here on the yard is deep in straw, which brings a stone to rest.
+pub const straw = nose(step_count).x + 1.2

@@ -1,0 +1,70 @@
+// One trip down the stair. It's worked out in full when the stone is let go, and then played back.
+import ./apprentice { Apprentice }
+import ./body { Body, Pose }
+import ./carving { Blow, Carving }
+import ./contact { Contact }
+import ./stair { StepNumber }
+import ./throw { Throw }
+import ./vector { Vector }
+
+pub const ticks_per_second = 240
+pub const tick_seconds = 1.0 / F64(ticks_per_second)
+
+// No descent should come near this, but it keeps a stone that's stuck from freezing the page.
+const most_ticks = 90 * ticks_per_second
+
+const straw_drag = 5.0
+
+pub data Frame { pose: Pose, apprentice: Apprentice }
+
+// Gives a frame for each tick, of which the first is numbered `start`.
+pub fn descend(edit carving: Carving, throw: Throw, start: Size) -> List<Frame> {
+  proved require every chip in carving.chips { 0 < chip.blow.tick < start }
+  claim result.size > 0
+  claim every chip in carving.chips { 0 < chip.blow.tick < start + result.size }
+
+  var stone = throw.launch(carving.stone())
+  var helper = Apprentice {}
+  var frames: List<Frame> = [Frame { pose: stone.pose(), apprentice: helper }]
+  while frames.size < most_ticks and not has_arrived(stone) {
+    invariant frames.size > 0
+    invariant every chip in carving.chips { 0 < chip.blow.tick < start + frames.size }
+
+    stone.fly(tick_seconds)
+    collide(edit stone, edit carving, start + frames.size)
+    helper.follow(edit stone, tick_seconds)
+    slow_in_straw(edit stone)
+    frames.push(Frame { pose: stone.pose(), apprentice: helper })
+  }
+
+  frames
+}
+
+pub fn collide(edit stone: Body, edit carving: Carving, tick: Int) {
+  proved require tick > 0 and every chip in carving.chips { 0 < chip.blow.tick < tick }
+  claim every chip in carving.chips { 0 < chip.blow.tick <= tick }
+
+  contacts = stone.contacts()
+  hardest = contacts.filter_map(touch => blow_from(touch, stone, tick)).max_by(blow => blow.impact)
+  stone.bounce(contacts)
+  if hardest is some(blow) and carving.strike(blow) { stone.reshape(carving.stone()) }
+}
+
+// Only a numbered step strikes a blow, since the loft is wood and the yard is soft.
+fn blow_from(touch: Contact, stone: Body, tick: Int) -> Blow? {
+  Blow {
+    tick,
+    step: try StepNumber.of(touch.floor),
+    corner: try touch.corner,
+    impact: (stone.closing_speed(touch) * 100.0).to_int_clamped(0, 10_000),
+    toward_step: -touch.normal.turned(Vector.toward(-stone.angle)),
+  }
+}
+
+fn slow_in_straw(edit stone: Body) {
+  if stone.middle.x < stair.straw { return }
+  stone.velocity.x *= 1.0 - straw_drag * tick_seconds
+  stone.spin *= 1.0 - straw_drag * tick_seconds
+}
+
+fn has_arrived(stone: Body) -> Bool { stone.middle.x >= stair.straw and stone.is_slower_than(0.08) }

@@ -1,0 +1,29 @@
+import ./helpers { square }
+import ./polygon
+import ./rock { Rock }
+
+// How far a point is from a step's tread and the riser below it, worked out afresh.
+fn distance_to_step(point: Vector, step: Int) -> F64 {
+  (back, nose) = (stair.nose(step - 1), stair.nose(step))
+  on_tread = Vector(point.x.clamp(back.x, nose.x), nose.y)
+  on_riser = Vector(nose.x, point.y.clamp(nose.y, nose.y + stair.rise))
+  min((point - on_tread).length(), (point - on_riser).length())
+}
+
+test "every throw reaches the yard, and each chip breaks at its step" (rock: Rock, throw: Throw) {
+  var carving = Carving(rock, square())
+  frames = descend(edit carving, throw, 0)
+  expect frames.size < 40 * ticks_per_second
+  expect frames[frames.size - 1].pose.middle.x >= stair.straw
+
+  for at, chip in carving.chips {
+    corners = frames[chip.blow.tick].pose.place(polygon.of(carving.stone_after(at)))
+    expect distance_to_step(corners[chip.blow.corner], chip.blow.step) < 0.12
+  }
+}
+
+test "the same throw always goes the same way" {
+  var first = Carving(:marble, square()), second = Carving(:marble, square())
+  expect descend(edit first, Throw {}, 0) == descend(edit second, Throw {}, 0)
+  expect first.chips == second.chips and not first.chips.is_empty()
+}
