@@ -4,7 +4,6 @@ import ./stair
 
 const running_speed = 3.6
 const reach = 1.0
-const shove_speed = 1.7
 const shove_strength = 16.0
 
 pub data Apprentice {
@@ -19,13 +18,18 @@ pub fn Apprentice.follow(edit self, edit stone: Body, seconds: F64) {
   @x += (goal - @x).clamp(0.0, running_speed * seconds)
 
   if @shoving_to is some(end) {
-    if stone.velocity.x < shove_speed { stone.velocity.x += shove_strength * seconds }
+    if stone.velocity.x < @shove_speed() { stone.velocity.x += shove_strength * seconds }
     if stone.middle.x > end { @shoving_to = none }
-  } else if stone.middle.x < stair.straw and @x > goal - 0.05 and stone.is_slower_than(0.3) {
+  } else if stone.middle.x < stair.straw and @x > goal - 0.05 and has_stalled(stone) {
     @shoves += 1
     @shoving_to = brink(stone.middle.x)
   }
 }
+
+// Each shove is harder than the last, as patience wears thin.
+fn Apprentice.shove_speed(self) -> F64 { min(1.5 + 0.3 * F64(@shoves), 2.8) }
+
+fn has_stalled(stone: Body) -> Bool { stone.velocity.x < 0.4 and not stone.contacts().is_empty() }
 
 fn brink(x: F64) -> F64 {
   floor = stair.floor_at(x)

@@ -5,8 +5,8 @@ import ./polygon
 import ./vector { Vector }
 
 pub const gravity = 9.8
-const friction = 0.75
-const bounciness = 0.22
+const friction = 0.6
+const bounciness = 0.3
 
 // Slower landings don't bounce, or the stone would never lie still.
 const least_bounce_speed = 1.0

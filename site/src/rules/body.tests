@@ -7,7 +7,7 @@ fn energy(body: Body) -> F64 {
 }
 
 test "a block that's dropped in the yard comes to rest on a face" (tilt: u8) {
-  ground = stair.nose(stair.yard) + Vector(9.0, 0.0)
+  ground = Vector(40.0, stair.level_at(40.0))
   var body = Body(square(), ground - Vector(0.0, 2.0), F64(tilt), Vector {}, 0.0)
   at_first = energy(body)
   for _ in 0..1200 {

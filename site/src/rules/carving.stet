@@ -67,7 +67,7 @@ pub fn Carving.strike(edit self, blow: Blow) -> Bool {
   if not @rock.breaks(blow.impact, angle) { return false }
 
   corners = polygon.of(@stone())
-  (outward, limit) = crack(corners, blow, @rock.break_depth(blow.impact, angle))
+  (outward, limit) = crack(corners, blow, @rock, angle)
   stone_left = chisel.cut(@stone(), outward, limit) else return false
   doubled_area = @stone().doubled_area - stone_left.doubled_area
   shard = polygon.clip(corners, -outward, -limit)
@@ -77,11 +77,11 @@ pub fn Carving.strike(edit self, blow: Blow) -> Bool {
 
 // The line that a corner breaks along. It lies between the face of the step and a cut straight
 // across the corner.
-fn crack(corners: [Vector], blow: Blow, depth: F64) -> (Vector, F64) {
+fn crack(corners: [Vector], blow: Blow, rock: Rock, angle: Degrees) -> (Vector, F64) {
   tip = corners[blow.corner]
   arm = tip - polygon.center(corners)
-  outward = (arm.unit() + blow.toward_step * 0.8).unit()
-  (outward, (tip - arm * depth).dot(outward))
+  outward = (arm.unit() + blow.toward_step * rock.cleavage).unit()
+  (outward, (tip - arm * rock.break_depth(blow.impact, angle)).dot(outward))
 }
 
 // Stone that has gone never comes back, however many chips follow.

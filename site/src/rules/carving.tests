@@ -7,7 +7,7 @@ fn blow(impact: Impact, step: StepNumber = 7) -> Blow {
 
 test "a soft blow leaves the block whole" {
   var carving = Carving(:marble, square())
-  expect not carving.strike(blow(199))
+  expect not carving.strike(blow(149))
   expect carving.chips.is_empty() and carving.stone() == square()
 }
 
@@ -19,13 +19,13 @@ test "a hard blow takes the corner that it hit, and records the step" {
   expect not carving.stone().covers(Point { x: 500, y: 500 })
   expect square().corners.count(corner => carving.stone().covers(corner)) == 3
 
-  // The break goes 21.5% of the way in, which takes 215 mm of each side.
-  expect chip.doubled_area == 215 * 215
-  expect polygon.area(chip.shard).is_near(0.215 * 0.215 / 2.0, 1e-9)
+  // The break goes 24.5% of the way in, which takes 245 mm of each side.
+  expect chip.doubled_area == 245 * 245
+  expect polygon.area(chip.shard).is_near(0.245 * 0.245 / 2.0, 1e-9)
 }
 
 test "the blow that broke a sharp corner doesn't break the blunt one that's left" {
-  var carving = Carving(:basalt, square())
+  var carving = Carving(:flint, square())
   expect carving.strike(blow(600))
   expect not carving.strike(blow(600, step: 8))
   expect carving.chips.map(chip => chip.blow.step) == [7]

@@ -27,15 +27,14 @@ pub fn all(corners: [Vector]) -> List<Contact> {
 }
 
 fn corner_in_floor(point: Vector, corner: Int, floor: Floor) -> Contact? {
-  nose = stair.nose(floor)
-  below = point.y - nose.y
-  behind = nose.x - point.x
+  below = point.y - stair.level_at(point.x)
+  behind = stair.nose(floor).x - point.x
   if below <= 0.0 { return none }
   if floor != stair.yard and behind < below {
     return Contact { point, normal: Vector(1.0, 0.0), depth: behind, floor, corner }
   }
 
-  Contact { point, normal: Vector(0.0, -1.0), depth: below, floor, corner }
+  Contact { point, normal: stair.upward(floor), depth: below, floor, corner }
 }
 
 // A nose pushes on the edge that it's nearest to.
@@ -51,5 +50,7 @@ fn nose_in_stone(corners: [Vector], floor: Floor) -> Contact? {
     if offset.length() < corner_distance { (corner, corner_distance) = (at, offset.length()) }
   }
 
+  // A nose can only push up or forward. Otherwise it would hook a thin tip that had sunk past it.
+  if normal.x - normal.y < 0.9 { return none }
   Contact { point, normal, depth, floor, corner }
 }

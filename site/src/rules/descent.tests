@@ -1,11 +1,12 @@
-import ./helpers { square }
+import ./helpers { rounded, shape, square }
 import ./polygon
 import ./rock { Rock }
 
 // How far a point is from a step's tread and the riser below it, worked out afresh.
 fn distance_to_step(point: Vector, step: Int) -> F64 {
   (back, nose) = (stair.nose(step - 1), stair.nose(step))
-  on_tread = Vector(point.x.clamp(back.x, nose.x), nose.y)
+  x = point.x.clamp(back.x, nose.x)
+  on_tread = Vector(x, nose.y - 0.12 * (nose.x - x))
   on_riser = Vector(nose.x, point.y.clamp(nose.y, nose.y + stair.rise))
   min((point - on_tread).length(), (point - on_riser).length())
 }
@@ -26,4 +27,15 @@ test "the same throw always goes the same way" {
   var first = Carving(:marble, square()), second = Carving(:marble, square())
   expect descend(edit first, Throw {}, 0) == descend(edit second, Throw {}, 0)
   expect first.chips == second.chips and not first.chips.is_empty()
+}
+
+test "a wheel rolls down by itself, where a slab thuds to a stop and has to be shoved" {
+  var slab = Carving(:slate, shape([(-700, -400), (700, -400), (700, 400), (-700, 400)]))
+  rim = List.filled_by(18, at => Vector.toward(F64(at * 20).to_radians()) * 0.5)
+  var wheel = Carving(:slate, rounded(rim))
+  thudding = descend(edit slab, Throw { speed: 10 }, 0)
+  rolling = descend(edit wheel, Throw { speed: 10 }, 0)
+  expect thudding[thudding.size - 1].apprentice.shoves >= 2
+  expect rolling[rolling.size - 1].apprentice.shoves == 0
+  expect rolling.size < thudding.size
 }

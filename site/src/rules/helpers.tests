@@ -1,4 +1,5 @@
 import ./outline { Millimeters, Outline, Point }
+import ./vector { Vector }
 
 pub fn points(pairs: [(Millimeters, Millimeters)]) -> List<Point> {
   pairs.map(((x, y)) => Point { x, y })
@@ -10,3 +11,10 @@ pub fn shape(pairs: [(Millimeters, Millimeters)]) -> Outline {
 
 // A square meter, around the origin.
 pub fn square() -> Outline { shape([(-500, -500), (500, -500), (500, 500), (-500, 500)]) }
+
+// The outline that's nearest to a polygon in meters.
+pub fn rounded(corners: [Vector]) -> Outline {
+  shape(corners.map(corner => (millimeters(corner.x), millimeters(corner.y))))
+}
+
+fn millimeters(meters: F64) -> Millimeters { (meters * 1000.0).round().to_int_clamped(-2000, 2000) }

@@ -3,14 +3,15 @@ import ./outline { Outline, next, previous }
 import ./polygon
 import ./vector { Vector }
 
-// A rock's toughness is the impact that breaks a right angle of it.
-pub table Rock | toughness: Int | kilos_per_square_meter: Int {
-  sandstone    | 130            | 920
-  limestone    | 170            | 1000
-  marble       | 200            | 1080
-  granite      | 260            | 1100
-  slate        | 330            | 1120
-  basalt       | 380            | 1200
+// Toughness is the impact that breaks a right angle, and brittleness sets how deep a break goes.
+// The higher the cleavage, the more a rock splits flat along the step that hit it.
+pub table Rock | toughness: Int | brittleness: F64 | cleavage: F64 {
+  sandstone    | 90             | 0.011            | 0.4
+  limestone    | 120            | 0.011            | 0.6
+  marble       | 150            | 0.012            | 0.8
+  granite      | 170            | 0.011            | 0.5
+  slate        | 470            | 0.032            | 8.0
+  flint        | 400            | 0.026            | 5.0
 }
 
 // How fast a corner meets a step, in centimeters a second.
@@ -45,7 +46,7 @@ pub proof fn harder_or_sharper_breaks_too(
 // How deep a break goes, as a share of the way from the corner to the middle of the stone.
 pub fn Rock.break_depth(self, impact: Impact, angle: Degrees) -> F64 {
   spare_speed = F64(stress(impact, angle) - @toughness * 90) / 9000.0
-  (0.035 + 0.012 * spare_speed * F64(impact) / 100.0).clamp(0.035, 0.45)
+  (0.035 + @brittleness * spare_speed * F64(impact) / 100.0).clamp(0.035, 0.75)
 }
 
 // The angle is taken over a hand's width on each side of the corner. So a tip that has lost only a

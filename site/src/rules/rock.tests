@@ -1,14 +1,14 @@
 import ./helpers { shape, square }
 
 test "a blunter corner needs a harder blow" {
-  expect Rock.marble.breaks(200, 90) and not Rock.marble.breaks(199, 90)
-  expect Rock.marble.breaks(600, 150) and not Rock.marble.breaks(599, 150)
-  expect Rock.marble.breaks(150, 60) and not Rock.marble.breaks(149, 60)
+  expect Rock.marble.breaks(150, 90) and not Rock.marble.breaks(149, 90)
+  expect Rock.marble.breaks(450, 150) and not Rock.marble.breaks(449, 150)
+  expect Rock.marble.breaks(113, 60) and not Rock.marble.breaks(112, 60)
 }
 
-test "a harder blow breaks deeper, but never halfway to the middle" {
+test "a harder blow breaks deeper, but never as far as the middle" {
   expect Rock.marble.break_depth(300, 90) < Rock.marble.break_depth(600, 90)
-  expect Rock.sandstone.break_depth(10_000, 0) < 0.5
+  expect Rock.sandstone.break_depth(10_000, 0) == 0.75
 }
 
 test "plain corners have their plain angles" {

@@ -14,19 +14,34 @@ pub const loft = 0
 pub const yard = step_count + 1
 pub type Floor = Int where loft <= it <= yard
 
-pub const rise = 0.5
+pub const rise = 0.3
 const tread = 0.9
-const landing = 2.0
+const landing = 1.8
+
+// Years of boulders have worn the treads to a slope. A slab stays put on it, but a round stone
+// rolls.
+const wear = 0.12
 
 // Where a floor ends, and drops to the next.
 pub fn nose(floor: Int) -> Vector {
   landings = floor / steps_per_turn
-  Vector(F64(floor - landings) * tread + F64(landings) * landing, F64(floor) * rise)
+  x = F64(floor - landings) * tread + F64(landings) * landing
+  Vector(x, F64(floor) * rise + x * wear)
 }
 
 const ends: List<F64> = List.filled_by(yard, floor => nose(floor).x)
 
 pub fn floor_at(x: F64) -> Floor { min(ends.partition_point(end => end < x), yard) }
 
+pub const foot = nose(step_count).x
+
+// How far down the floor is, at this distance along the flight.
+pub fn level_at(x: F64) -> F64 { F64(floor_at(x)) * rise + x.clamp(0.0, foot) * wear }
+
+// The way that a floor faces.
+pub fn upward(floor: Floor) -> Vector {
+  Vector(if floor == loft or floor == yard { 0.0 } else { wear }, -1.0).unit()
+}
+
 // From here on the yard is deep in straw, which brings a stone to rest.
-pub const straw = nose(step_count).x + 1.2
+pub const straw = foot + 1.2
