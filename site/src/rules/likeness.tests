@@ -1,0 +1,16 @@
+import ./helpers { rounded, square }
+
+test "a pattern fits itself, however it's turned, flipped, moved or sized" {
+  shape = each(Shape.wheel, Shape.wedge, Shape.egg)
+  flipped = shape.corners().reversed().map(corner => Vector(corner.x, -corner.y))
+  model = if each(false, true) { flipped } else { shape.corners() }
+  stone = rounded(model.map(corner => corner.turned(Vector.toward(2.2)) * 0.6 + Vector(0.3, 0.1)))
+  expect fit(stone, shape).likeness >= 99
+  expect Shape.all.all(other => other == shape or fit(stone, other).likeness < 40)
+}
+
+test "a square is 40% of a wheel" {
+  // A circle of the same area leaves 9.05% of a square outside it, and 1 - 9.05 / 15 is 0.40.
+  expect fit(square(), :wheel).likeness == 40
+  expect polygon.area(fit(square(), :wheel).pattern).is_near(1.0, 1e-9)
+}
