@@ -20,6 +20,8 @@ pub type Impact = Int where 0 <= it <= 10_000
 // The angle inside a corner. The smaller it is, the sharper the corner.
 pub type Degrees = Int where 0 <= it <= 180
 
+const gentle_touch = 50
+
 // A blow's stress is its impact times the corner's sharpness.
 fn stress(impact: Impact, angle: Degrees) -> Int { impact * (180 - angle) }
 
@@ -29,7 +31,7 @@ pub fn Rock.breaks(self, impact: Impact, angle: Degrees) -> Bool {
   // A stone doesn't crumble from being set down, or from landing on a flat face.
   claim if impact <= 50 or angle == 180 { not result }
 
-  stress(impact, angle) >= @toughness * 90
+  impact > gentle_touch and stress(impact, angle) >= @toughness * 90
 }
 
 pub proof fn harder_or_sharper_breaks_too(

@@ -22,3 +22,5 @@ test "a crumb leaves a corner sharp, and a real chip blunts it" {
   expect corner_angle(nicked, 2) == 91
   expect corner_angle(chipped, 2) == 135
 }
+
+expect not Rock.sandstone.breaks(45, 0)
