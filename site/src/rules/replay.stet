@@ -1,0 +1,76 @@
+// All of a block's descents, end to end on one timeline. The page shows nothing but moments of
+// this, so watching a descent for the first time is the same as replaying it.
+import ./carving { Carving }
+import ./descent { Frame, descend }
+import ./outline { Outline }
+import ./rock { Rock }
+import ./throw { Throw }
+
+pub const descents_per_block = 3
+
+pub data Descent { throw: Throw, start: Int, end: Int }
+
+pub type Replay {
+  pub readonly carving: Carving,
+  pub readonly descents: List<Descent>,
+  pub readonly frames: List<Frame>,
+}
+  claim @descents.size <= descents_per_block
+  // Each chip comes after the first frame, and no later than the last.
+  claim every chip in @carving.chips { 0 < chip.blow.tick < @frames.size }
+
+pub fn Replay.new(rock: Rock, block: Outline) -> Replay {
+  Replay { carving: Carving(rock, block), descents: [], frames: [] }
+}
+
+pub fn Replay.is_complete(self) -> Bool { @descents.size == descents_per_block }
+pub fn Replay.last_tick(self) -> Int { max(@frames.size - 1, 0) }
+
+pub fn Replay.tip(edit self, throw: Throw) {
+  claim if old @descents.size == 3 { identical(self, old self) }
+  claim if old @descents.size < 3 { @descents.size == old @descents.size + 1 }
+
+  if @is_complete() { return }
+  start = @frames.size
+  frames = descend(edit @carving, throw, start)
+  @frames.append(frames)
+  @descents.push(Descent { throw, start, end: @frames.size - 1 })
+}
+
+// Which descent a tick is in, counting from 1.
+pub fn Replay.descent_number(self, tick: Int) -> Int { @descents.count(trip => trip.start <= tick) }
+
+// How many chips have broken off by this tick. They're always the first that many.
+pub fn Replay.chips_by(self, tick: Int) -> Int {
+  claim 0 <= result <= @carving.chips.size
+  claim every at in 0..@carving.chips.size {
+    (at < result) == (@carving.chips[at].blow.tick <= tick)
+  }
+
+  @carving.chips.find_where(chip => chip.blow.tick > tick) else @carving.chips.size
+}
+
+spec fn appears(replay: Replay, chip: Int, ticks: [Int], frame: Int) -> Bool {
+  replay.chips_by(ticks[frame - 1]) <= chip < replay.chips_by(ticks[frame])
+}
+
+// Play from the start to the end, drawing whichever ticks the screen has time for. Each chip then
+// appears in exactly one of those frames.
+pub proof fn each_chip_appears_once(replay: Replay, ticks: [Int], chip: Int) {
+  require ticks.size > 0 and ticks[0] == 0 and ticks[ticks.size - 1] == replay.last_tick()
+  require every later in 0..ticks.size {
+    every earlier in 0..later { ticks[earlier] <= ticks[later] }
+  }
+
+  require 0 <= chip < replay.carving.chips.size
+  claim any frame in 1..ticks.size { appears(replay, chip, ticks, frame) }
+  claim every later in 1..ticks.size {
+    every earlier in 1..later {
+      not (appears(replay, chip, ticks, earlier) and appears(replay, chip, ticks, later))
+    }
+  }
+
+  moment = replay.carving.chips[chip].blow.tick
+  first = ticks.find_where(tick => tick >= moment) else 0
+  prove first > 0 and appears(replay, chip, ticks, first)
+}

@@ -1,0 +1,27 @@
+import ./orders { Order }
+import ./stair
+
+test "a block goes down three times, and no more" {
+  var replay = Replay(:marble, Order.duchess.block())
+  for _ in 0..4 { replay.tip(Throw {}) }
+  [first, second, third] = replay.descents else panic("expected three descents")
+  expect second.start == first.end + 1 and third.end == replay.last_tick()
+  expect [0, first.end, second.start, third.end].map(tick => replay.descent_number(tick))
+    == [1, 1, 2, 3]
+}
+
+test "any game ends in the yard, with each chip at its own tick" (
+  order: Order,
+  throws: [Throw; 3],
+) {
+  var replay = Replay(order.rock, order.block())
+  for throw in throws { replay.tip(throw) }
+  for trip in replay.descents {
+    expect replay.frames[trip.end].pose.middle.x >= stair.straw
+    expect trip.end - trip.start < 40 * descent.ticks_per_second
+  }
+
+  for at, chip in replay.carving.chips {
+    expect replay.chips_by(chip.blow.tick - 1) == at and replay.chips_by(chip.blow.tick) == at + 1
+  }
+}
