@@ -2,4 +2,46 @@
 
 @palette { color: #ffc247 }
 
-#tower { display: block; width: 900px; height: 560px }
+:root, .dark {
+  --background: #181322;
+  --card: #241d32;
+  --popover: #241d32;
+  --muted: #302742;
+  --accent: #3a3050;
+  --border: #3d3352;
+  --muted-foreground: #b9aec9;
+  --gold: #ffc247;
+  --font-heading: "Iowan Old Style", Palatino, Georgia, serif;
+}
+
+main {
+  display: grid;
+  grid-template-columns: minmax(0, 1fr) 22rem;
+  gap: 0.75rem 1rem;
+  max-width: 96rem;
+  margin-inline: auto;
+  padding: 0.9rem 1.25rem 3rem;
+}
+
+main > header {
+  grid-column: 1 / -1;
+  display: flex;
+  align-items: center;
+  gap: 0.25rem;
+
+  h1 { font-size: 1.7rem; color: #ffe9c4 }
+  p { margin: 0.4rem 0.75rem 0; color: var(--muted-foreground); font: italic 1.05rem var(--font-heading) }
+}
+
+input[type="range"] { width: 100%; min-width: 0; accent-color: var(--gold) }
+
+.theater, aside > section { background: var(--card); border-radius: 0.8rem }
+.theater { display: flex; flex-direction: column; overflow: hidden }
+aside { display: flex; flex-direction: column; gap: 0.75rem }
+aside > section { display: flex; flex-direction: column; gap: 0.6rem; padding: 1rem }
+
+@media (width < 56rem) {
+  main { grid-template-columns: minmax(0, 1fr); padding-inline: 0.6rem }
+  main > header h1 { font-size: 1.35rem }
+  main > header p { display: none }
+}

@@ -1,8 +1,14 @@
+// A game in which a staircase does the carving.
+import ./controls { Controls }
 import ./stage { Stage }
 
 view Page() {
   <main class="dark">
-    <h1>"Boulder Down the Tower"</h1>
-    <Stage/>
+    <header>
+      <h1>"Boulder Down the Tower"</h1>
+      <p>"Why lift a chisel, when you have stairs?"</p>
+    </header>
+    <div class="theater"><Stage/></div>
+    <aside><Controls/></aside>
   </main>
 }

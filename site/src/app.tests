@@ -1,9 +1,26 @@
-import test_tabs { css, open_tab, wait }
+import test_tabs { becomes_true, css, wait }
+import ./playing { aim, open_game, text_of, throw_and_skip }
 
 with test_tabs
 
-test "the tower is drawn" {
-  tab = open_tab("/")
-  wait(100ms)
-  expect tab.color_at(css("#tower"), 5.0, 5.0).a == 255
+test "the sliders show the throw in their own units" {
+  tab = open_game()
+  aim(tab, -150, 42, 110)
+  expect text_of(tab, ".reading") == "-150° | 4.2 m/s | 110 rpm"
+}
+
+test "a descent plays out, and then the stone is back in the loft" {
+  tab = open_game()
+  tab.click("Tip it down")
+  wait(2s)
+  expect tab.is_visible("Descent 1 of 3") and tab.is_disabled("Angle")
+  expect becomes_true(20s, () => tab.is_visible("Descent 2 of 3"))
+  expect tab.is_enabled("Angle") and tab.is_enabled("Tip it down")
+}
+
+test "a double click uses up only one descent" {
+  tab = open_game()
+  tab.double_click("Tip it down")
+  tab.click("Skip to the bottom")
+  expect tab.is_visible("Descent 2 of 3")
 }

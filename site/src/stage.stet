@@ -1,23 +1,47 @@
-// The big canvas.
+// The big canvas, which shows the moment that the workshop is at.
 import browser
 import ./picture/boulder
-import ./picture/camera
-import ./picture/paint { prepare }
+import ./picture/camera { Camera }
+import ./picture/paint { Pen, prepare }
 import ./picture/scene
-import ./rules/carving { Carving }
-import ./rules/orders { Order }
-import ./rules/throw { Throw }
+import ./rules/replay { descents_per_block }
+import ./workshop
+
+var lens = camera.on_loft
 
 fn animate(canvas: HTMLCanvasElement) {
   pen = canvas.get_context("2d") else return
-  work = Carving(:sandstone, Order.miller.block())
+  var last_clock = 0.0
   loop {
     clock = (await Window.next_frame()) / 1000.0
-    scene.draw_tower(pen, prepare(pen), camera.on_loft, clock)
-    boulder.draw(pen, work, 0, Throw {}.launch(work.block).pose())
+    @lens.ease_toward(subject(), clock - last_clock)
+    last_clock = clock
+    scene.draw_tower(pen, prepare(pen), @lens, clock)
+    if workshop.is_aiming { draw_aim(pen) } else { draw_descent(pen) }
   }
 }
 
+fn subject() -> Camera {
+  if workshop.is_aiming { return camera.on_loft }
+  camera.following(workshop.history.frames[workshop.tick].pose.middle)
+}
+
+fn draw_aim(pen: Pen) {
+  pose = workshop.aim.launch(workshop.stone).pose()
+  boulder.draw(pen, workshop.history.carving, workshop.chip_count, pose)
+}
+
+fn draw_descent(pen: Pen) {
+  frame = workshop.history.frames[workshop.tick]
+  boulder.draw(pen, workshop.history.carving, workshop.chip_count, frame.pose)
+}
+
 pub view Stage() {
-  <canvas id="tower" role="img" aria-label="The tower" on.mount={await animate(element)}></canvas>
+  <div class="stage">
+    <canvas id="tower" role="img" aria-label="The tower" on.mount={await animate(element)}></canvas>
+    <p class="caption">"Descent {workshop.descent_number} of {descents_per_block}"</p>
+    if workshop.mode == :descending {
+      <button class="corner" on.click={workshop.catch_up()}>"Skip to the bottom"</button>
+    }
+  </div>
 }

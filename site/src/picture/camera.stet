@@ -4,7 +4,7 @@ import ../rules/vector { Vector }
 pub data Camera { center: Vector, span: Vector }
 
 // This takes in the loft, and the furthest step that a throw can reach.
-pub const on_loft = Camera { center: Vector(1.3, -0.05), span: Vector(9.4, 6.0) }
+pub const on_loft = Camera { center: Vector(1.4, 0.2), span: Vector(9.4, 6.0) }
 
 pub fn Camera.pixels_per_meter(self, screen: Vector) -> F64 {
   min(screen.x / @span.x, screen.y / @span.y)
@@ -12,4 +12,14 @@ pub fn Camera.pixels_per_meter(self, screen: Vector) -> F64 {
 
 pub fn Camera.to_world(self, pixel: Vector, screen: Vector) -> Vector {
   @center + (pixel - screen / 2.0) / @pixels_per_meter(screen)
+}
+
+pub fn following(stone: Vector) -> Camera {
+  Camera { center: stone + Vector(0.9, 0.3), span: Vector(6.5, 5.2) }
+}
+
+pub fn Camera.ease_toward(edit self, goal: Camera, seconds: F64) {
+  share = 1.0 - (-5.0 * seconds).exp()
+  @center += (goal.center - @center) * share
+  @span += (goal.span - @span) * share
 }

@@ -1,0 +1,9 @@
+.controls { flex: 1; justify-content: space-between }
+fieldset { display: grid; gap: 0.5rem; margin: 0; padding: 0; border: 0 }
+.slider { grid-template-columns: 3rem 1fr 4.2rem; align-items: center; gap: 0.5rem }
+.reading { text-align: end; font-variant-numeric: tabular-nums }
+.primary { min-height: 2.8rem; font-size: 1.1rem; font-weight: 700 }
+
+@media (width < 56rem) {
+  .controls { order: -1 }
+}

@@ -1,0 +1,24 @@
+// Steps that the page tests share.
+import test_tabs { BrowserTab, css, open_blank_tab }
+
+// Every frame has to be drawn, so a low rate keeps a whole game quick.
+pub fn open_game() -> BrowserTab {
+  tab = open_blank_tab()
+  tab.set_frame_rate(5)
+  tab.visit("/")
+  tab
+}
+
+pub fn aim(tab: BrowserTab, tilt: Int, speed: Int, spin: Int) {
+  tab.type("Angle", "{tilt}")
+  tab.type("Speed", "{speed}")
+  tab.type("Spin", "{spin}")
+}
+
+pub fn throw_and_skip(tab: BrowserTab, tilt: Int, speed: Int, spin: Int) {
+  aim(tab, tilt, speed, spin)
+  tab.click("Tip it down")
+  tab.click("Skip to the bottom")
+}
+
+pub fn text_of(tab: BrowserTab, selector: Str) -> Text { tab.texts(css(selector)).join(" | ") }

@@ -1,0 +1,57 @@
+// The state of the game: the order in hand, the block's history, and which moment of it is shown.
+import ./rules/descent { ticks_per_second }
+import ./rules/orders { Order }
+import ./rules/replay { Replay }
+import ./rules/throw { Throw }
+
+// Between descents, the stone hangs in the loft, or lies in the yard once it's finished.
+pub type Mode = between | descending
+
+// The picture stays in the yard for a moment after the stone has stopped.
+const lingering_ticks = 120
+
+pub var order = Order.miller
+pub var history = Replay(Order.miller.rock, Order.miller.block())
+pub var aim = Throw {}
+pub var mode = Mode.between
+var playhead = 0.0
+
+pub live tick = @playhead.to_int_clamped(0, @history.last_tick())
+pub live is_aiming = @mode == :between and not @history.is_complete()
+pub live is_finished = @mode == :between and @history.is_complete()
+
+pub live chip_count = @history.chips_by(@tick)
+pub live stone = @history.carving.stone_after(@chip_count)
+pub live descent_number = @history.descent_number(@tick) + (if @is_aiming { 1 } else { 0 })
+
+pub fn set_aim(chosen: Throw) {
+  if @is_aiming { @aim = chosen }
+}
+
+pub fn tip() {
+  if not @is_aiming { return }
+  @playhead = F64(@history.frames.size)
+  @history.tip(@aim)
+  @mode = :descending
+}
+
+// Jumps to the end of all that has happened.
+pub fn catch_up() {
+  @playhead = F64(@history.last_tick())
+  @mode = :between
+}
+
+task play {
+  run while @mode == :descending
+
+  var last_frame = await Window.next_frame()
+  while @playhead < F64(@history.last_tick() + lingering_ticks) {
+    now = await Window.next_frame()
+
+    // A hidden tab gets no frames, so a long gap counts as a short one.
+    @playhead += min(now - last_frame, 250.0) / 1000.0 * F64(ticks_per_second)
+    last_frame = now
+  }
+
+  catch_up()
+}
