@@ -1,5 +1,7 @@
 // A game in which a staircase does the carving.
 import ./controls { Controls }
+import ./order_card { OrderCard, VerdictCard }
+import ./workshop
 import ./stage { Stage }
 
 view Page() {
@@ -9,6 +11,9 @@ view Page() {
       <p>"Why lift a chisel, when you have stairs?"</p>
     </header>
     <div class="theater"><Stage/></div>
-    <aside><Controls/></aside>
+    <aside>
+      <OrderCard/>
+      if workshop.is_finished { <VerdictCard/> } else { <Controls/> }
+    </aside>
   </main>
 }

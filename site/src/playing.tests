@@ -22,3 +22,9 @@ pub fn throw_and_skip(tab: BrowserTab, tilt: Int, speed: Int, spin: Int) {
 }
 
 pub fn text_of(tab: BrowserTab, selector: Str) -> Text { tab.texts(css(selector)).join(" | ") }
+
+pub fn carve_a_fine_wheel(tab: BrowserTab) {
+  throw_and_skip(tab, 120, 49, -35)
+  throw_and_skip(tab, 55, 1, -105)
+  throw_and_skip(tab, -50, 7, 115)
+}

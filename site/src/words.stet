@@ -1,7 +1,41 @@
-// How figures are written.
+// What the customers say, and how figures are written.
+import ./rules/orders { Order, Stars, Verdict }
 
 pub fn speed(centimeters_a_second: Int) -> Text {
   "{(F64(centimeters_a_second) / 100.0).to_fixed(1)} m/s"
 }
 
-expect speed(347) == "3.5 m/s"
+pub fn stars(earned: Stars) -> Text { "★".repeat(earned) + "☆".repeat(3 - earned) }
+
+expect speed(347) == "3.5 m/s" and stars(2) == "★★☆"
+
+pub table request(order: Order) -> Str {
+  :miller  => "My last millstone had corners. The flour had corners."
+  :duchess => "One egg for the lawn. The peacocks need something to aspire to."
+  :giant   => "Door keeps shutting. Want doorstop. Pointy."
+  :abbot   => "An Easter egg, and a big one. Waste is a sin."
+  :carter  => "Granite, please. You should see the state of the roads."
+  :admiral => "My flagship keeps launching itself. Bring me a chock!"
+}
+
+pub table advice(order: Order) -> Str {
+  :miller  => "Sandstone is soft. Keep it tumbling, and it rounds itself."
+  :duchess => "Land it on the corners that stick out past the chalk."
+  :giant   => "Slate shrugs off small knocks, then splits flat. Make one big cut."
+  :abbot   => "There's little weight to spare, so go gently."
+  :carter  => "Granite needs hard knocks. Give it speed and spin."
+  :admiral => "Flint splits deep. Land it nearly flat, and spare the tip."
+}
+
+pub table reply(order: Order, verdict: Verdict) -> Str {
+  _        | :too_light => "Where's the rest of it? Oh. On the stairs."
+  _        | :unlike    => "That is a rock. I could have found a rock."
+  _        | :sold(1)   => "If I squint, I can see it. Very well."
+  _        | :sold(2)   => "Handsome work. Why is your apprentice out of breath?"
+  :miller  | _          => "Round as a cheese! You must have toiled for weeks."
+  :duchess | _          => "Exquisite. One sees the patience in every stroke."
+  :giant   | _          => "Pointy! Door will never shut again."
+  :abbot   | _          => "A miracle. And I thought that noise was thunder."
+  :carter  | _          => "Perfect. It's as if it had been road tested."
+  :admiral | _          => "Splendid! The fleet is going nowhere."
+}

@@ -1,6 +1,7 @@
 // The state of the game: the order in hand, the block's history, and which moment of it is shown.
 import ./rules/descent { ticks_per_second }
-import ./rules/orders { Order }
+import ./rules/likeness
+import ./rules/orders { Order, whole_kilos }
 import ./rules/replay { Replay }
 import ./rules/throw { Throw }
 
@@ -23,6 +24,14 @@ pub live is_finished = @mode == :between and @history.is_complete()
 pub live chip_count = @history.chips_by(@tick)
 pub live stone = @history.carving.stone_after(@chip_count)
 pub live descent_number = @history.descent_number(@tick) + (if @is_aiming { 1 } else { 0 })
+pub live fit = likeness.fit(@stone, @order.shape)
+pub live kilos = whole_kilos(@stone)
+pub live verdict = @order.verdict(@fit.likeness, @kilos)
+
+pub fn start_over() {
+  @history = Replay(@order.rock, @order.block())
+  catch_up()
+}
 
 pub fn set_aim(chosen: Throw) {
   if @is_aiming { @aim = chosen }

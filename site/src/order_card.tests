@@ -1,0 +1,44 @@
+import test_tabs { TestColor, css, wait }
+import ./playing { aim, carve_a_fine_wheel, open_game, text_of, throw_and_skip }
+
+with test_tabs
+
+test "the card starts with the rough block" {
+  tab = open_game()
+  expect tab.is_visible("The Miller wants a wheel") and tab.is_visible("at least 550 kg wanted")
+
+  // By the shoelace formula, the Miller's block is 1.16595 square meters.
+  expect text_of(tab, "#likeness, #weight") == "27% | 1,166 kg"
+  expect tab.count(css(".reached")) == 0
+}
+
+test "the card doesn't give away a descent before it has been seen" {
+  tab = open_game()
+  aim(tab, 120, 49, -35)
+  tab.click("Tip it down")
+  expect text_of(tab, "#likeness, #weight") == "27% | 1,166 kg"
+  wait(2s)
+  expect text_of(tab, "#weight") != "1,166 kg"
+}
+
+test "a fine wheel earns three stars, and a new block starts afresh" {
+  tab = open_game()
+  carve_a_fine_wheel(tab)
+  expect text_of(tab, "#likeness, .stars, .verdict h2") == "94% | ★★★ | Sold!"
+  expect not tab.is_visible("Tip it down")
+  tab.click("Try a new block")
+  expect text_of(tab, ".caption, #weight") == "Descent 1 of 3 | 1,166 kg"
+}
+
+test "the small picture shows where stone has gone" {
+  tab = open_game()
+  gone = TestColor { r: 0x3d, g: 0x33, b: 0x52, a: 255 }
+
+  // This is just inside the block's corner at (650, -400).
+  expect tab.color_at(css("#comparison"), 133.0, 48.0).r > 120
+  throw_and_skip(tab, 120, 49, -35)
+  throw_and_skip(tab, 55, 1, -105)
+  tab.type("Angle", "0")
+  wait(400ms)
+  expect tab.color_at(css("#comparison"), 133.0, 48.0) == gone
+}
