@@ -2,6 +2,7 @@
 fieldset { display: grid; gap: 0.5rem; margin: 0; padding: 0; border: 0 }
 .slider { grid-template-columns: 3rem 1fr 4.2rem; align-items: center; gap: 0.5rem }
 .reading { text-align: end; font-variant-numeric: tabular-nums }
+#forecast { min-height: 2lh; font-size: 0.88rem; color: var(--muted-foreground) }
 .primary { min-height: 2.8rem; font-size: 1.1rem; font-weight: 700 }
 
 @media (width < 56rem) {

@@ -33,10 +33,29 @@ pub view Controls() {
         on.slide={workshop.set_aim(Throw { ..@aim, spin: Spin.of(value) else return })}
       />
     </fieldset>
+    <p id="forecast">
+      if workshop.is_aiming { <Forecast/> } else { "The stairs are at work." }
+    </p>
     <button class="primary" disabled={not workshop.is_aiming} on.click={workshop.tip()}>
       "Tip it down"
     </button>
   </section>
+}
+
+view Forecast() {
+  if workshop.landing.chip is some(chip) and workshop.likeness_after_landing is some(likeness) {
+    "Step {chip.blow.step} will chip off {words.kilos(chip.doubled_area)}, for a likeness of "
+    <strong
+      class.success={likeness > workshop.fit.likeness}
+      class.danger={likeness < workshop.fit.likeness}
+    >
+      "{likeness}%"
+    </strong>
+    "."
+  } else {
+    "It will land on step {workshop.landing.step} without a chip."
+  }
+  " The rest is up to the stairs."
 }
 
 view Slider(label: Str, reading: Str, setting: Int, on.slide: Int, ...input) {

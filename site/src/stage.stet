@@ -1,7 +1,9 @@
 // The big canvas, which shows the moment that the workshop is at.
 import browser
+import ./picture/aiming
 import ./picture/boulder
 import ./picture/camera { Camera }
+import ./picture/comparison
 import ./picture/paint { Pen, prepare }
 import ./picture/scene
 import ./rules/replay { descents_per_block }
@@ -28,11 +30,17 @@ fn subject() -> Camera {
 
 fn draw_aim(pen: Pen) {
   pose = workshop.aim.launch(workshop.stone).pose()
+  aiming.draw_landing(pen, workshop.stone, workshop.landing)
+  aiming.draw_hoist(pen, is_loaded: true)
   boulder.draw(pen, workshop.history.carving, workshop.chip_count, pose)
+  aiming.mark_chip(pen, workshop.landing, pose)
+  comparison.draw_pattern(pen, pose.place(workshop.fit.pattern))
+  aiming.draw_arrows(pen, workshop.aim)
 }
 
 fn draw_descent(pen: Pen) {
   frame = workshop.history.frames[workshop.tick]
+  aiming.draw_hoist(pen, is_loaded: false)
   boulder.draw(pen, workshop.history.carving, workshop.chip_count, frame.pose)
 }
 

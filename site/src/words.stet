@@ -1,13 +1,15 @@
 // What the customers say, and how figures are written.
-import ./rules/orders { Order, Stars, Verdict }
+import ./rules/orders { Order, Stars, Verdict, weigh }
 
 pub fn speed(centimeters_a_second: Int) -> Text {
   "{(F64(centimeters_a_second) / 100.0).to_fixed(1)} m/s"
 }
 
+pub fn kilos(doubled_area: Int) -> Text { "{weigh(doubled_area).to_fixed(1)} kg" }
+
 pub fn stars(earned: Stars) -> Text { "★".repeat(earned) + "☆".repeat(3 - earned) }
 
-expect speed(347) == "3.5 m/s" and stars(2) == "★★☆"
+expect speed(347) == "3.5 m/s" and kilos(24_600) == "12.3 kg" and stars(2) == "★★☆"
 
 pub table request(order: Order) -> Str {
   :miller  => "My last millstone had corners. The flour had corners."

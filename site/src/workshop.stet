@@ -1,5 +1,6 @@
 // The state of the game: the order in hand, the block's history, and which moment of it is shown.
 import ./rules/descent { ticks_per_second }
+import ./rules/forecast { first_landing }
 import ./rules/likeness
 import ./rules/orders { Order, whole_kilos }
 import ./rules/replay { Replay }
@@ -27,6 +28,11 @@ pub live descent_number = @history.descent_number(@tick) + (if @is_aiming { 1 } 
 pub live fit = likeness.fit(@stone, @order.shape)
 pub live kilos = whole_kilos(@stone)
 pub live verdict = @order.verdict(@fit.likeness, @kilos)
+
+pub live landing = first_landing(@history, @aim)
+
+pub live likeness_after_landing =
+  @landing.chip.map(chip => likeness.fit(chip.stone_left, @order.shape).likeness)
 
 pub fn start_over() {
   @history = Replay(@order.rock, @order.block())

@@ -30,24 +30,31 @@ pub fn descend(edit carving: Carving, throw: Throw, start: Size) -> List<Frame> 
     invariant frames.size > 0
     invariant every chip in carving.chips { 0 < chip.blow.tick < start + frames.size }
 
-    stone.fly(tick_seconds)
-    collide(edit stone, edit carving, start + frames.size)
-    helper.follow(edit stone, tick_seconds)
-    slow_in_straw(edit stone)
+    _ = advance(edit stone, edit helper, edit carving, start + frames.size)
     frames.push(Frame { pose: stone.pose(), apprentice: helper })
   }
 
   frames
 }
 
-pub fn collide(edit stone: Body, edit carving: Carving, tick: Int) {
+// Moves on by one tick, and returns a step that the stone touched in it, if there was one.
+pub fn advance(
+  edit stone: Body,
+  edit helper: Apprentice,
+  edit carving: Carving,
+  tick: Int,
+) -> StepNumber? {
   proved require tick > 0 and every chip in carving.chips { 0 < chip.blow.tick < tick }
   claim every chip in carving.chips { 0 < chip.blow.tick <= tick }
 
+  stone.fly(tick_seconds)
   contacts = stone.contacts()
   hardest = contacts.filter_map(touch => blow_from(touch, stone, tick)).max_by(blow => blow.impact)
   stone.bounce(contacts)
   if hardest is some(blow) and carving.strike(blow) { stone.reshape(carving.stone()) }
+  helper.follow(edit stone, tick_seconds)
+  slow_in_straw(edit stone)
+  contacts.filter_map(touch => StepNumber.of(touch.floor)).first()
 }
 
 // Only a numbered step strikes a blow, since the loft is wood and the yard is soft.
