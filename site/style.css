@@ -14,6 +14,9 @@
   --font-heading: "Iowan Old Style", Palatino, Georgia, serif;
 }
 
+h2, p { margin: 0 }
+button:not(.primary, .ghost, .link, [role], table *) { background-color: var(--accent) }
+
 main {
   display: grid;
   grid-template-columns: minmax(0, 1fr) 22rem;

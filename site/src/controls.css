@@ -1,7 +1,8 @@
 .controls { flex: 1; justify-content: space-between }
 fieldset { display: grid; gap: 0.5rem; margin: 0; padding: 0; border: 0 }
-.slider { grid-template-columns: 3rem 1fr 4.2rem; align-items: center; gap: 0.5rem }
-.reading { text-align: end; font-variant-numeric: tabular-nums }
+.slider { display: flex; align-items: center; gap: 0.5rem }
+.slider span { flex: 0 0 2.9rem }
+.slider .reading { flex-basis: 4.3rem; text-align: end; font-variant-numeric: tabular-nums }
 #forecast { min-height: 2lh; font-size: 0.88rem; color: var(--muted-foreground) }
 .primary { min-height: 2.8rem; font-size: 1.1rem; font-weight: 700 }
 

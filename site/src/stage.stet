@@ -5,8 +5,11 @@ import ./picture/boulder
 import ./picture/camera { Camera }
 import ./picture/comparison
 import ./picture/paint { Pen, prepare }
+import ./picture/people
 import ./picture/scene
+import ./rules/apprentice { Apprentice }
 import ./rules/replay { descents_per_block }
+import ./rules/stair
 import ./workshop
 
 var lens = camera.on_loft
@@ -19,16 +22,29 @@ fn animate(canvas: HTMLCanvasElement) {
     @lens.ease_toward(subject(), clock - last_clock)
     last_clock = clock
     scene.draw_tower(pen, prepare(pen), @lens, clock)
+    draw_onlookers(pen, clock)
     if workshop.is_aiming { draw_aim(pen) } else { draw_descent(pen) }
   }
 }
 
 fn subject() -> Camera {
   if workshop.is_aiming { return camera.on_loft }
+  if workshop.is_finished { return camera.on_yard }
   camera.following(workshop.history.frames[workshop.tick].pose.middle)
 }
 
+fn draw_onlookers(pen: Pen, clock: F64) {
+  is_pleased = workshop.is_finished and workshop.verdict is :sold(_)
+  people.draw_sculptor(pen, clock)
+  people.draw_customer(
+    pen,
+    workshop.order,
+    if is_pleased { (clock * 5.0).sin().abs() } else { 0.0 },
+  )
+}
+
 fn draw_aim(pen: Pen) {
+  people.draw_apprentice(pen, Apprentice {})
   pose = workshop.aim.launch(workshop.stone).pose()
   aiming.draw_landing(pen, workshop.stone, workshop.landing)
   aiming.draw_hoist(pen, is_loaded: true)
@@ -41,7 +57,14 @@ fn draw_aim(pen: Pen) {
 fn draw_descent(pen: Pen) {
   frame = workshop.history.frames[workshop.tick]
   aiming.draw_hoist(pen, is_loaded: false)
+
+  // By the time of the verdict, the apprentice has caught up.
+  helper = if workshop.is_finished { Apprentice { x: stair.straw - 0.9 } } else { frame.apprentice }
+  people.draw_apprentice(pen, helper)
   boulder.draw(pen, workshop.history.carving, workshop.chip_count, frame.pose)
+  if workshop.is_finished {
+    comparison.draw_pattern(pen, frame.pose.place(workshop.fit.pattern))
+  }
 }
 
 pub view Stage() {

@@ -1,3 +1,4 @@
+import ../rules/stair
 import ../rules/vector { Vector }
 
 // The camera shows at least `span` meters across and down, around `center`.
@@ -5,6 +6,11 @@ pub data Camera { center: Vector, span: Vector }
 
 // This takes in the loft, and the furthest step that a throw can reach.
 pub const on_loft = Camera { center: Vector(1.4, 0.2), span: Vector(9.4, 6.0) }
+
+pub const on_yard = Camera {
+  center: Vector(stair.straw + 1.2, stair.level_at(stair.straw) - 1.25),
+  span: Vector(5.0, 3.5),
+}
 
 pub fn Camera.pixels_per_meter(self, screen: Vector) -> F64 {
   min(screen.x / @span.x, screen.y / @span.y)

@@ -21,6 +21,6 @@ pub fn draw(pen: Pen, carving: Carving, chip_count: Int, pattern: [Vector], angl
 }
 
 pub fn draw_pattern(pen: Pen, pattern: [Vector]) {
-  border(pen, pattern, "#18132290", 0.05)
-  border(pen, pattern, chalk, 0.022)
+  border(pen, pattern, "#18132260", 0.032)
+  border(pen, pattern, chalk, 0.016)
 }

@@ -14,7 +14,7 @@ pub fn draw(pen: Pen, screen: Vector, viewpoint: Vector, clock: F64) {
   pen.fill_style = air
   pen.fill_rect(0, 0, screen.x, screen.y)
 
-  sun = Vector(screen.x * 0.8, horizon - screen.y * 0.11)
+  sun = Vector(screen.x * 0.92, horizon - screen.y * 0.11)
   glow(pen, sun, screen.y * 0.5, 0.6)
   disc(pen, sun, screen.y * 0.055, "#fff0c4")
   for cloud in 0..7 {
