@@ -4,6 +4,8 @@ import ./picture/aiming
 import ./picture/boulder
 import ./picture/camera { Camera }
 import ./picture/comparison
+import ./picture/debris
+import ./picture/overview
 import ./picture/paint { Pen, prepare }
 import ./picture/people
 import ./picture/scene
@@ -21,16 +23,25 @@ fn animate(canvas: HTMLCanvasElement) {
     clock = (await Window.next_frame()) / 1000.0
     @lens.ease_toward(subject(), clock - last_clock)
     last_clock = clock
-    scene.draw_tower(pen, prepare(pen), @lens, clock)
-    draw_onlookers(pen, clock)
-    if workshop.is_aiming { draw_aim(pen) } else { draw_descent(pen) }
+    draw(pen, clock)
   }
+}
+
+fn draw(pen: Pen, clock: F64) {
+  screen = prepare(pen)
+  pen.save()
+  scene.draw_tower(pen, screen, @lens, clock)
+  draw_onlookers(pen, clock)
+  if workshop.is_aiming { draw_aim(pen) } else { draw_descent(pen) }
+  debris.draw(pen, workshop.history, workshop.playhead)
+  pen.restore()
+  overview.draw(pen, screen, workshop.history, workshop.chip_count, workshop.pose.middle)
 }
 
 fn subject() -> Camera {
   if workshop.is_aiming { return camera.on_loft }
   if workshop.is_finished { return camera.on_yard }
-  camera.following(workshop.history.frames[workshop.tick].pose.middle)
+  camera.following(workshop.pose.middle)
 }
 
 fn draw_onlookers(pen: Pen, clock: F64) {
@@ -45,7 +56,7 @@ fn draw_onlookers(pen: Pen, clock: F64) {
 
 fn draw_aim(pen: Pen) {
   people.draw_apprentice(pen, Apprentice {})
-  pose = workshop.aim.launch(workshop.stone).pose()
+  pose = workshop.pose
   aiming.draw_landing(pen, workshop.stone, workshop.landing)
   aiming.draw_hoist(pen, is_loaded: true)
   boulder.draw(pen, workshop.history.carving, workshop.chip_count, pose)

@@ -9,21 +9,23 @@ import ./rules/throw { Throw }
 // Between descents, the stone hangs in the loft, or lies in the yard once it's finished.
 pub type Mode = between | descending
 
-// The picture stays in the yard for a moment after the stone has stopped.
-const lingering_ticks = 120
+// The picture stays in the yard after the stone has stopped, until the dust has settled.
+const lingering_ticks = 240
 
 pub var order = Order.miller
 pub var history = Replay(Order.miller.rock, Order.miller.block())
 pub var aim = Throw {}
 pub var mode = Mode.between
-var playhead = 0.0
+pub var playhead = 0.0
 
 pub live tick = @playhead.to_int_clamped(0, @history.last_tick())
+live end = F64(@history.last_tick() + lingering_ticks)
 pub live is_aiming = @mode == :between and not @history.is_complete()
 pub live is_finished = @mode == :between and @history.is_complete()
 
 pub live chip_count = @history.chips_by(@tick)
 pub live stone = @history.carving.stone_after(@chip_count)
+pub live pose = if @is_aiming { @aim.launch(@stone).pose() } else { @history.frames[@tick].pose }
 pub live descent_number = @history.descent_number(@tick) + (if @is_aiming { 1 } else { 0 })
 pub live fit = likeness.fit(@stone, @order.shape)
 pub live kilos = whole_kilos(@stone)
@@ -52,7 +54,7 @@ pub fn tip() {
 
 // Jumps to the end of all that has happened.
 pub fn catch_up() {
-  @playhead = F64(@history.last_tick())
+  @playhead = @end
   @mode = :between
 }
 
@@ -60,7 +62,7 @@ task play {
   run while @mode == :descending
 
   var last_frame = await Window.next_frame()
-  while @playhead < F64(@history.last_tick() + lingering_ticks) {
+  while @playhead < @end {
     now = await Window.next_frame()
 
     // A hidden tab gets no frames, so a long gap counts as a short one.
