@@ -7,6 +7,7 @@ pub view Controls() {
   live aim = workshop.aim
 
   <section class="controls" aria-label="The throw">
+    <p class="advice">{words.advice(workshop.order)}</p>
     <fieldset disabled={not workshop.is_aiming}>
       <Slider
         label="Angle"
@@ -34,7 +35,13 @@ pub view Controls() {
       />
     </fieldset>
     <p id="forecast">
-      if workshop.is_aiming { <Forecast/> } else { "The stairs are at work." }
+      if workshop.is_aiming {
+        <Forecast/>
+      } else if workshop.mode == :descending {
+        "The stairs are at work."
+      } else {
+        "You're watching the replay."
+      }
     </p>
     <button class="primary" disabled={not workshop.is_aiming} on.click={workshop.tip()}>
       "Tip it down"

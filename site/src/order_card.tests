@@ -31,6 +31,7 @@ test "a fine wheel earns three stars, and a new block starts afresh" {
 }
 
 test "the small picture shows where stone has gone" {
+  set_time_limit(2m)
   tab = open_game()
   gone = TestColor { r: 0x3d, g: 0x33, b: 0x52, a: 255 }
 

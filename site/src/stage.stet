@@ -35,6 +35,7 @@ fn draw(pen: Pen, clock: F64) {
   if workshop.is_aiming { draw_aim(pen) } else { draw_descent(pen) }
   debris.draw(pen, workshop.history, workshop.playhead)
   pen.restore()
+  if workshop.is_finished { return }
   overview.draw(pen, screen, workshop.history, workshop.chip_count, workshop.pose.middle)
 }
 
@@ -81,9 +82,14 @@ fn draw_descent(pen: Pen) {
 pub view Stage() {
   <div class="stage">
     <canvas id="tower" role="img" aria-label="The tower" on.mount={await animate(element)}></canvas>
-    <p class="caption">"Descent {workshop.descent_number} of {descents_per_block}"</p>
-    if workshop.mode == :descending {
-      <button class="corner" on.click={workshop.catch_up()}>"Skip to the bottom"</button>
+    <p class="caption" role="status">
+      if workshop.mode is :replaying | :paused { "Replay: " }
+      "Descent {workshop.descent_number} of {descents_per_block}"
+    </p>
+    if workshop.mode != :between {
+      <button class="corner" on.click={workshop.catch_up()}>
+        if workshop.mode == :descending { "Skip to the bottom" } else { "Leave the replay" }
+      </button>
     }
   </div>
 }

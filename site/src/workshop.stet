@@ -1,4 +1,5 @@
 // The state of the game: the order in hand, the block's history, and which moment of it is shown.
+import ./rules/carving { Chip }
 import ./rules/descent { ticks_per_second }
 import ./rules/forecast { first_landing }
 import ./rules/likeness
@@ -7,7 +8,7 @@ import ./rules/replay { Replay }
 import ./rules/throw { Throw }
 
 // Between descents, the stone hangs in the loft, or lies in the yard once it's finished.
-pub type Mode = between | descending
+pub type Mode = between | descending | replaying | paused
 
 // The picture stays in the yard after the stone has stopped, until the dust has settled.
 const lingering_ticks = 240
@@ -17,16 +18,23 @@ pub var history = Replay(Order.miller.rock, Order.miller.block())
 pub var aim = Throw {}
 pub var mode = Mode.between
 pub var playhead = 0.0
+pub var is_slow = false
 
 pub live tick = @playhead.to_int_clamped(0, @history.last_tick())
 live end = F64(@history.last_tick() + lingering_ticks)
 pub live is_aiming = @mode == :between and not @history.is_complete()
 pub live is_finished = @mode == :between and @history.is_complete()
+pub live can_replay = @mode != :descending and not @history.descents.is_empty()
 
 pub live chip_count = @history.chips_by(@tick)
 pub live stone = @history.carving.stone_after(@chip_count)
 pub live pose = if @is_aiming { @aim.launch(@stone).pose() } else { @history.frames[@tick].pose }
 pub live descent_number = @history.descent_number(@tick) + (if @is_aiming { 1 } else { 0 })
+
+// A descent is worked out ahead of time, but its chips stay secret until they've been watched.
+live seen_count = if @mode == :descending { @chip_count } else { @history.carving.chips.size }
+pub live seen_chips: List<Chip> = @history.carving.chips[..@seen_count]
+
 pub live fit = likeness.fit(@stone, @order.shape)
 pub live kilos = whole_kilos(@stone)
 pub live verdict = @order.verdict(@fit.likeness, @kilos)
@@ -58,15 +66,34 @@ pub fn catch_up() {
   @mode = :between
 }
 
+pub fn pause_at(moment: Int) {
+  if not @can_replay { return }
+  @playhead = F64(moment)
+  @mode = :paused
+}
+
+pub fn play_or_pause() {
+  if not @can_replay { return }
+  if @mode == :replaying {
+    @mode = :paused
+  } else {
+    if @tick == @history.last_tick() { @playhead = 0.0 }
+    @mode = :replaying
+  }
+}
+
+pub fn toggle_slow_motion() { @is_slow = not @is_slow }
+
 task play {
-  run while @mode == :descending
+  run while @mode == :descending or @mode == :replaying
 
   var last_frame = await Window.next_frame()
   while @playhead < @end {
     now = await Window.next_frame()
 
     // A hidden tab gets no frames, so a long gap counts as a short one.
-    @playhead += min(now - last_frame, 250.0) / 1000.0 * F64(ticks_per_second)
+    seconds = min(now - last_frame, 250.0) / 1000.0
+    @playhead += seconds * F64(ticks_per_second) * (if @is_slow { 0.25 } else { 1.0 })
     last_frame = now
   }
 

@@ -26,7 +26,10 @@ pub fn draw(pen: Pen, screen: Vector, history: Replay, chip_count: Int, stone: V
   var chips_on_step = [0; stair.step_count + 1]
   for chip in history.carving.chips[..chip_count] {
     chips_on_step[chip.blow.step] += 1
-    drop = Vector(-0.45, 0.3 + 0.75 * F64(chips_on_step[chip.blow.step]))
+
+    // The dots pile up on whichever side of the flight has more room.
+    spacing = if chip.blow.step <= stair.step_count * 2 / 3 { 0.75 } else { -0.75 }
+    drop = Vector(-0.45, spacing * F64(chips_on_step[chip.blow.step]))
     disc(pen, stair.nose(chip.blow.step) + drop, 0.3, debris.color_of(history, chip))
   }
 

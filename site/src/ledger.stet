@@ -1,0 +1,89 @@
+// The list of chips, with a row for each one that has been seen to break off.
+import fields
+import extra/data_table
+import ./picture/debris { descent_colors }
+import ./words
+import ./workshop
+
+pub data Entry { number: Int, descent: Int, step: Int, impact: Int, angle: Int, doubled_area: Int }
+pub Entry is fields.Fields
+
+fn entries() -> List<Entry> {
+  var found = List<Entry>()
+  for at, chip in workshop.seen_chips {
+    found.push(Entry {
+      number: at + 1,
+      descent: workshop.history.descent_number(chip.blow.tick),
+      step: chip.blow.step,
+      impact: chip.blow.impact,
+      angle: chip.angle,
+      doubled_area: chip.doubled_area,
+    })
+  }
+
+  found
+}
+
+fn show(number: Int) {
+  workshop.pause_at(workshop.seen_chips[number - 1].blow.tick)
+  Window.scroll_into_view("tower")
+}
+
+pub view Ledger() {
+  live rows = entries()
+  live columns = [
+    data_table.column("number", "Chip"),
+    data_table.column("descent", "Descent", numeric: true),
+    data_table.column("step", "Step", numeric: true),
+    data_table.column("impact", "Impact", numeric: true),
+    data_table.column("angle", "Corner", numeric: true),
+    data_table.column("doubled_area", "Weight", numeric: true),
+  ]
+  live table = data_table.table(
+    @rows,
+    entry => "{entry.number}",
+    @columns,
+    default_sort: "number",
+    is_paged: false,
+  )
+
+  <section class="ledger" aria-label="The chips">
+    <header>
+      <h2>"Swept off the stairs"</h2>
+      <p id="total">
+        "{@rows.size.with_noun("chip", "chips")}, {words.kilos(@rows.sum(entry => entry.doubled_area))}"
+      </p>
+    </header>
+    <data_table.Table
+      table={@table}
+      label="Chips"
+      empty="Nothing yet. Each chip will be listed here, with the step that took it."
+      cards={false}
+      style.max-height="26rem"
+    >
+      view cell(entry, field) {
+        match field {
+          "number" => <ChipButton entry={entry}/>
+          "impact" => "{words.speed(entry.impact)}"
+          "angle" => "{entry.angle}°"
+          "doubled_area" => "{words.kilos(entry.doubled_area)}"
+          else => "{@table.cell_text(entry, field)}"
+        }
+      }
+    </data_table.Table>
+  </section>
+}
+
+view ChipButton(entry: Entry) {
+  <button
+    class="link"
+    aria-label="Show chip {entry.number}"
+    disabled={not workshop.can_replay}
+    on.click={show(entry.number)}
+  >
+    <span class="tag" style.background-color={descent_colors[entry.descent - 1]}>
+      "{entry.number}"
+    </span>
+    <span class="wide-only">"Show"</span>
+  </button>
+}

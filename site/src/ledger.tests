@@ -1,0 +1,80 @@
+import test_tabs { TestColor, becomes_true, css, wait }
+import ./playing { aim, carve_a_fine_wheel, open_game, text_of, throw_and_skip }
+import ./rules/orders { Order }
+import ./rules/replay { Replay }
+import ./rules/throw { Throw }
+
+with test_tabs
+
+test "every chip has one row, with its own step and figures" {
+  var history = Replay(:sandstone, Order.miller.block())
+  history.tip(Throw { tilt: 120, speed: 49, spin: -35 })
+  in_first = history.carving.chips.size
+  history.tip(Throw { tilt: 0, speed: 60, spin: 90 })
+
+  tab = open_game()
+  expect text_of(tab, "#total") == "0 chips, 0.0 kg"
+  throw_and_skip(tab, 120, 49, -35)
+  throw_and_skip(tab, 0, 60, 90)
+
+  // The table draws only the rows that are in view.
+  tab.resize(1280, 1400)
+  var rows = Set<Text>()
+  for _ in 0..4 {
+    for cells in tab.texts(css("td .tag, td:not(:first-child)")).chunks(6) {
+      rows.add(cells.join(" | "))
+    }
+
+    tab.scroll_by(css("table"), 0.0, 250.0)
+    wait(400ms)
+  }
+
+  expect rows.size == history.carving.chips.size
+  for at, chip in history.carving.chips {
+    descent = if at < in_first { 1 } else { 2 }
+    impact = (F64(chip.blow.impact) / 100.0).to_fixed(1)
+    kilos = (F64(chip.doubled_area) / 2000.0).to_fixed(1)
+    expect rows.has(
+      "{at + 1} | {descent} | {chip.blow.step} | {impact} m/s | {chip.angle}° | {kilos} kg"
+    )
+  }
+}
+
+test "the first chip is the one that was forecast, and Show goes back to it" {
+  tab = open_game()
+  aim(tab, 120, 49, -35)
+  expect tab.has_text(css("#forecast"), "Step 4 will chip off 171.4 kg, for a likeness of 23%.")
+  tab.click("Tip it down")
+  expect text_of(tab, "#total") == "0 chips, 0.0 kg"
+  tab.click("Skip to the bottom")
+  tab.click("Show chip 1")
+
+  // That's 1,166.0 kg less 171.4.
+  expect text_of(tab, ".caption, #likeness, #weight") == "Replay: Descent 1 of 3 | 23% | 995 kg"
+}
+
+test "a replay starts from the block, ends with the same stone, and adds no chips" {
+  tab = open_game()
+  expect tab.is_disabled("Replay")
+  throw_and_skip(tab, 120, 49, -35)
+  before = text_of(tab, "#likeness, #weight, #total")
+  tab.click("Replay")
+  expect text_of(tab, "#weight") == "1,166 kg" and tab.is_disabled("Tip it down")
+  expect becomes_true(20s, () => tab.is_visible("Descent 2 of 3"))
+  expect text_of(tab, "#likeness, #weight, #total") == before
+}
+
+test "a replay can be slowed, paused, wound back and left" {
+  tab = open_game()
+  carve_a_fine_wheel(tab)
+  tab.click("Slow")
+  tab.click("Replay")
+  wait(4s)
+  tab.click("Pause")
+  wait(2s)
+  expect 220 <= (tab.value("Moment in the replay").to_int() else 0) <= 240
+  tab.type("Moment in the replay", "0")
+  expect text_of(tab, "#weight") == "1,166 kg"
+  tab.click("Leave the replay")
+  expect text_of(tab, "#weight, .stars") == "749 kg | ★★★"
+}
