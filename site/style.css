@@ -17,14 +17,16 @@
 h2, p { margin: 0 }
 button:not(.primary, .ghost, .link, [role], table *) { background-color: var(--accent) }
 
-main {
-  display: grid;
-  grid-template-columns: minmax(0, 1fr) 22rem;
-  gap: 0.75rem 1rem;
-  max-width: 96rem;
-  margin-inline: auto;
-  padding: 0.9rem 1.25rem 3rem;
-}
+main { display: grid; grid-template-columns: minmax(0, 1fr); gap: 0.4rem; max-width: 96rem; margin-inline: auto; padding: 0.9rem 1.25rem 3rem }
+
+.workshop { display: grid; grid-template-columns: minmax(0, 1fr) 22rem; gap: 0.75rem; margin: 0; padding: 0.3rem 0 0 }
+
+[role="tab"] { display: flex; align-items: center; gap: 0.4rem }
+.earned { color: var(--gold) }
+.token { width: 1rem; height: 1rem; background: currentcolor }
+.token-wheel { border-radius: 50% }
+.token-egg { width: 0.75rem; border-radius: 50% / 60% 60% 40% 40% }
+.token-wedge { clip-path: polygon(0 15%, 100% 85%, 0 85%) }
 
 main > header {
   grid-column: 1 / -1;
@@ -44,7 +46,8 @@ aside { display: flex; flex-direction: column; gap: 0.75rem }
 aside > section { display: flex; flex-direction: column; gap: 0.6rem; padding: 1rem }
 
 @media (width < 56rem) {
-  main { grid-template-columns: minmax(0, 1fr); padding-inline: 0.6rem }
+  main { padding-inline: 0.6rem }
+  .workshop { grid-template-columns: minmax(0, 1fr) }
   main > header h1 { font-size: 1.35rem }
   main > header p { display: none }
 }

@@ -1,10 +1,15 @@
 // A game in which a staircase does the carving.
+import widgets/dialog
+import widgets/tabs
 import ./controls { Controls }
+import ./descents { Descents }
 import ./ledger { Ledger }
 import ./order_card { OrderCard, VerdictCard }
-import ./workshop
 import ./replay_bar { ReplayBar }
+import ./rules/orders { Order }
 import ./stage { Stage }
+import ./words
+import ./workshop
 
 view Page() {
   <main class="dark">
@@ -12,11 +17,33 @@ view Page() {
       <h1>"Boulder Down the Tower"</h1>
       <p>"Why lift a chisel, when you have stairs?"</p>
     </header>
-    <div class="theater"><Stage/><ReplayBar/></div>
-    <aside>
-      <OrderCard/>
-      if workshop.is_finished { <VerdictCard/> } else { <Controls/> }
-    </aside>
-    <Ledger/>
+    <Customers/>
+    <tabs.Panel id="orders" class="workshop">
+      <div class="theater"><Stage/><ReplayBar/></div>
+      <aside>
+        <OrderCard/>
+        if workshop.is_finished { <VerdictCard/> } else { <Controls/> }
+      </aside>
+      <Ledger/>
+      <Descents/>
+    </tabs.Panel>
+    <dialog.ConfirmDialog/>
   </main>
+}
+
+view Customers() {
+  <tabs.Tabs
+    id="orders"
+    aria-label="Customers"
+    items={Order.all}
+    selected={workshop.order}
+    on.select={workshop.open(value)}
+  >
+    view label(order) {
+      stars = workshop.book.best_stars(order)
+      <span class="token token-{order.shape.name}"></span>
+      <span class="customer">{order.customer}</span>
+      <span class="earned" role="img" aria-label="{stars} of 3 stars">{words.stars(stars)}</span>
+    }
+  </tabs.Tabs>
 }

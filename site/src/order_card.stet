@@ -68,6 +68,7 @@ pub view VerdictCard() {
     <p><q>{words.reply(workshop.order, workshop.verdict)}</q></p>
     <div class="row">
       <button on.click={workshop.start_over()}>"Try a new block"</button>
+      <button class="primary" on.click={workshop.open_next()}>"Next customer"</button>
     </div>
   </section>
 }

@@ -28,3 +28,5 @@ pub fn carve_a_fine_wheel(tab: BrowserTab) {
   throw_and_skip(tab, 55, 1, -105)
   throw_and_skip(tab, -50, 7, 115)
 }
+
+pub fn choose(tab: BrowserTab, customer: Str) { tab.click(css(".customer", text: customer)) }

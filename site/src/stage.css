@@ -1,4 +1,4 @@
-.stage { position: relative; flex: 1; min-height: clamp(22rem, 100dvh - 13rem, 46rem) }
+.stage { position: relative; flex: 1; min-height: clamp(22rem, 100dvh - 12rem, 46rem) }
 canvas { position: absolute; inset: 0; width: 100%; height: 100% }
 
 .caption, .corner { position: absolute; top: 0.75rem; border-radius: 2rem; background: #181322b0 }

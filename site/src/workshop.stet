@@ -1,8 +1,10 @@
 // The state of the game: the order in hand, the block's history, and which moment of it is shown.
+import storage
 import ./rules/carving { Chip }
 import ./rules/descent { ticks_per_second }
 import ./rules/forecast { first_landing }
 import ./rules/likeness
+import ./rules/order_book { OrderBook }
 import ./rules/orders { Order, whole_kilos }
 import ./rules/replay { Replay }
 import ./rules/throw { Throw }
@@ -13,11 +15,14 @@ pub type Mode = between | descending | replaying | paused
 // The picture stays in the yard after the stone has stopped, until the dust has settled.
 const lingering_ticks = 240
 
-pub var order = Order.miller
-pub var history = Replay(Order.miller.rock, Order.miller.block())
+live saved = storage.slot("order-book", OrderBook {})
+pub live book = @saved.value
+
+pub var order = @book.open_order()
+pub var history = @book.history(@order)
 pub var aim = Throw {}
 pub var mode = Mode.between
-pub var playhead = 0.0
+pub var playhead = F64(@history.last_tick() + lingering_ticks)
 pub var is_slow = false
 
 pub live tick = @playhead.to_int_clamped(0, @history.last_tick())
@@ -44,8 +49,20 @@ pub live landing = first_landing(@history, @aim)
 pub live likeness_after_landing =
   @landing.chip.map(chip => likeness.fit(chip.stone_left, @order.shape).likeness)
 
+pub fn open(chosen: Order) {
+  if chosen == @order { return }
+  @order = chosen
+  @history = @book.history(chosen)
+  @aim = Throw {}
+  @saved.change(it => it.open = chosen.name)
+  catch_up()
+}
+
+pub fn open_next() { open(Order.all[(Int(@order) + 1) % Order.all.size]) }
+
 pub fn start_over() {
   @history = Replay(@order.rock, @order.block())
+  save_throws()
   catch_up()
 }
 
@@ -58,6 +75,21 @@ pub fn tip() {
   @playhead = F64(@history.frames.size)
   @history.tip(@aim)
   @mode = :descending
+  save_throws()
+}
+
+fn save_throws() {
+  (job, throws) = (@order, @history.descents.map(trip => trip.throw))
+  @saved.change(it => it.set_throws(job, throws))
+}
+
+// Stars are booked when the verdict is shown, so that they don't give it away.
+task book_stars {
+  run while @is_finished
+  restart on @order
+
+  (job, stars) = (@order, @verdict.stars())
+  @saved.change(it => it.award(job, stars))
 }
 
 // Jumps to the end of all that has happened.

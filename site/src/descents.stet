@@ -1,0 +1,46 @@
+// How each descent so far was thrown, and how it went.
+import widgets/dialog
+import ./picture/debris { descent_colors }
+import ./rules/descent { tick_seconds }
+import ./rules/replay { Descent }
+import ./words
+import ./workshop
+
+fn outcome(trip: Descent) -> Text {
+  seconds = F64(trip.end - trip.start) * tick_seconds
+  chips = workshop.history.chips_by(trip.end) - workshop.history.chips_by(trip.start)
+  shoves = workshop.history.frames[trip.end].apprentice.shoves
+  "{seconds.to_fixed(1)} s, {chips.with_noun("chip", "chips")}, {shoves.with_noun("shove", "shoves")}"
+}
+
+fn scrap_block() {
+  detail = "Its descents will be lost. You keep any stars that you've earned."
+  if await dialog.confirm("Scrap this block?", detail, accept: "Scrap it", decline: "Keep it") {
+    workshop.start_over()
+  }
+}
+
+pub view Descents() {
+  live seen = workshop.history.descents.size - (if workshop.mode == :descending { 1 } else { 0 })
+
+  <section aria-label="The descents">
+    <h2>"Descents"</h2>
+    if @seen == 0 {
+      <p class="muted">"You get three. The same throws always carve the same stone."</p>
+    } else {
+      <ol>
+        for at, trip in workshop.history.descents[..@seen] key at {
+          <li style.border-color={descent_colors[at]}>
+            <strong>
+              "{trip.throw.tilt}°, {words.speed(trip.throw.speed * 10)}, {trip.throw.spin} rpm"
+            </strong>
+            <small>{outcome(trip)}</small>
+          </li>
+        }
+      </ol>
+      if not workshop.history.is_complete() {
+        <button on.click={await scrap_block()}>"Scrap this block"</button>
+      }
+    }
+  </section>
+}

@@ -1,0 +1,40 @@
+// What's kept between visits. A descent follows from its throw, so only the throws are saved.
+import json { Json }
+import ./orders { Order, Stars }
+import ./replay { Replay }
+import ./throw { Throw }
+
+pub data Job { throws: List<Throw> = [], best_stars: Stars = 0 }
+pub Job is Json
+
+pub data OrderBook { open: Text = "", jobs: Map<Text, Job> = Map() }
+pub OrderBook is Json
+
+pub fn OrderBook.open_order(self) -> Order { Order.from_name(@open) else :miller }
+
+pub fn OrderBook.best_stars(self, order: Order) -> Stars {
+  @jobs.get(order.name)?.best_stars else 0
+}
+
+pub fn OrderBook.history(self, order: Order) -> Replay {
+  var history = Replay(order.rock, order.block())
+  if @jobs.get(order.name) is some(job) {
+    for throw in job.throws { history.tip(throw) }
+  }
+
+  history
+}
+
+pub fn OrderBook.set_throws(edit self, order: Order, throws: [Throw]) {
+  claim every any_order: Order { @best_stars(any_order) == (old self).best_stars(any_order) }
+
+  @jobs.get_or_insert(order.name, Job {}).throws = throws
+}
+
+pub fn OrderBook.award(edit self, order: Order, stars: Stars) {
+  claim @best_stars(order) == max(stars, old @best_stars(order))
+  claim every any_order: Order { @best_stars(any_order) >= (old self).best_stars(any_order) }
+
+  edit job = @jobs.get_or_insert(order.name, Job {})
+  job.best_stars = max(job.best_stars, stars)
+}

@@ -1,0 +1,74 @@
+import test_tabs { css, wait }
+import ./playing { carve_a_fine_wheel, choose, open_game, text_of, throw_and_skip }
+
+with test_tabs
+
+test "a block outlasts a reload, and a visit to another customer" {
+  tab = open_game()
+  choose(tab, "Duchess")
+  throw_and_skip(tab, -175, 49, -65)
+  before = text_of(tab, ".caption, hgroup h2, #likeness, #weight, #total")
+  tab.reload()
+  expect text_of(tab, ".caption, hgroup h2, #likeness, #weight, #total") == before
+  choose(tab, "Giant")
+  expect text_of(tab, ".caption, hgroup h2, #total")
+    == "Descent 1 of 3 | The Giant wants a wedge | 0 chips, 0.0 kg"
+  choose(tab, "Duchess")
+  expect text_of(tab, ".caption, hgroup h2, #likeness, #weight, #total") == before
+}
+
+test "a last descent that's interrupted still counts, and its stars wait for the verdict" {
+  tab = open_game()
+  throw_and_skip(tab, 120, 49, -35)
+  throw_and_skip(tab, 55, 1, -105)
+  playing.aim(tab, -50, 7, 115)
+  tab.click("Tip it down")
+  wait(1s)
+  choose(tab, "Giant")
+  expect tab.texts(css(".earned")).all(stars => stars == "☆☆☆") and tab.is_enabled("Tip it down")
+  choose(tab, "Miller")
+  expect tab.is_visible("Sold!") and tab.texts(css(".earned"))[..2] == ["★★★", "☆☆☆"]
+}
+
+test "a worse block doesn't take stars away" {
+  tab = open_game()
+  carve_a_fine_wheel(tab)
+  tab.click("Try a new block")
+  for _ in 0..3 { throw_and_skip(tab, 0, 60, 120) }
+  expect text_of(tab, ".stars") == "☆☆☆"
+  tab.click("Next customer")
+  tab.reload()
+  expect tab.is_visible("The Duchess wants an egg")
+  expect tab.texts(css(".earned"))[..2] == ["★★★", "☆☆☆"]
+}
+
+test "scrapping a block asks first" {
+  tab = open_game()
+  throw_and_skip(tab, 120, 49, -35)
+  tab.click("Scrap this block")
+  tab.click("Keep it")
+  expect text_of(tab, "li strong") == "120°, 4.9 m/s, -35 rpm"
+  tab.click("Scrap this block")
+  tab.click("Scrap it")
+  tab.reload()
+  expect text_of(tab, ".caption, #weight") == "Descent 1 of 3 | 1,166 kg"
+}
+
+test "two tabs that work on different orders keep both" {
+  (first, second) = (open_game(), open_game())
+  choose(second, "Giant")
+  first.click("Tip it down")
+  second.click("Tip it down")
+  first.reload()
+  for customer in ["Miller", "Giant"] {
+    choose(first, customer)
+    expect first.is_visible("Descent 2 of 3")
+  }
+}
+
+test "a save that makes no sense gives a fresh game" {
+  tab = open_game()
+  tab.store(:local, "order-book", `{"jobs":{"miller":{"throws":[{"speed":9000}]}}}`)
+  tab.reload()
+  expect text_of(tab, ".caption, #weight") == "Descent 1 of 3 | 1,166 kg"
+}
