@@ -1,5 +1,7 @@
 // Steps that the page tests share.
 import test_tabs { BrowserTab, css, open_blank_tab }
+import ./picture/camera { Camera }
+import ./rules/vector { Vector }
 
 // Every frame has to be drawn, so a low rate keeps a whole game quick.
 pub fn open_game() -> BrowserTab {
@@ -30,3 +32,10 @@ pub fn carve_a_fine_wheel(tab: BrowserTab) {
 }
 
 pub fn choose(tab: BrowserTab, customer: Str) { tab.click(css(".customer", text: customer)) }
+
+// Where a place in the tower is on the canvas.
+pub fn pixel_of(tab: BrowserTab, place: Vector, lens: Camera = camera.on_loft) -> Vector {
+  box = tab.bounding_box(css("#tower"))
+  screen = Vector(box.width, box.height)
+  screen / 2.0 + (place - lens.center) * lens.pixels_per_meter(screen)
+}

@@ -1,5 +1,6 @@
 .stage { position: relative; flex: 1; min-height: clamp(22rem, 100dvh - 12rem, 46rem) }
 canvas { position: absolute; inset: 0; width: 100%; height: 100% }
+canvas.aiming { cursor: grab; touch-action: pan-y }
 
 .caption, .corner { position: absolute; top: 0.75rem; border-radius: 2rem; background: #181322b0 }
 .caption { left: 0.75rem; padding: 0.35rem 0.9rem; font-weight: 600; pointer-events: none }

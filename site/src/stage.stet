@@ -1,5 +1,6 @@
 // The big canvas, which shows the moment that the workshop is at.
 import browser
+import ./gestures
 import ./picture/aiming
 import ./picture/boulder
 import ./picture/camera { Camera }
@@ -12,6 +13,7 @@ import ./picture/scene
 import ./rules/apprentice { Apprentice }
 import ./rules/replay { descents_per_block }
 import ./rules/stair
+import ./rules/vector { Vector }
 import ./workshop
 
 var lens = camera.on_loft
@@ -79,9 +81,23 @@ fn draw_descent(pen: Pen) {
   }
 }
 
+fn place_of(event: PointerEvent) -> Vector {
+  @lens.to_world(Vector(event.x, event.y), Vector(event.width, event.height))
+}
+
 pub view Stage() {
   <div class="stage">
-    <canvas id="tower" role="img" aria-label="The tower" on.mount={await animate(element)}></canvas>
+    <canvas
+      id="tower"
+      role="img"
+      aria-label="The stone, and the tower's {stair.step_count} numbered steps"
+      class.aiming={workshop.is_aiming}
+      on.pointerdown={gestures.press(event, place_of(event))}
+      on.pointermove={gestures.move(event, place_of(event))}
+      on.pointerup={gestures.release(event)}
+      on.pointercancel={gestures.cancel(event)}
+      on.mount={await animate(element)}
+    ></canvas>
     <p class="caption" role="status">
       if workshop.mode is :replaying | :paused { "Replay: " }
       "Descent {workshop.descent_number} of {descents_per_block}"

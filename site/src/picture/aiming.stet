@@ -9,6 +9,9 @@ import ../rules/throw { Throw, start }
 import ../rules/vector { Vector }
 import ./paint { Pen, border, chalk, disc, fill, line }
 
+// How much longer the arrow gets for each unit of speed.
+pub const arrow_per_speed = 0.045
+
 const doomed = "#ff4636"
 const timber = "#5a3829"
 const mast = Vector(-1.5, -2.35)
@@ -57,7 +60,7 @@ pub fn draw_arrows(pen: Pen, aim: Throw) {
   }
 }
 
-pub fn speed_tip(speed: Int) -> Vector { start + Vector(1.05 + F64(speed) * 0.045, 0.0) }
+fn speed_tip(speed: Int) -> Vector { start + Vector(1.05 + F64(speed) * arrow_per_speed, 0.0) }
 
 fn draw_arrow(pen: Pen, shaft: [Vector]) {
   tip = shaft[shaft.size - 1]
