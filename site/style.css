@@ -29,12 +29,12 @@ main { display: grid; grid-template-columns: minmax(0, 1fr); gap: 0.4rem; max-wi
 .token-wedge { clip-path: polygon(0 15%, 100% 85%, 0 85%) }
 
 main > header {
-  grid-column: 1 / -1;
   display: flex;
   align-items: center;
   gap: 0.25rem;
 
-  h1 { font-size: 1.7rem; color: #ffe9c4 }
+  .tools { margin-left: auto; flex-wrap: nowrap; gap: 0.1rem }
+  h1 { margin: 0; font-size: 1.7rem; color: #ffe9c4 }
   p { margin: 0.4rem 0.75rem 0; color: var(--muted-foreground); font: italic 1.05rem var(--font-heading) }
 }
 

@@ -8,6 +8,7 @@ import ./order_card { OrderCard, VerdictCard }
 import ./replay_bar { ReplayBar }
 import ./rules/orders { Order }
 import ./stage { Stage }
+import ./toolbar { Toolbar }
 import ./words
 import ./workshop
 
@@ -16,6 +17,7 @@ view Page() {
     <header>
       <h1>"Boulder Down the Tower"</h1>
       <p>"Why lift a chisel, when you have stairs?"</p>
+      <Toolbar/>
     </header>
     <Customers/>
     <tabs.Panel id="orders" class="workshop">

@@ -24,3 +24,11 @@ test "a double click uses up only one descent" {
   tab.click("Skip to the bottom")
   expect tab.is_visible("Descent 2 of 3")
 }
+
+test "muting outlasts a reload" {
+  tab = open_game()
+  expect tab.attribute("Mute", "aria-pressed") == "false"
+  tab.click("Mute")
+  tab.reload()
+  expect tab.attribute("Mute", "aria-pressed") == "true"
+}

@@ -8,6 +8,7 @@ import ./rules/order_book { OrderBook }
 import ./rules/orders { Order, whole_kilos }
 import ./rules/replay { Replay }
 import ./rules/throw { Throw }
+import ./sound
 
 // Between descents, the stone hangs in the loft, or lies in the yard once it's finished.
 pub type Mode = between | descending | replaying | paused
@@ -75,6 +76,7 @@ pub fn tip() {
   @playhead = F64(@history.frames.size)
   @history.tip(@aim)
   @mode = :descending
+  sound.wake()
   save_throws()
 }
 
@@ -111,6 +113,7 @@ pub fn play_or_pause() {
   } else {
     if @tick == @history.last_tick() { @playhead = 0.0 }
     @mode = :replaying
+    sound.wake()
   }
 }
 
@@ -125,7 +128,9 @@ task play {
 
     // A hidden tab gets no frames, so a long gap counts as a short one.
     seconds = min(now - last_frame, 250.0) / 1000.0
+    last_tick = @tick
     @playhead += seconds * F64(ticks_per_second) * (if @is_slow { 0.25 } else { 1.0 })
+    sound.play(@history, last_tick, @tick)
     last_frame = now
   }
 

@@ -15,7 +15,8 @@ const most_ticks = 90 * ticks_per_second
 
 const straw_drag = 5.0
 
-pub data Frame { pose: Pose, apprentice: Apprentice }
+// `jolt` is how much the stone's velocity changed in this tick.
+pub data Frame { pose: Pose, apprentice: Apprentice, jolt: F64 = 0.0 }
 
 // Gives a frame for each tick, of which the first is numbered `start`.
 pub fn descend(edit carving: Carving, throw: Throw, start: Size) -> List<Frame> {
@@ -30,8 +31,10 @@ pub fn descend(edit carving: Carving, throw: Throw, start: Size) -> List<Frame> 
     invariant frames.size > 0
     invariant every chip in carving.chips { 0 < chip.blow.tick < start + frames.size }
 
+    velocity = stone.velocity
     _ = advance(edit stone, edit helper, edit carving, start + frames.size)
-    frames.push(Frame { pose: stone.pose(), apprentice: helper })
+    jolt = (stone.velocity - velocity).length()
+    frames.push(Frame { pose: stone.pose(), apprentice: helper, jolt })
   }
 
   frames
