@@ -13,7 +13,7 @@ import ./words
 import ./workshop
 
 view Page() {
-  <main class="dark">
+  <main class="dark" on.keydown={toolbar.press(event)}>
     <header>
       <h1>"Boulder Down the Tower"</h1>
       <p>"Why lift a chisel, when you have stairs?"</p>

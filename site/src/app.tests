@@ -32,3 +32,33 @@ test "muting outlasts a reload" {
   tab.reload()
   expect tab.attribute("Mute", "aria-pressed") == "true"
 }
+
+test "the keys that the help lists work, even from a slider, but not behind the help" {
+  tab = open_game()
+  tab.click("How to play")
+  tab.press("t")
+  tab.click("Back to work")
+  expect tab.is_enabled("Tip it down")
+  tab.press_in("Angle", "t")
+  tab.press("r")
+  expect tab.is_visible("Skip to the bottom")
+  tab.press("s")
+  expect text_of(tab, ".caption") == "Descent 2 of 3"
+  tab.press("r")
+  tab.press("t")
+  expect text_of(tab, ".caption") == "Replay: Descent 1 of 3"
+}
+
+test "the page fits a phone" {
+  tab = open_game()
+  tab.resize(360, 740)
+  for _ in 0..3 {
+    throw_and_skip(tab, 30, 40, 20)
+    expect not tab.overflows_horizontally(css("html"))
+  }
+}
+
+test "random play doesn't break the page" {
+  set_time_limit(3m)
+  open_game().run_random_steps(40)
+}

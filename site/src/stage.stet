@@ -23,9 +23,17 @@ fn animate(canvas: HTMLCanvasElement) {
   var last_clock = 0.0
   loop {
     clock = (await Window.next_frame()) / 1000.0
-    @lens.ease_toward(subject(), clock - last_clock)
+
+    // With reduced motion, the camera cuts where it would sweep, and the scenery keeps still.
+    if Window.matches_media("(prefers-reduced-motion: reduce)") {
+      @lens = subject()
+      draw(pen, 0.0)
+    } else {
+      @lens.ease_toward(subject(), clock - last_clock)
+      draw(pen, clock)
+    }
+
     last_clock = clock
-    draw(pen, clock)
   }
 }
 

@@ -1,6 +1,33 @@
-// The buttons at the top of the page.
+// The buttons at the top of the page, the help, and the keyboard's shortcuts.
 import icons { Icon }
+import widgets/dialog
+import widgets/shortcuts { Command }
 import ./sound
+import ./workshop
+
+type Action = tip | skip | replay | mute | help
+
+live commands = [
+  Command { id: Action.tip, label: "Tip the stone down", keys: "t" },
+  Command { id: Action.skip, label: "Skip to the end", keys: "s" },
+  Command { id: Action.replay, label: "Replay or pause", keys: "r" },
+  Command { id: Action.mute, label: "Sound on or off", keys: "m" },
+  Command { id: Action.help, label: "This help", keys: "?" },
+]
+
+var listener = shortcuts.Listener()
+var shows_help = false
+
+pub fn press(event: KeyEvent) {
+  chosen = @listener.press(event, @commands) else return
+  match chosen {
+    :tip => workshop.tip()
+    :skip => workshop.catch_up()
+    :replay => workshop.play_or_pause()
+    :mute => sound.toggle()
+    :help => @shows_help = true
+  }
+}
 
 pub view Toolbar() {
   <div class="row tools">
@@ -12,5 +39,32 @@ pub view Toolbar() {
     >
       <Icon name={if sound.is_muted { icons.volume_x } else { icons.volume_2 }}/>
     </button>
+    <button class="ghost" aria-label="How to play" on.click={@shows_help = true}>
+      <Icon name={icons.book_open}/>
+      <span class="wide-only">"How to play"</span>
+    </button>
   </div>
+  if @shows_help { <Help/> }
+}
+
+view Help() {
+  <dialog.Dialog aria-label="Help" on.close={@shows_help = false}>
+    <div class="stack">
+      <h2>"Let the stairs do the carving"</h2>
+      <p>
+        "Set the block's angle, speed and spin, and tip it down. You can also drag the stone to "
+        "turn it, and drag the arrow for its speed. The red part is what the first landing will take."
+      </p>
+      <p>
+        "A corner breaks if it lands hard enough, and the sharper it is, the less that takes. What "
+        "breaks off is gone for good."
+      </p>
+      <p>
+        "After three descents, the customer holds the stone against the chalk line. A likeness of "
+        "60% earns one star, 72% two and 82% three, as long as the stone is still heavy enough."
+      </p>
+      <shortcuts.Sheet commands={@commands}/>
+      <button class="primary" on.click={@shows_help = false}>"Back to work"</button>
+    </div>
+  </dialog.Dialog>
 }
