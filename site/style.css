@@ -17,9 +17,22 @@
 h2, p { margin: 0 }
 button:not(.primary, .ghost, .link, [role], table *) { background-color: var(--accent) }
 
-main { display: grid; grid-template-columns: minmax(0, 1fr); gap: 0.4rem; max-width: 96rem; margin-inline: auto; padding: 0.9rem 1.25rem 3rem }
+main {
+  display: grid;
+  grid-template-columns: minmax(0, 1fr);
+  gap: 0.4rem;
+  max-width: 96rem;
+  margin-inline: auto;
+  padding: 0.9rem 1.25rem 3rem;
+}
 
-.workshop { display: grid; grid-template-columns: minmax(0, 1fr) 22rem; gap: 0.75rem; margin: 0; padding: 0.3rem 0 0 }
+.workshop {
+  display: grid;
+  grid-template-columns: minmax(0, 1fr) 22rem;
+  gap: 0.75rem;
+  margin: 0;
+  padding: 0.3rem 0 0;
+}
 
 [role="tab"] { display: flex; align-items: center; gap: 0.4rem }
 .earned { color: var(--gold) }
@@ -35,7 +48,11 @@ main > header {
 
   .tools { margin-left: auto; flex-wrap: nowrap; gap: 0.1rem }
   h1 { margin: 0; font-size: 1.7rem; color: #ffe9c4 }
-  p { margin: 0.4rem 0.75rem 0; color: var(--muted-foreground); font: italic 1.05rem var(--font-heading) }
+  > p {
+    margin: 0.4rem 0.75rem 0;
+    color: var(--muted-foreground);
+    font: italic 1.05rem var(--font-heading);
+  }
 }
 
 input[type="range"] { width: 100%; min-width: 0; accent-color: var(--gold) }
@@ -49,5 +66,5 @@ aside > section { display: flex; flex-direction: column; gap: 0.6rem; padding: 1
   main { padding-inline: 0.6rem }
   .workshop { grid-template-columns: minmax(0, 1fr) }
   main > header h1 { font-size: 1.35rem }
-  main > header p { display: none }
+  main > header > p { display: none }
 }

@@ -52,6 +52,9 @@ test "the keys that the help lists work, even from a slider, but not behind the 
 test "the page fits a phone" {
   tab = open_game()
   tab.resize(360, 740)
+  tab.click("How to play")
+  expect tab.texts(css("dialog p")).size == 3
+  tab.click("Back to work")
   for _ in 0..3 {
     throw_and_skip(tab, 30, 40, 20)
     expect not tab.overflows_horizontally(css("html"))

@@ -1,4 +1,5 @@
 // The sliders and the button that send the stone down.
+import ./rules/orders { whole_kilos }
 import ./rules/throw { Speed, Spin, Throw, Tilt }
 import ./words
 import ./workshop
@@ -62,7 +63,12 @@ view Forecast() {
   } else {
     "It will land on step {workshop.landing.step} without a chip."
   }
-  " The rest is up to the stairs."
+  if workshop.landing.chip is some(chip)
+      and whole_kilos(chip.stone_left) < workshop.order.least_kilos {
+    <strong class="danger">" That leaves it too light."</strong>
+  } else {
+    " The rest is up to the stairs."
+  }
 }
 
 view Slider(label: Str, reading: Str, setting: Int, on.slide: Int, ...input) {

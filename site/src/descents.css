@@ -1,4 +1,12 @@
-section { display: flex; flex-direction: column; align-items: start; gap: 0.9rem; padding: 1rem; border-radius: 0.8rem; background: var(--card) }
+section {
+  display: flex;
+  flex-direction: column;
+  align-items: start;
+  gap: 0.9rem;
+  padding: 1rem;
+  border-radius: 0.8rem;
+  background: var(--card);
+}
 h2 { font-size: 1.1rem; color: #ffe9c4 }
 ol { display: grid; gap: 0.75rem; margin: 0; padding: 0 }
 li { display: grid; margin: 0; padding-left: 0.75rem; border-left: 4px solid }

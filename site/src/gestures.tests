@@ -16,11 +16,11 @@ test "dragging turns the stone or sets its speed, until the button is let go" {
   point(tab, 0.0, 2.0)
   tab.pointer_up()
   point(tab, 2.0, 0.0)
-  expect text_of(tab, ".reading") == "-150° | 2.5 m/s | 0 rpm"
+  expect text_of(tab, ".reading") == "-150° | 3.5 m/s | 20 rpm"
   tab.pointer_down()
   point(tab, 2.9, 0.3)
   tab.pointer_up()
-  expect text_of(tab, ".reading") == "-150° | 4.5 m/s | 0 rpm"
+  expect text_of(tab, ".reading") == "-150° | 5.5 m/s | 20 rpm"
 }
 
 test "a second finger is ignored, and a touch that's interrupted changes nothing" {
@@ -31,5 +31,5 @@ test "a second finger is ignored, and a touch that's interrupted changes nothing
   tab.finger_move(css("#tower"), 800.0, 400.0, finger: 2)
   expect tab.value("Speed") == "0"
   tab.cancel_touch()
-  expect tab.value("Speed") == "25"
+  expect tab.value("Speed") == "35"
 }

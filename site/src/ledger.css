@@ -1,6 +1,26 @@
-.ledger { --background: var(--card); padding: 1rem; border-radius: 0.8rem; background: var(--card) }
-header { display: flex; align-items: baseline; justify-content: space-between; margin-bottom: 0.6rem }
+.ledger { padding: 1rem; border-radius: 0.8rem; background: var(--card) }
+header {
+  display: flex;
+  align-items: baseline;
+  justify-content: space-between;
+  margin-bottom: 0.6rem;
+}
 h2 { font-size: 1.1rem; color: #ffe9c4 }
 #total { color: var(--muted-foreground) }
 button { display: inline-flex; align-items: center; gap: 0.5rem; text-decoration: none }
-.tag { width: 1.6rem; border-radius: 50%; color: #221a2c; font-weight: 700; line-height: 1.6rem; text-align: center }
+.tag {
+  width: 1.6rem;
+  border-radius: 50%;
+  color: #221a2c;
+  font-weight: 700;
+  line-height: 1.6rem;
+  text-align: center;
+}
+
+.ledger :global(:is(tr, th, td)) { background: var(--card) }
+
+@media (width < 56rem) {
+  /* The table sets its own least width inline, which is more than a phone has. */
+  .ledger :global(table) { min-width: 0 !important; table-layout: auto !important }
+  .ledger :global(:is(th, td)) { padding-inline: 0.15rem; font-size: 0.8rem }
+}

@@ -33,11 +33,11 @@ pub view Ledger() {
   live rows = entries()
   live columns = [
     data_table.column("number", "Chip"),
-    data_table.column("descent", "Descent", numeric: true),
-    data_table.column("step", "Step", numeric: true),
-    data_table.column("impact", "Impact", numeric: true),
-    data_table.column("angle", "Corner", numeric: true),
-    data_table.column("doubled_area", "Weight", numeric: true),
+    data_table.column("descent", "Descent"),
+    data_table.column("step", "Step"),
+    data_table.column("impact", "Impact"),
+    data_table.column("angle", "Corner"),
+    data_table.column("doubled_area", "Weight"),
   ]
   live table = data_table.table(
     @rows,

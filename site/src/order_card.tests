@@ -33,6 +33,7 @@ test "a fine wheel earns three stars, and a new block starts afresh" {
 test "the small picture shows where stone has gone" {
   set_time_limit(2m)
   tab = open_game()
+  tab.type("Angle", "0")
   gone = TestColor { r: 0x3d, g: 0x33, b: 0x52, a: 255 }
 
   // This is just inside the block's corner at (650, -400).
@@ -42,4 +43,21 @@ test "the small picture shows where stone has gone" {
   tab.type("Angle", "0")
   wait(400ms)
   expect tab.color_at(css("#comparison"), 133.0, 48.0) == gone
+}
+
+test "a stone that has lost too much is refused, after a warning" {
+  tab = open_game()
+  playing.choose(tab, "Abbot")
+  expect not tab.has_text(css("#forecast"), "too light")
+  for _ in 0..2 { throw_and_skip(tab, 0, 60, 120) }
+  expect tab.has_text(css("#forecast"), "That leaves it too light.")
+  throw_and_skip(tab, 0, 60, 120)
+  expect text_of(tab, ".stars, .verdict h2") == "☆☆☆ | Refused: too light"
+}
+
+test "a stone that's still a block is refused" {
+  tab = open_game()
+  playing.choose(tab, "Carter")
+  for _ in 0..3 { throw_and_skip(tab, 0, 10, 0) }
+  expect text_of(tab, ".stars, .verdict h2") == "☆☆☆ | Refused: not a wheel"
 }

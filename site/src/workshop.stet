@@ -16,12 +16,15 @@ pub type Mode = between | descending | replaying | paused
 // The picture stays in the yard after the stone has stopped, until the dust has settled.
 const lingering_ticks = 240
 
+// Someone who tips the first block without touching a slider sees a good corner come off.
+const opening_aim = Throw { tilt: -20, speed: 35, spin: 20 }
+
 live saved = storage.slot("order-book", OrderBook {})
 pub live book = @saved.value
 
 pub var order = @book.open_order()
 pub var history = @book.history(@order)
-pub var aim = Throw {}
+pub var aim = opening_aim
 pub var mode = Mode.between
 pub var playhead = F64(@history.last_tick() + lingering_ticks)
 pub var is_slow = false
@@ -54,7 +57,7 @@ pub fn open(chosen: Order) {
   if chosen == @order { return }
   @order = chosen
   @history = @book.history(chosen)
-  @aim = Throw {}
+  @aim = opening_aim
   @saved.change(it => it.open = chosen.name)
   catch_up()
 }

@@ -88,7 +88,7 @@ pub fn draw_customer(pen: Pen, order: Order, joy: F64) {
   (coat, height) = build(order)
   (hat_color, hat_corners) = hat(order)
   pen.save()
-  pen.translate(stair.straw + 2.9, flight.ground - 0.15 * joy)
+  pen.translate(stair.straw + 3.4, flight.ground - 0.15 * joy)
   pen.scale(height, height)
   fill(pen, path([(-0.3, -0.06), (-0.15, -1.05), (0.15, -1.05), (0.3, -0.06)]), coat)
   box(pen, -0.22, -0.66, 0.44, 0.06, "#00000050")
