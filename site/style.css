@@ -2,7 +2,10 @@
 
 @palette { color: #ffc247 }
 
-:root, .dark {
+/* The page is always dark, to match the evening in its picture. */
+html, body { background: #181322 }
+
+.dark {
   --background: #181322;
   --card: #241d32;
   --popover: #241d32;

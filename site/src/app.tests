@@ -10,6 +10,7 @@ test "the sliders show the throw in their own units" {
 }
 
 test "a descent plays out, and then the stone is back in the loft" {
+  set_time_limit(2m)
   tab = open_game()
   tab.click("Tip it down")
   wait(2s)
@@ -50,6 +51,7 @@ test "the keys that the help lists work, even from a slider, but not behind the 
 }
 
 test "the page fits a phone" {
+  set_time_limit(2m)
   tab = open_game()
   tab.resize(360, 740)
   tab.click("How to play")

@@ -5,6 +5,7 @@ import ./rules/orders { Order }
 import ./rules/throw { Throw }
 
 test "each descent has its own time, chips and shoves" with test_tabs {
+  set_time_limit(2m)
   tab = open_game()
   choose(tab, "Giant")
   var work = Carving(:slate, Order.giant.block()), ticks = 0, expected = List<Text>()

@@ -22,5 +22,5 @@ button { display: inline-flex; align-items: center; gap: 0.5rem; text-decoration
 @media (width < 56rem) {
   /* The table sets its own least width inline, which is more than a phone has. */
   .ledger :global(table) { min-width: 0 !important; table-layout: auto !important }
-  .ledger :global(:is(th, td)) { padding-inline: 0.15rem; font-size: 0.8rem }
+  .ledger :global(:is(th, td)) { padding-inline: 0; font-size: 0.72rem }
 }

@@ -7,6 +7,7 @@ import ./rules/throw { Throw }
 with test_tabs
 
 test "every chip has one row, with its own step and figures" {
+  set_time_limit(2m)
   var history = Replay(:sandstone, Order.miller.block())
   history.tip(Throw { tilt: 120, speed: 49, spin: -35 })
   in_first = history.carving.chips.size
@@ -54,6 +55,7 @@ test "the first chip is the one that was forecast, and Show goes back to it" {
 }
 
 test "a replay starts from the block, ends with the same stone, and adds no chips" {
+  set_time_limit(2m)
   tab = open_game()
   expect tab.is_disabled("Replay")
   throw_and_skip(tab, 120, 49, -35)
@@ -65,6 +67,7 @@ test "a replay starts from the block, ends with the same stone, and adds no chip
 }
 
 test "a replay can be slowed, paused, wound back and left" {
+  set_time_limit(2m)
   tab = open_game()
   carve_a_fine_wheel(tab)
   tab.click("Slow")

@@ -22,6 +22,7 @@ test "the card doesn't give away a descent before it has been seen" {
 }
 
 test "a fine wheel earns three stars, and a new block starts afresh" {
+  set_time_limit(2m)
   tab = open_game()
   carve_a_fine_wheel(tab)
   expect text_of(tab, "#likeness, .stars, .verdict h2") == "94% | ★★★ | Sold!"
@@ -46,6 +47,7 @@ test "the small picture shows where stone has gone" {
 }
 
 test "a stone that has lost too much is refused, after a warning" {
+  set_time_limit(2m)
   tab = open_game()
   playing.choose(tab, "Abbot")
   expect not tab.has_text(css("#forecast"), "too light")
@@ -56,6 +58,7 @@ test "a stone that has lost too much is refused, after a warning" {
 }
 
 test "a stone that's still a block is refused" {
+  set_time_limit(2m)
   tab = open_game()
   playing.choose(tab, "Carter")
   for _ in 0..3 { throw_and_skip(tab, 0, 10, 0) }

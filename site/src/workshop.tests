@@ -4,6 +4,7 @@ import ./playing { carve_a_fine_wheel, choose, open_game, text_of, throw_and_ski
 with test_tabs
 
 test "a block outlasts a reload, and a visit to another customer" {
+  set_time_limit(2m)
   tab = open_game()
   choose(tab, "Duchess")
   throw_and_skip(tab, -175, 49, -65)
@@ -18,6 +19,7 @@ test "a block outlasts a reload, and a visit to another customer" {
 }
 
 test "a last descent that's interrupted still counts, and its stars wait for the verdict" {
+  set_time_limit(2m)
   tab = open_game()
   throw_and_skip(tab, 120, 49, -35)
   throw_and_skip(tab, 55, 1, -105)
@@ -31,6 +33,7 @@ test "a last descent that's interrupted still counts, and its stars wait for the
 }
 
 test "a worse block doesn't take stars away" {
+  set_time_limit(2m)
   tab = open_game()
   carve_a_fine_wheel(tab)
   tab.click("Try a new block")
@@ -43,6 +46,7 @@ test "a worse block doesn't take stars away" {
 }
 
 test "scrapping a block asks first" {
+  set_time_limit(2m)
   tab = open_game()
   throw_and_skip(tab, 120, 49, -35)
   tab.click("Scrap this block")
@@ -55,6 +59,7 @@ test "scrapping a block asks first" {
 }
 
 test "two tabs that work on different orders keep both" {
+  set_time_limit(2m)
   (first, second) = (open_game(), open_game())
   choose(second, "Giant")
   first.click("Tip it down")

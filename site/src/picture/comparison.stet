@@ -7,9 +7,11 @@ import ../rules/vector { Vector }
 import ./boulder
 import ./paint { Pen, border, chalk, fill, prepare }
 
-const meters_across = 1.85
-
 pub fn draw(pen: Pen, carving: Carving, chip_count: Int, pattern: [Vector], angle: F64) {
+  // A wedge's chalk line can reach well past its block.
+  var meters_across = 1.85
+  for point in pattern { meters_across = max(meters_across, 2.1 * point.length()) }
+
   size = prepare(pen)
   pen.translate(size.x / 2.0, size.y / 2.0)
   pen.scale(size.x / meters_across, size.x / meters_across)

@@ -13,9 +13,13 @@ fn distance_to_step(point: Vector, step: Int) -> F64 {
 
 test "every throw reaches the yard, and each chip breaks at its step" (rock: Rock, throw: Throw) {
   var carving = Carving(rock, square())
-  frames = descend(edit carving, throw, 0)
-  expect frames.size < 40 * ticks_per_second
-  expect frames[frames.size - 1].pose.middle.x >= stair.straw
+  var frames = List<Frame>()
+  for _ in 0..3 {
+    trip = descend(edit carving, throw, frames.size)
+    expect trip.size < 40 * ticks_per_second
+    expect trip[trip.size - 1].pose.middle.x >= stair.straw
+    frames.append(trip)
+  }
 
   for at, chip in carving.chips {
     corners = frames[chip.blow.tick].pose.place(polygon.of(carving.stone_after(at)))

@@ -20,7 +20,7 @@ pub fn first_landing(history: Replay, throw: Throw) -> Landing {
 
     path.push(stone.middle)
     if advance(edit stone, edit helper, edit trial, tick) is some(step) {
-      chip = trial.chips.get(history.carving.chips.size)
+      chip = copy trial.chips.get(history.carving.chips.size)
       return Landing { path, pose: stone.pose(), step, chip }
     }
   }

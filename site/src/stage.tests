@@ -1,0 +1,72 @@
+import test_tabs { BrowserTab, TestColor, css, wait }
+import ./playing { aim, open_game, pixel_of, throw_and_skip }
+import ./rules/orders { Order }
+import ./rules/polygon
+import ./rules/replay { Replay }
+import ./rules/throw { Throw }
+
+with test_tabs
+
+const first_throw = Throw { tilt: 120, speed: 49, spin: -35 }
+
+fn expected_history() -> Replay {
+  var history = Replay(:sandstone, Order.miller.block())
+  history.tip(first_throw)
+  history
+}
+
+fn color(tab: BrowserTab, place: Vector, shot: Camera) -> TestColor {
+  pixel = pixel_of(tab, place, shot)
+  tab.color_at(css("#tower"), pixel.x, pixel.y)
+}
+
+// This looks beside each tag's number, for the first descent's gold.
+fn tags_under(tab: BrowserTab, step: Int, shot: Camera) -> Int {
+  [0.52, 0.85, 1.18].count(drop => {
+    color(tab, stair.nose(step) + Vector(-0.35, drop), shot)
+      == TestColor { r: 255, g: 194, b: 71, a: 255 }
+  })
+}
+
+test "the corner that will break is red, both on the hoist and where it lands" {
+  history = expected_history()
+  chip = history.carving.chips[0]
+  tab = open_game()
+  aim(tab, first_throw.tilt, first_throw.speed, first_throw.spin)
+  wait(400ms)
+  for pose in [history.frames[0].pose, history.frames[chip.blow.tick].pose] {
+    tip = pose.place(polygon.of(history.carving.block))[chip.blow.corner]
+    inside = tip + (pose.middle - tip) * 0.12
+    expect color(tab, inside, camera.on_loft) == TestColor { r: 255, g: 70, b: 54, a: 255 }
+  }
+}
+
+test "a chip leaves the stone and gets one tag at its own tick, and not before" {
+  set_time_limit(2m)
+  history = expected_history()
+  expect history.carving.chips[..3].map(chip => chip.blow.step) == [4, 5, 8]
+  chip = history.carving.chips[2]
+  tab = open_game()
+  tab.set_reduced_motion(true)
+  tab.resize(1200, 1000)
+  throw_and_skip(tab, first_throw.tilt, first_throw.speed, first_throw.spin)
+  wait(400ms)
+  expect [3, 4, 5, 6].map(step => tags_under(tab, step, camera.on_loft)) == [0, 1, 1, 0]
+
+  // Going over the same moment again mustn't add a second tag.
+  for tick in [chip.blow.tick, chip.blow.tick - 1, chip.blow.tick] {
+    tab.type("Moment in the replay", "{tick}")
+    wait(400ms)
+    pose = history.frames[tick].pose
+    shot = camera.following(pose.middle)
+    is_broken = tick == chip.blow.tick
+    tags = [7, 8, 9, 10].map(step => tags_under(tab, step, shot))
+    expect tags == [0, if is_broken { 1 } else { 0 }, 0, 0]
+
+    // A shard flashes white as it breaks, and until then it's orange like the rest. This looks off
+    // its center, where the grit starts.
+    corners = pose.place(chip.shard)
+    shard = color(tab, polygon.center(corners) * 0.7 + corners[0] * 0.3, shot)
+    expect if is_broken { shard.b == 224 } else { shard.r > shard.b + 60 }
+  }
+}
