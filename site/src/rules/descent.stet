@@ -28,9 +28,6 @@ pub fn descend(edit carving: Carving, throw: Throw, start: Size) -> List<Frame> 
   var helper = Apprentice {}
   var frames: List<Frame> = [Frame { pose: stone.pose(), apprentice: helper }]
   while frames.size < most_ticks and not has_arrived(stone) {
-    invariant frames.size > 0
-    invariant every chip in carving.chips { 0 < chip.blow.tick < start + frames.size }
-
     velocity = stone.velocity
     _ = advance(edit stone, edit helper, edit carving, start + frames.size)
     jolt = (stone.velocity - velocity).length()

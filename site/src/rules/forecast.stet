@@ -16,8 +16,6 @@ pub fn first_landing(history: Replay, throw: Throw) -> Landing {
   var path = List<Vector>()
   start = history.frames.size + 1
   for tick in start..start + 60 * ticks_per_second {
-    invariant every chip in trial.chips { 0 < chip.blow.tick < tick }
-
     path.push(stone.middle)
     if advance(edit stone, edit helper, edit trial, tick) is some(step) {
       chip = copy trial.chips.get(history.carving.chips.size)

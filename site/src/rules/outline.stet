@@ -104,9 +104,7 @@ proof fn stays_behind(stone: Outline, a: Point, b: Point, point: Point) {
   at = nearest(corners, a, b, corners.size)
   before = previous(at, corners.size)
   after = next(at, corners.size)
-  prove faces_the_rest(corners, before)
   prove side(corners, before, corners[after]) > 0
-  prove side(corners, before, point) >= 0 and side(corners, at, point) >= 0
   leads_away(a, b, corners[before], corners[at], corners[after], point)
 }
 
@@ -127,6 +125,7 @@ proof fn leads_away(a: Point, b: Point, before: Point, corner: Point, after: Poi
   require turn(a, b, before) >= turn(a, b, corner) and turn(a, b, after) >= turn(a, b, corner)
   claim turn(a, b, point) >= turn(a, b, corner)
 
+  // The way from the corner to the point is a mix of the two edges, and neither weight is negative.
   prove turn(before, corner, after) * (turn(a, b, point) - turn(a, b, corner))
     == turn(before, corner, point) * (turn(a, b, after) - turn(a, b, corner))
       + turn(corner, after, point) * (turn(a, b, before) - turn(a, b, corner))

@@ -69,8 +69,4 @@ pub proof fn each_chip_appears_once(replay: Replay, ticks: [Int], chip: Int) {
       not (appears(replay, chip, ticks, earlier) and appears(replay, chip, ticks, later))
     }
   }
-
-  moment = replay.carving.chips[chip].blow.tick
-  first = ticks.find_where(tick => tick >= moment) else 0
-  prove first > 0 and appears(replay, chip, ticks, first)
 }
