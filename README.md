@@ -26,18 +26,19 @@ The proofs cover calls that return, and say nothing about what's drawn.
 
 **A chip only removes stone, and what's left is one piece.** Every outline is a single convex loop
 with some area. Each is smaller than the one before, and a point that has lost its stone never gets
-it back. That's proved, on the grid of whole millimeters that outlines use. It holds because each cut is checked
-as it's made, and would be refused if it broke the rule. That honest cuts pass is only tested.
+it back. That's proved, on the grid of whole millimeters that outlines use. It holds because each
+cut is checked as it's made, and would be refused if it broke the rule. That honest cuts pass is
+only tested.
 
-**Impact and sharpness decide a break.** It's proved that each chip's recorded impact and angle
-were enough for its rock, that anything harder or sharper would be enough too, and that a gentle
-touch or a flat face never is. Measuring the impact and the angle is only tested, and so is that a
-blow that's enough always takes a chip.
+**Impact and sharpness decide a break.** It's proved that each chip's recorded impact and angle were
+enough for its rock, that anything harder or sharper would be enough too, and that a gentle touch or
+a flat face never is. Measuring the impact and the angle is only tested, and so is that a blow
+that's enough always takes a chip.
 
-**Each chip appears once in the replay, tied to its step.** It's proved that the chips and the
-stone add up to the block, that each chip names a step from 1 to 24, and that playing the timeline
-through brings in each chip exactly once, at any frame rate. It's only tested that the named step
-is the one that the corner hit, and that the table and the canvas show it.
+**Each chip appears once in the replay, tied to its step.** It's proved that the chips and the stone
+add up to the block, that each chip names a step from 1 to 24, and that playing the timeline through
+brings in each chip exactly once, at any frame rate. It's only tested that the named step is the one
+that the corner hit, and that the table and the canvas show it.
 
 It's also proved that a block gets no more than three descents, that a sale takes 60% and the
 ordered weight, that a closer or heavier stone never earns fewer stars, and that booking a result
@@ -62,4 +63,5 @@ site/src/rules/ has the rules and the physics, with no state or views. site/src/
 the canvas. workshop.stet has the state, and the files beside it are the views, input and sound.
 
 The page uses Stet's look, icons, tabs, dialog, shortcuts and data table. It leaves out toasts,
-since a chip is announced where it breaks, and tooltips, since nearly every control has its words on it.
+since a chip is announced where it breaks, and tooltips, since nearly every control has its words on
+it.

@@ -81,3 +81,20 @@ test "a replay can be slowed, paused, wound back and left" {
   tab.click("Leave the replay")
   expect text_of(tab, "#weight, .stars") == "749 kg | ★★★"
 }
+
+test "the timeline has a mark for each chip, at the moment that it broke" {
+  set_time_limit(2m)
+  tab = open_game()
+  throw_and_skip(tab, 120, 49, -35)
+  tab.click("Show chip 8")
+  moment = tab.value("Moment in the replay").to_float() else panic("no moment")
+  end = tab.attribute("Moment in the replay", "max")?.to_float() else panic("no end")
+  track = tab.bounding_box(css(".marks"))
+  marks = tab.bounding_boxes(css(".marks span"))
+  expect marks.size == 15 and text_of(tab, "#total") == "15 chips, 339.8 kg"
+  expect marks[7].x.is_near(track.x + track.width * moment / end, 2.0)
+
+  // The chips and the stone add up to the block's 1,166 kg.
+  tab.click("Leave the replay")
+  expect text_of(tab, "#weight") == "826 kg"
+}

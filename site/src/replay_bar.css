@@ -5,5 +5,5 @@ button[aria-pressed="true"] { color: var(--gold); box-shadow: inset 0 0 0 1px va
 input { display: block }
 
 /* The marks are inset by half the slider's thumb, so that they line up with it. */
-.marks { position: absolute; inset: auto 8px 0; pointer-events: none }
+.marks { position: absolute; inset: auto 8px 0; height: 7px; pointer-events: none }
 .marks span { position: absolute; bottom: 0; width: 2px; height: 7px; translate: -50% }
