@@ -1,5 +1,5 @@
 import test_tabs { BrowserTab, TestColor, css, wait }
-import ./playing { aim, open_game, pixel_of, throw_and_skip }
+import ./playing { aim, choose, open_game, pixel_of, throw_and_skip }
 import ./rules/orders { Order }
 import ./rules/polygon
 import ./rules/replay { Replay }
@@ -8,6 +8,7 @@ import ./rules/throw { Throw }
 with test_tabs
 
 const first_throw = Throw { tilt: 120, speed: 49, spin: -35 }
+const red = TestColor { r: 255, g: 70, b: 54, a: 255 }
 
 fn expected_history() -> Replay {
   var history = Replay(:sandstone, Order.miller.block())
@@ -28,6 +29,15 @@ fn tags_under(tab: BrowserTab, step: Int, shot: Camera) -> Int {
   })
 }
 
+// Aims a fresh block, and says which of these corners are red as it hangs on the hoist.
+fn red_corners(tab: BrowserTab, order: Order, throw: Throw, corners: [Vector]) -> List<Bool> {
+  choose(tab, order.customer)
+  aim(tab, throw.tilt, throw.speed, throw.spin)
+  wait(400ms)
+  tips = throw.launch(order.block()).pose().place(corners.map(corner => corner * 0.97))
+  tips.map(tip => color(tab, tip, camera.on_loft) == red)
+}
+
 test "the corner that will break is red, both on the hoist and where it lands" {
   history = expected_history()
   chip = history.carving.chips[0]
@@ -37,8 +47,16 @@ test "the corner that will break is red, both on the hoist and where it lands" {
   for pose in [history.frames[0].pose, history.frames[chip.blow.tick].pose] {
     tip = pose.place(polygon.of(history.carving.block))[chip.blow.corner]
     inside = tip + (pose.middle - tip) * 0.12
-    expect color(tab, inside, camera.on_loft) == TestColor { r: 255, g: 70, b: 54, a: 255 }
+    expect color(tab, inside, camera.on_loft) == red
   }
+}
+
+test "a corner that will be struck from behind is red" {
+  (order, throw, tip) = each(
+    (Order.admiral, Throw { tilt: 68, speed: 32, spin: 100 }, Vector(0.76, 0.28)),
+    (Order.giant, Throw { tilt: -38, speed: 4, spin: 120 }, Vector(-0.72, -0.47)),
+  )
+  expect red_corners(open_game(), order, throw, [tip]) == [true]
 }
 
 test "a chip leaves the stone and gets one tag at its own tick, and not before" {

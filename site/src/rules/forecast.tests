@@ -1,4 +1,6 @@
 import ./orders { Order }
+import ./outline { Point }
+import ./polygon
 
 test "the forecast comes true" (order: Order, throws: [Throw; 2]) {
   var history = Replay(order.rock, order.block())
@@ -10,4 +12,15 @@ test "the forecast comes true" (order: Order, throws: [Throw; 2]) {
     expect history.chips_by(tick - 1) == before
     expect history.carving.chips.first_where(chip => chip.blow.tick == tick) == landing.chip
   }
+}
+
+test "a corner that's struck from behind is in the piece that falls" {
+  (order, throw, step, angle, tip) = each(
+    (Order.admiral, Throw { tilt: 68, speed: 32, spin: 100 }, 3, 91, Point { x: 760, y: 280 }),
+    (Order.giant, Throw { tilt: -38, speed: 4, spin: 120 }, 1, 90, Point { x: -720, y: -470 }),
+  )
+  chip = first_landing(Replay(order.rock, order.block()), throw).chip else panic("no chip")
+  expect chip.blow.step == step and chip.angle == angle
+  expect chip.shard.has(polygon.in_meters(tip))
+  expect not chip.stone_left.covers(tip)
 }
