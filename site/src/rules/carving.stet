@@ -27,6 +27,11 @@ pub type Carving {
   claim every at in 0..@chips.size {
     @chips[at].stone_left.is_cut_from(shape_after(@block, @chips, at))
   }
+  // Every chip takes with it the corner whose blow caused it.
+  claim every at, chip in @chips {
+    shape_after(@block, @chips, at).corners.get(chip.blow.corner) is some(tip)
+      and not chip.stone_left.covers(tip)
+  }
   claim every chip in @chips {
     @rock.breaks(chip.blow.impact, chip.angle) and chip.doubled_area > 0
   }

@@ -1,4 +1,4 @@
-import ./helpers { square }
+import ./helpers { shape, square }
 
 // A blow straight onto the square's bottom right corner.
 fn blow(impact: Impact, step: StepNumber = 7) -> Blow {
@@ -40,5 +40,29 @@ test "the impact and the angle alone decide" (rock: Rock, hits: [(u8, u8, i8); 6
     toward_step = corners[corner].unit().turned(Vector.toward(F64(slant) / 80.0))
     should_break = rock.breaks(impact, corner_angle(carving.stone(), corner))
     expect carving.strike(Blow { tick, step: 1, corner, impact, toward_step }) == should_break
+  }
+}
+
+// In millimeters. Three descents can leave a stone that's only a few centimeters thick.
+type Side = Int where 20 <= it <= 1500
+
+test "a blow that's enough takes its corner, from any side and off any size of stone" (
+  rock: Rock,
+  width: Side,
+  height: Side,
+  peak: Side,
+  impact: Impact,
+) {
+  block = shape([(0, 0), (width, 0), (peak, height)])
+  for corner, tip in block.corners {
+    angle = corner_angle(block, corner)
+    for degrees in 0..360 by 5 {
+      var carving = Carving(rock, block)
+      toward_step = Vector.toward(F64(degrees).to_radians())
+      is_broken = carving.strike(Blow { tick: 1, step: 1, corner, impact, toward_step })
+      expect is_broken == rock.breaks(impact, angle)
+      expect carving.stone().covers(tip) == not is_broken
+      expect carving.chips.all(chip => chip.shard.has(polygon.in_meters(tip)))
+    }
   }
 }
