@@ -1,5 +1,6 @@
 import test_tabs { BrowserTab, TestColor, css, wait }
 import ./playing { aim, choose, open_game, pixel_of, throw_and_skip }
+import ./rules/forecast { first_landing }
 import ./rules/orders { Order }
 import ./rules/polygon
 import ./rules/replay { Replay }
@@ -8,7 +9,6 @@ import ./rules/throw { Throw }
 with test_tabs
 
 const first_throw = Throw { tilt: 120, speed: 49, spin: -35 }
-const red = TestColor { r: 255, g: 70, b: 54, a: 255 }
 
 fn expected_history() -> Replay {
   var history = Replay(:sandstone, Order.miller.block())
@@ -29,13 +29,16 @@ fn tags_under(tab: BrowserTab, step: Int, shot: Camera) -> Int {
   })
 }
 
-// Aims a fresh block, and says which of these corners are red as it hangs on the hoist.
+// Aims a fresh block, and says which of these corners are red where it lands. Near a tip, the red
+// border is blended over the red fill, and that can round a channel down by one.
 fn red_corners(tab: BrowserTab, order: Order, throw: Throw, corners: [Vector]) -> List<Bool> {
   choose(tab, order.customer)
   aim(tab, throw.tilt, throw.speed, throw.spin)
   wait(400ms)
-  tips = throw.launch(order.block()).pose().place(corners.map(corner => corner * 0.97))
-  tips.map(tip => color(tab, tip, camera.on_loft) == red)
+  landing = first_landing(Replay(order.rock, order.block()), throw)
+  tips = landing.pose.place(corners.map(corner => corner * 0.97))
+  colors = tips.map(tip => color(tab, tip, camera.on_loft))
+  colors.map(seen => seen.r == 255 and seen.g is 69 | 70 and seen.b is 53 | 54)
 }
 
 test "the corner that will break is red, both on the hoist and where it lands" {
@@ -47,7 +50,7 @@ test "the corner that will break is red, both on the hoist and where it lands" {
   for pose in [history.frames[0].pose, history.frames[chip.blow.tick].pose] {
     tip = pose.place(polygon.of(history.carving.block))[chip.blow.corner]
     inside = tip + (pose.middle - tip) * 0.12
-    expect color(tab, inside, camera.on_loft) == red
+    expect color(tab, inside, camera.on_loft) == TestColor { r: 255, g: 70, b: 54, a: 255 }
   }
 }
 

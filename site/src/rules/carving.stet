@@ -72,21 +72,34 @@ pub fn Carving.strike(edit self, blow: Blow) -> Bool {
   if not @rock.breaks(blow.impact, angle) { return false }
 
   corners = polygon.of(@stone())
-  (outward, limit) = crack(corners, blow, @rock, angle)
-  stone_left = chisel.cut(@stone(), outward, limit) else return false
-  doubled_area = @stone().doubled_area - stone_left.doubled_area
-  shard = polygon.clip(corners, -outward, -limit)
-  @chips.push(Chip { blow, angle, doubled_area, shard, stone_left })
-  true
+  for (outward, limit) in cracks(corners, blow, @rock, angle) {
+    stone_left = chisel.cut(@stone(), outward, limit) else continue
+    if stone_left.covers(@stone().corners[blow.corner]) { continue }
+    doubled_area = @stone().doubled_area - stone_left.doubled_area
+    shard = polygon.clip(corners, -outward, -limit)
+    @chips.push(Chip { blow, angle, doubled_area, shard, stone_left })
+    return true
+  }
+
+  false
 }
 
-// The line that a corner breaks along. It lies between the face of the step and a cut straight
-// across the corner.
-fn crack(corners: [Vector], blow: Blow, rock: Rock, angle: Degrees) -> (Vector, F64) {
+// The lines that a corner may break along, in the order that they're tried. The first leans toward
+// the face of the step, so it can miss a corner that's struck from behind. The rest go straight
+// across the corner, and ever deeper, since whole millimeters can't hold a very fine cut.
+fn cracks(corners: [Vector], blow: Blow, rock: Rock, angle: Degrees) -> List<(Vector, F64)> {
   tip = corners[blow.corner]
   arm = tip - polygon.center(corners)
-  outward = (arm.unit() + blow.toward_step * rock.cleavage).unit()
-  (outward, (tip - arm * rock.break_depth(blow.impact, angle)).dot(outward))
+  straight = arm.unit()
+  leaning = (straight + blow.toward_step * rock.cleavage).unit()
+  var depth = rock.break_depth(blow.impact, angle)
+  var lines: List<(Vector, F64)> = [(leaning, (tip - arm * depth).dot(leaning))]
+  while depth < 1.0 {
+    lines.push((straight, (tip - arm * depth).dot(straight)))
+    depth *= 2.0
+  }
+
+  lines
 }
 
 // Stone that has gone never comes back, however many chips follow.

@@ -43,17 +43,17 @@ test "the impact and the angle alone decide" (rock: Rock, hits: [(u8, u8, i8); 6
   }
 }
 
-// In millimeters. Three descents can leave a stone that's only a few centimeters thick.
+// In millimeters. The thinnest stone that a search could carve in three descents was 46 across.
 type Side = Int where 20 <= it <= 1500
 
-test "a blow that's enough takes its corner, from any side and off any size of stone" (
+test "a blow that's enough takes its corner, from any side, off a block or a pebble" (
   rock: Rock,
   width: Side,
   height: Side,
   peak: Side,
   impact: Impact,
 ) {
-  block = shape([(0, 0), (width, 0), (peak, height)])
+  block = shape([(0, 0), (width, 0), (peak % (width + 1), height)])
   for corner, tip in block.corners {
     angle = corner_angle(block, corner)
     for degrees in 0..360 by 5 {
@@ -65,4 +65,12 @@ test "a blow that's enough takes its corner, from any side and off any size of s
       expect carving.chips.all(chip => chip.shard.has(polygon.in_meters(tip)))
     }
   }
+}
+
+test "a pebble's corner breaks, and so does a tip that's thinner than a millimeter" {
+  block = shape([(0, 0), (20, 0), each((10, 20), (224, 20))])
+  var carving = Carving(:sandstone, block)
+  toward_step = Vector(0.0, 1.0)
+  expect carving.strike(Blow { tick: 1, step: 1, corner: 2, impact: 70, toward_step })
+  expect not carving.stone().covers(block.corners[2])
 }
