@@ -16,7 +16,7 @@ fn entries() -> List<Entry> {
       descent: workshop.history.descent_number(chip.blow.tick),
       step: chip.blow.step,
       impact: chip.blow.impact,
-      angle: chip.angle,
+      angle: chip.blow.angle,
       doubled_area: chip.doubled_area,
     })
   }

@@ -36,7 +36,7 @@ test "every chip has one row, with its own step and figures" {
     impact = (F64(chip.blow.impact) / 100.0).to_fixed(1)
     kilos = (F64(chip.doubled_area) / 2000.0).to_fixed(1)
     expect rows.has(
-      "{at + 1} | {descent} | {chip.blow.step} | {impact} m/s | {chip.angle}° | {kilos} kg"
+      "{at + 1} | {descent} | {chip.blow.step} | {impact} m/s | {chip.blow.angle}° | {kilos} kg"
     )
   }
 }

@@ -48,7 +48,7 @@ test "the corner that will break is red, both on the hoist and where it lands" {
   aim(tab, first_throw.tilt, first_throw.speed, first_throw.spin)
   wait(400ms)
   for pose in [history.frames[0].pose, history.frames[chip.blow.tick].pose] {
-    tip = pose.place(polygon.of(history.carving.block))[chip.blow.corner]
+    tip = pose.place([polygon.in_meters(chip.blow.corner)])[0]
     inside = tip + (pose.middle - tip) * 0.12
     expect color(tab, inside, camera.on_loft) == TestColor { r: 255, g: 70, b: 54, a: 255 }
   }

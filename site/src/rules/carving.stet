@@ -3,16 +3,23 @@
 import ./chisel
 import ./outline { Outline, Point }
 import ./polygon
-import ./rock { Degrees, Impact, Rock, corner_angle }
+import ./rock { Degrees, Impact, Rock }
 import ./stair { StepNumber }
 import ./vector { Vector }
 
-// A step hits a corner. `toward_step` is a unit vector in the stone's own frame.
-pub data Blow { tick: Int, step: StepNumber, corner: Int, impact: Impact, toward_step: Vector }
+// A step hits a corner. `angle` is the corner's as it lands, and `toward_step` is a unit vector in
+// the stone's own frame.
+pub data Blow {
+  tick: Int,
+  step: StepNumber,
+  corner: Point,
+  angle: Degrees,
+  impact: Impact,
+  toward_step: Vector,
+}
 
 pub data Chip {
   blow: Blow,
-  angle: Degrees,
   doubled_area: Int,
   // The piece that fell, which is only for drawing.
   shard: List<Vector>,
@@ -29,11 +36,11 @@ pub type Carving {
   }
   // Every chip takes with it the corner whose blow caused it.
   claim every at, chip in @chips {
-    shape_after(@block, @chips, at).corners.get(chip.blow.corner) is some(tip)
-      and not chip.stone_left.covers(tip)
+    shape_after(@block, @chips, at).corners.has(chip.blow.corner)
+      and not chip.stone_left.covers(chip.blow.corner)
   }
   claim every chip in @chips {
-    @rock.breaks(chip.blow.impact, chip.angle) and chip.doubled_area > 0
+    @rock.breaks(chip.blow.impact, chip.blow.angle) and chip.doubled_area > 0
   }
   claim every later in 0..@chips.size {
     every earlier in 0..later { @chips[earlier].blow.tick < @chips[later].blow.tick }
@@ -57,7 +64,7 @@ pub fn Carving.stone_after(self, count: Int) -> read Outline {
 
 pub fn Carving.stone(self) -> read Outline { @stone_after(@chips.size) }
 
-// Returns whether the corner broke.
+// Returns whether the corner broke. One that has already been carried off makes no chip.
 pub fn Carving.strike(edit self, blow: Blow) -> Bool {
   proved require every chip in @chips { chip.blow.tick < blow.tick }
   spec count = old @chips.size
@@ -68,16 +75,16 @@ pub fn Carving.strike(edit self, blow: Blow) -> Bool {
 
   claim identical(@chips[..count], old @chips[..]) and @block == old @block
 
-  angle = corner_angle(@stone(), blow.corner)
-  if not @rock.breaks(blow.impact, angle) { return false }
+  if not @rock.breaks(blow.impact, blow.angle) { return false }
+  if not @stone().corners.has(blow.corner) { return false }
 
   corners = polygon.of(@stone())
-  for (outward, limit) in cracks(corners, blow, @rock, angle) {
+  for (outward, limit) in cracks(corners, blow, @rock) {
     stone_left = chisel.cut(@stone(), outward, limit) else continue
-    if stone_left.covers(@stone().corners[blow.corner]) { continue }
+    if stone_left.covers(blow.corner) { continue }
     doubled_area = @stone().doubled_area - stone_left.doubled_area
     shard = polygon.clip(corners, -outward, -limit)
-    @chips.push(Chip { blow, angle, doubled_area, shard, stone_left })
+    @chips.push(Chip { blow, doubled_area, shard, stone_left })
     return true
   }
 
@@ -87,12 +94,12 @@ pub fn Carving.strike(edit self, blow: Blow) -> Bool {
 // The lines that a corner may break along, in the order that they're tried. The first leans toward
 // the face of the step, so it can miss a corner that's struck from behind. The rest go straight
 // across the corner, and ever deeper, since whole millimeters can't hold a very fine cut.
-fn cracks(corners: [Vector], blow: Blow, rock: Rock, angle: Degrees) -> List<(Vector, F64)> {
-  tip = corners[blow.corner]
+fn cracks(corners: [Vector], blow: Blow, rock: Rock) -> List<(Vector, F64)> {
+  tip = polygon.in_meters(blow.corner)
   arm = tip - polygon.center(corners)
   straight = arm.unit()
   leaning = (straight + blow.toward_step * rock.cleavage).unit()
-  var depth = rock.break_depth(blow.impact, angle)
+  var depth = rock.break_depth(blow.impact, blow.angle)
   var lines: List<(Vector, F64)> = [(leaning, (tip - arm * depth).dot(leaning))]
   while depth < 1.0 {
     lines.push((straight, (tip - arm * depth).dot(straight)))

@@ -1,21 +1,29 @@
 import ./helpers { shape, square }
+import ./rock { corner_angle }
 
-// A blow straight onto the square's bottom right corner.
-fn blow(impact: Impact, step: StepNumber = 7) -> Blow {
-  Blow { tick: 40 * step, step, corner: 2, impact, toward_step: Vector(1.0, 1.0).unit() }
+// Unless it's told otherwise, this goes straight onto the square's bottom right corner.
+fn blow(
+  stone: Outline,
+  impact: Impact,
+  step: StepNumber = 7,
+  corner: Int = 2,
+  toward_step: Vector = Vector(1.0, 1.0).unit(),
+) -> Blow {
+  angle = corner_angle(stone, corner)
+  Blow { tick: 40 * step, step, corner: stone.corners[corner], angle, impact, toward_step }
 }
 
 test "a soft blow leaves the block whole" {
   var carving = Carving(:marble, square())
-  expect not carving.strike(blow(149))
+  expect not carving.strike(blow(square(), 149))
   expect carving.chips.is_empty() and carving.stone() == square()
 }
 
 test "a hard blow takes the corner that it hit, and records the step" {
   var carving = Carving(:marble, square())
-  expect carving.strike(blow(500))
+  expect carving.strike(blow(square(), 500))
   [chip] = carving.chips else panic("expected one chip")
-  expect chip.blow.step == 7 and chip.angle == 90
+  expect chip.blow.step == 7 and chip.blow.angle == 90
   expect not carving.stone().covers(Point { x: 500, y: 500 })
   expect square().corners.count(corner => carving.stone().covers(corner)) == 3
 
@@ -26,20 +34,21 @@ test "a hard blow takes the corner that it hit, and records the step" {
 
 test "the blow that broke a sharp corner doesn't break the blunt one that's left" {
   var carving = Carving(:flint, square())
-  expect carving.strike(blow(600))
-  expect not carving.strike(blow(600, step: 8))
+  expect carving.strike(blow(square(), 600))
+  expect not carving.strike(blow(carving.stone(), 600, step: 8))
   expect carving.chips.map(chip => chip.blow.step) == [7]
 }
 
 test "the impact and the angle alone decide" (rock: Rock, hits: [(u8, u8, i8); 6]) {
   var carving = Carving(rock, square())
-  for tick, (pick, strength, slant) in hits {
+  for at, (pick, strength, slant) in hits {
     corners = polygon.centered(polygon.of(carving.stone()))
     corner = Int(pick) % corners.size
     impact = Int(strength) * 4
     toward_step = corners[corner].unit().turned(Vector.toward(F64(slant) / 80.0))
     should_break = rock.breaks(impact, corner_angle(carving.stone(), corner))
-    expect carving.strike(Blow { tick, step: 1, corner, impact, toward_step }) == should_break
+    hit = blow(carving.stone(), impact, at + 1, corner, toward_step)
+    expect carving.strike(hit) == should_break
   }
 }
 
@@ -59,7 +68,7 @@ test "a blow that's enough takes its corner, from any side, off a block or a peb
     for degrees in 0..360 by 5 {
       var carving = Carving(rock, block)
       toward_step = Vector.toward(F64(degrees).to_radians())
-      is_broken = carving.strike(Blow { tick: 1, step: 1, corner, impact, toward_step })
+      is_broken = carving.strike(blow(block, impact, 1, corner, toward_step))
       expect is_broken == rock.breaks(impact, angle)
       expect carving.stone().covers(tip) == not is_broken
       expect carving.chips.all(chip => chip.shard.has(polygon.in_meters(tip)))
@@ -70,7 +79,6 @@ test "a blow that's enough takes its corner, from any side, off a block or a peb
 test "a pebble's corner breaks, and so does a tip that's thinner than a millimeter" {
   block = shape([(0, 0), (20, 0), each((10, 20), (224, 20))])
   var carving = Carving(:sandstone, block)
-  toward_step = Vector(0.0, 1.0)
-  expect carving.strike(Blow { tick: 1, step: 1, corner: 2, impact: 70, toward_step })
+  expect carving.strike(blow(block, 70, toward_step: Vector(0.0, 1.0)))
   expect not carving.stone().covers(block.corners[2])
 }

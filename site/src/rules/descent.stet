@@ -3,6 +3,8 @@ import ./apprentice { Apprentice }
 import ./body { Body, Pose }
 import ./carving { Blow, Carving }
 import ./contact { Contact }
+import ./outline { Outline }
+import ./rock { corner_angle }
 import ./stair { StepNumber }
 import ./throw { Throw }
 import ./vector { Vector }
@@ -49,7 +51,9 @@ pub fn advance(
 
   stone.fly(tick_seconds)
   contacts = stone.contacts()
-  hardest = contacts.filter_map(touch => blow_from(touch, stone, tick)).max_by(blow => blow.impact)
+  hardest = contacts
+    .filter_map(touch => blow_from(touch, stone, carving.stone(), tick))
+    .max_by(blow => blow.impact)
   stone.bounce(contacts)
   if hardest is some(blow) and carving.strike(blow) { stone.reshape(carving.stone()) }
   helper.follow(edit stone, tick_seconds)
@@ -58,11 +62,13 @@ pub fn advance(
 }
 
 // Only a numbered step strikes a blow, since the loft is wood and the yard is soft.
-fn blow_from(touch: Contact, stone: Body, tick: Int) -> Blow? {
+fn blow_from(touch: Contact, stone: Body, outline: Outline, tick: Int) -> Blow? {
+  corner = try touch.corner
   Blow {
     tick,
     step: try StepNumber.of(touch.floor),
-    corner: try touch.corner,
+    corner: outline.corners[corner],
+    angle: corner_angle(outline, corner),
     impact: (stone.closing_speed(touch) * 100.0).to_int_clamped(0, 10_000),
     toward_step: -touch.normal.turned(Vector.toward(-stone.angle)),
   }

@@ -21,9 +21,9 @@ test "every throw reaches the yard, and each chip breaks at its step" (rock: Roc
     frames.append(trip)
   }
 
-  for at, chip in carving.chips {
-    corners = frames[chip.blow.tick].pose.place(polygon.of(carving.stone_after(at)))
-    expect distance_to_step(corners[chip.blow.corner], chip.blow.step) < 0.12
+  for chip in carving.chips {
+    tip = frames[chip.blow.tick].pose.place([polygon.in_meters(chip.blow.corner)])[0]
+    expect distance_to_step(tip, chip.blow.step) < 0.12
   }
 }
 

@@ -20,7 +20,7 @@ test "a corner that's struck from behind is in the piece that falls" {
     (Order.giant, Throw { tilt: -38, speed: 4, spin: 120 }, 1, 90, Point { x: -720, y: -470 }),
   )
   chip = first_landing(Replay(order.rock, order.block()), throw).chip else panic("no chip")
-  expect chip.blow.step == step and chip.angle == angle
+  expect chip.blow.step == step and chip.blow.angle == angle
   expect chip.shard.has(polygon.in_meters(tip))
   expect not chip.stone_left.covers(tip)
 }
