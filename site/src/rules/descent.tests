@@ -1,6 +1,8 @@
 import ./helpers { rounded, shape, square }
+import ./orders { Order }
 import ./polygon
 import ./rock { Rock }
+import ./throw { Speed, Spin, Tilt }
 
 // How far a point is from a step's tread and the riser below it, worked out afresh.
 fn distance_to_step(point: Vector, step: Int) -> F64 {
@@ -42,4 +44,24 @@ test "a wheel rolls down by itself, where a slab thuds to a stop and has to be s
   expect thudding[thudding.size - 1].apprentice.shoves >= 2
   expect rolling[rolling.size - 1].apprentice.shoves == 0
   expect rolling.size < thudding.size
+}
+
+// The step, impact and angle of each chip that a fresh block loses as it first touches the stair.
+fn first_chips(order: Order, tilt: Tilt, speed: Speed, spin: Spin) -> List<(Int, Int, Int)> {
+  var carving = Carving(order.rock, order.block()), helper = Apprentice {}
+  var stone = Throw { tilt, speed, spin }.launch(order.block()), tick = 1
+  while advance(edit stone, edit helper, edit carving, tick) is none { tick += 1 }
+  carving.chips.map(chip => (Int(chip.blow.step), Int(chip.blow.impact), Int(chip.blow.angle)))
+}
+
+test "a sharp corner breaks, though a blunt one is struck harder and holds" {
+  expect first_chips(:miller, -38, 10, 12) == [(1, 343, 99)]
+  expect first_chips(:duchess, -59, 38, 16) == [(3, 427, 96)]
+}
+
+test "two corners that land together both break, and the harder blow comes first" {
+  expect first_chips(:abbot, 14, 35, 20) == [(3, 536, 157), (3, 433, 102)]
+
+  // Step 2 strikes its corner twice, with its tread and with its nose.
+  expect first_chips(:carter, -115, 35, 20) == [(3, 516, 96), (2, 359, 98)]
 }
