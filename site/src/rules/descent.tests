@@ -1,5 +1,6 @@
 import ./helpers { rounded, shape, square }
 import ./orders { Order }
+import ./outline { Point }
 import ./polygon
 import ./rock { Rock }
 import ./throw { Speed, Spin, Tilt }
@@ -64,4 +65,53 @@ test "two corners that land together both break, and the harder blow comes first
 
   // Step 2 strikes its corner twice, with its tread and with its nose.
   expect first_chips(:carter, -115, 35, 20) == [(3, 516, 96), (2, 359, 98)]
+}
+
+data Hit { corner: Point, step: Int, impact: Int, angle: Int }
+
+// Each blow of the coming tick that's enough for its corner, as that corner is now.
+fn hard_hits(take stone: Body, carving: Carving) -> List<Hit> {
+  stone.fly(tick_seconds)
+  var hits = List<Hit>()
+  for touch in stone.contacts() {
+    at = touch.corner else continue
+    impact = (stone.closing_speed(touch) * 100.0).to_int_clamped(0, 10_000)
+    angle = corner_angle(carving.stone(), at)
+    if 1 <= touch.floor <= 24 and carving.rock.breaks(impact, angle) {
+      hits.push(Hit { corner: carving.stone().corners[at], step: touch.floor, impact, angle })
+    }
+  }
+
+  hits
+}
+
+test "every corner that's struck hard enough breaks away, and no lesser blow takes a chip" (
+  order: Order,
+  throws: [Throw; 3],
+) {
+  set_time_limit(2m)
+  var carving = Carving(order.rock, order.block()), tick = 0
+  for throw in throws {
+    var stone = throw.launch(carving.stone()), helper = Apprentice {}
+    while not has_arrived(stone) {
+      var owed = hard_hits(stone, carving)
+      before = carving.chips.size
+      tick += 1
+      _ = advance(edit stone, edit helper, edit carving, tick)
+
+      // Each chip answers the hardest blow that's still owed one, or the first found in a tie. It
+      // also settles every other blow to a corner that it carries off.
+      for chip in carving.chips[before..] {
+        blow = chip.blow
+        expect owed.max_by(hit => hit.impact)
+          == Hit { corner: blow.corner, step: blow.step, impact: blow.impact, angle: blow.angle }
+        owed.retain(
+          hit => not chip.shard.has(polygon.in_meters(hit.corner))
+            or chip.stone_left.covers(hit.corner)
+        )
+      }
+
+      expect owed == []
+    }
+  }
 }
