@@ -51,8 +51,12 @@ pub view Controls() {
 }
 
 view Forecast() {
-  if workshop.landing.chip is some(chip) and workshop.likeness_after_landing is some(likeness) {
-    "Step {chip.blow.step} will chip off {words.kilos(chip.doubled_area)}, for a likeness of "
+  live chips = workshop.landing.chips
+
+  if workshop.likeness_after_landing is some(likeness) {
+    steps = words.steps(@chips.map(chip => chip.blow.step))
+    weight = words.kilos(@chips.sum(chip => chip.doubled_area))
+    "{steps} will chip off {weight}, for a likeness of "
     <strong
       class.success={likeness > workshop.fit.likeness}
       class.danger={likeness < workshop.fit.likeness}
@@ -63,8 +67,7 @@ view Forecast() {
   } else {
     "It will land on step {workshop.landing.step} without a chip."
   }
-  if workshop.landing.chip is some(chip)
-      and whole_kilos(chip.stone_left) < workshop.order.least_kilos {
+  if @chips.last() is some(chip) and whole_kilos(chip.stone_left) < workshop.order.least_kilos {
     <strong class="danger">" That leaves it too light."</strong>
   } else {
     " The rest is up to the stairs."

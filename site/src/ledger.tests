@@ -79,7 +79,7 @@ test "a replay can be slowed, paused, wound back and left" {
   tab.type("Moment in the replay", "0")
   expect text_of(tab, "#weight") == "1,166 kg"
   tab.click("Leave the replay")
-  expect text_of(tab, "#weight, .stars") == "749 kg | ★★★"
+  expect text_of(tab, "#weight, .stars") == "739 kg | ★★★"
 }
 
 test "the timeline has a mark for each chip, at the moment that it broke" {
@@ -91,10 +91,10 @@ test "the timeline has a mark for each chip, at the moment that it broke" {
   end = tab.attribute("Moment in the replay", "max")?.to_float() else panic("no end")
   track = tab.bounding_box(css(".marks"))
   marks = tab.bounding_boxes(css(".marks span"))
-  expect marks.size == 15 and text_of(tab, "#total") == "15 chips, 339.8 kg"
+  expect marks.size == 17 and text_of(tab, "#total") == "17 chips, 341.0 kg"
   expect marks[7].x.is_near(track.x + track.width * moment / end, 2.0)
 
   // The chips and the stone add up to the block's 1,166 kg.
   tab.click("Leave the replay")
-  expect text_of(tab, "#weight") == "826 kg"
+  expect text_of(tab, "#weight") == "825 kg"
 }

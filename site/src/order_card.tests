@@ -25,7 +25,7 @@ test "a fine wheel earns three stars, and a new block starts afresh" {
   set_time_limit(2m)
   tab = open_game()
   carve_a_fine_wheel(tab)
-  expect text_of(tab, "#likeness, .stars, .verdict h2") == "94% | ★★★ | Sold!"
+  expect text_of(tab, "#likeness, .stars, .verdict h2") == "85% | ★★★ | Sold!"
   expect not tab.is_visible("Tip it down")
   tab.click("Try a new block")
   expect text_of(tab, ".caption, #weight") == "Descent 1 of 3 | 1,166 kg"

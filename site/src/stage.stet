@@ -71,7 +71,7 @@ fn draw_aim(pen: Pen) {
   aiming.draw_landing(pen, workshop.stone, workshop.landing)
   aiming.draw_hoist(pen, is_loaded: true)
   boulder.draw(pen, workshop.history.carving, workshop.chip_count, pose)
-  aiming.mark_chip(pen, workshop.landing, pose)
+  aiming.mark_chips(pen, workshop.landing, pose)
   comparison.draw_pattern(pen, pose.place(workshop.fit.pattern))
   aiming.draw_arrows(pen, workshop.aim)
 }

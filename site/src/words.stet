@@ -1,5 +1,6 @@
 // What the customers say, and how figures are written.
 import ./rules/orders { Order, Stars, Verdict, weigh }
+import ./rules/stair { StepNumber }
 
 pub fn speed(centimeters_a_second: Int) -> Text {
   "{(F64(centimeters_a_second) / 100.0).to_fixed(1)} m/s"
@@ -10,6 +11,16 @@ pub fn kilos(doubled_area: Int) -> Text { "{weigh(doubled_area).to_fixed(1)} kg"
 pub fn stars(earned: Stars) -> Text { "★".repeat(earned) + "☆".repeat(3 - earned) }
 
 expect speed(347) == "3.5 m/s" and kilos(24_600) == "12.3 kg" and stars(2) == "★★☆"
+
+// Names each of these steps once, from the top down.
+pub fn steps(numbers: [StepNumber]) -> Text {
+  var names = numbers.sorted().chunks_by(step => step).map(same => "{same[0]}")
+  last = names.pop() else panic("there's no step to name")
+  if names.is_empty() { "Step {last}" } else { "Steps {names.join(", ")} and {last}" }
+}
+
+expect steps([3]) == "Step 3" and steps([3, 3]) == "Step 3"
+expect steps([3, 2, 3]) == "Steps 2 and 3" and steps([10, 8, 9]) == "Steps 8, 9 and 10"
 
 pub table request(order: Order) -> Str {
   :miller  => "My last millstone had corners. The flour had corners."

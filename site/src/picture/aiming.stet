@@ -42,13 +42,14 @@ pub fn draw_landing(pen: Pen, stone: Outline, landing: Landing) {
   pen.set_line_dash([0.08, 0.07])
   border(pen, ghost, chalk, 0.02)
   pen.set_line_dash(List<F64>())
-  mark_chip(pen, landing, landing.pose)
+  mark_chips(pen, landing, landing.pose)
 }
 
-pub fn mark_chip(pen: Pen, landing: Landing, pose: Pose) {
-  chip = landing.chip else return
-  fill(pen, pose.place(chip.shard), doomed)
-  border(pen, pose.place(chip.shard), doomed, 0.03)
+pub fn mark_chips(pen: Pen, landing: Landing, pose: Pose) {
+  for chip in landing.chips {
+    fill(pen, pose.place(chip.shard), doomed)
+    border(pen, pose.place(chip.shard), doomed, 0.03)
+  }
 }
 
 pub fn draw_arrows(pen: Pen, aim: Throw) {

@@ -43,11 +43,16 @@ pub type Carving {
     @rock.breaks(chip.blow.impact, chip.blow.angle) and chip.doubled_area > 0
   }
   claim every later in 0..@chips.size {
-    every earlier in 0..later { @chips[earlier].blow.tick < @chips[later].blow.tick }
+    every earlier in 0..later { are_in_order(@chips[earlier].blow, @chips[later].blow) }
   }
   // The chips and the stone add up to the block, so no chip is missing or counted twice.
   claim @chips.sum(chip => chip.doubled_area)
     == @block.doubled_area - shape_after(@block, @chips, @chips.size).doubled_area
+
+// Chips are numbered by time, and those of one moment by the hardest blow first.
+pub spec fn are_in_order(first: Blow, second: Blow) -> Bool {
+  first.tick < second.tick or (first.tick == second.tick and first.impact >= second.impact)
+}
 
 spec fn shape_after(block: Outline, chips: [Chip], count: Int) -> Outline {
   if count == 0 { block } else { chips[count - 1].stone_left }
@@ -66,7 +71,7 @@ pub fn Carving.stone(self) -> read Outline { @stone_after(@chips.size) }
 
 // Returns whether the corner broke. One that has already been carried off makes no chip.
 pub fn Carving.strike(edit self, blow: Blow) -> Bool {
-  proved require every chip in @chips { chip.blow.tick < blow.tick }
+  proved require every chip in @chips { are_in_order(chip.blow, blow) }
   spec count = old @chips.size
   claim if not result { identical(self, old self) }
   claim if result {

@@ -51,11 +51,14 @@ pub fn advance(
 
   stone.fly(tick_seconds)
   contacts = stone.contacts()
-  hardest = contacts
-    .filter_map(touch => blow_from(touch, stone, carving.stone(), tick))
-    .max_by(blow => blow.impact)
+  blows = contacts.filter_map(touch => blow_from(touch, stone, carving.stone(), tick))
   stone.bounce(contacts)
-  if hardest is some(blow) and carving.strike(blow) { stone.reshape(carving.stone()) }
+
+  // All the blows are measured before any chips the stone. Equal ones keep the contacts' order.
+  for blow in blows.sorted_by(blow => -blow.impact) {
+    if carving.strike(blow) { stone.reshape(carving.stone()) }
+  }
+
   helper.follow(edit stone, tick_seconds)
   slow_in_straw(edit stone)
   contacts.filter_map(touch => StepNumber.of(touch.floor)).first()

@@ -1,3 +1,4 @@
+import ./carving { Chip }
 import ./helpers { rounded, shape, square }
 import ./orders { Order }
 import ./outline { Point }
@@ -65,6 +66,26 @@ test "two corners that land together both break, and the harder blow comes first
 
   // Step 2 strikes its corner twice, with its tread and with its nose.
   expect first_chips(:carter, -115, 35, 20) == [(3, 516, 96), (2, 359, 98)]
+}
+
+// The chips of a block that's dropped flat on the middle of step 8.
+fn dropped_flat(rock: Rock, speed: F64) -> List<Chip> {
+  var carving = Carving(rock, square()), helper = Apprentice {}
+  middle = Vector(7.2, stair.level_at(7.2)) + stair.upward(8) * 0.5
+  var stone = Body(square(), middle, F64(0.12).atan(), stair.upward(8) * -speed, 0.0)
+  _ = advance(edit stone, edit helper, edit carving, 1)
+  carving.chips
+}
+
+test "equal blows are numbered in the outline's order" {
+  [first, second] = dropped_flat(:marble, 3.0) else panic("expected two chips")
+  expect first.blow.impact == second.blow.impact
+  expect [first.blow.corner, second.blow.corner] == square().corners[2..]
+}
+
+test "a corner that the first chip carries off makes no chip of its own" {
+  [chip] = dropped_flat(:slate, 9.0) else panic("expected one chip")
+  expect square().corners[2..].all(corner => not chip.stone_left.covers(corner))
 }
 
 data Hit { corner: Point, step: Int, impact: Int, angle: Int }

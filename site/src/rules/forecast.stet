@@ -8,7 +8,7 @@ import ./stair { StepNumber }
 import ./throw { Throw }
 import ./vector { Vector }
 
-pub data Landing { path: List<Vector>, pose: Pose, step: StepNumber, chip: Chip? }
+pub data Landing { path: List<Vector>, pose: Pose, step: StepNumber, chips: List<Chip> }
 
 pub fn first_landing(history: Replay, throw: Throw) -> Landing {
   var trial = copy history.carving
@@ -18,8 +18,8 @@ pub fn first_landing(history: Replay, throw: Throw) -> Landing {
   for tick in start..start + 60 * ticks_per_second {
     path.push(stone.middle)
     if advance(edit stone, edit helper, edit trial, tick) is some(step) {
-      chip = copy trial.chips.get(history.carving.chips.size)
-      return Landing { path, pose: stone.pose(), step, chip }
+      chips = trial.chips[history.carving.chips.size..]
+      return Landing { path, pose: stone.pose(), step, chips }
     }
   }
 

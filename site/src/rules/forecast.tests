@@ -10,7 +10,7 @@ test "the forecast comes true" (order: Order, throws: [Throw; 2]) {
     history.tip(throw)
     expect history.frames[tick].pose == landing.pose
     expect history.chips_by(tick - 1) == before
-    expect history.carving.chips.first_where(chip => chip.blow.tick == tick) == landing.chip
+    expect history.carving.chips.filter(chip => chip.blow.tick == tick) == landing.chips
   }
 }
 
@@ -19,7 +19,8 @@ test "a corner that's struck from behind is in the piece that falls" {
     (Order.admiral, Throw { tilt: 68, speed: 32, spin: 100 }, 3, 91, Point { x: 760, y: 280 }),
     (Order.giant, Throw { tilt: -38, speed: 4, spin: 120 }, 1, 90, Point { x: -720, y: -470 }),
   )
-  chip = first_landing(Replay(order.rock, order.block()), throw).chip else panic("no chip")
+  landing = first_landing(Replay(order.rock, order.block()), throw)
+  [chip] = landing.chips else panic("expected one chip")
   expect chip.blow.step == step and chip.blow.angle == angle
   expect chip.shard.has(polygon.in_meters(tip))
   expect not chip.stone_left.covers(tip)

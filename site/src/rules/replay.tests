@@ -10,7 +10,7 @@ test "a block goes down three times, and no more" {
     == [1, 1, 2, 3]
 }
 
-test "any game ends in the yard, with each chip at its own tick" (
+test "any game ends in the yard, with each chip at the tick of its blow" (
   order: Order,
   throws: [Throw; 3],
 ) {
@@ -21,7 +21,9 @@ test "any game ends in the yard, with each chip at its own tick" (
     expect trip.end - trip.start < 40 * descent.ticks_per_second
   }
 
-  for at, chip in replay.carving.chips {
-    expect replay.chips_by(chip.blow.tick - 1) == at and replay.chips_by(chip.blow.tick) == at + 1
+  chips = replay.carving.chips
+  for tick in chips.map(chip => chip.blow.tick) {
+    expect chips[replay.chips_by(tick - 1)..replay.chips_by(tick)]
+      == chips.filter(chip => chip.blow.tick == tick)
   }
 }
