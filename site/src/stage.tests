@@ -62,6 +62,17 @@ test "a corner that will be struck from behind is red" {
   expect red_corners(open_game(), order, throw, [tip]) == [true]
 }
 
+test "two corners that land together are both red, and each gets a tag" {
+  tab = open_game()
+  tab.set_reduced_motion(true)
+  corners = polygon.of(Order.abbot.block())
+  expect red_corners(tab, :abbot, Throw { tilt: 14, speed: 35, spin: 20 }, corners)
+    == [false, false, true, true, false]
+  throw_and_skip(tab, 14, 35, 20)
+  wait(400ms)
+  expect tags_under(tab, 3, camera.on_loft) == 2
+}
+
 test "a chip leaves the stone and gets one tag at its own tick, and not before" {
   set_time_limit(2m)
   history = expected_history()

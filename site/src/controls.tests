@@ -1,0 +1,66 @@
+import test_tabs { BrowserTab, css }
+import ./playing { aim, choose, open_game, text_of, throw_and_skip }
+
+with test_tabs
+
+fn first_rows(tab: BrowserTab, count: Int) -> List<Text> {
+  cells = tab.texts(css("td .tag, td:not(:first-child)"))
+  List.filled_by(count, row => cells[row * 6..row * 6 + 6].join(" | "))
+}
+
+test "the opening throw takes the one chip that's forecast" {
+  tab = open_game()
+  expect text_of(tab, "#forecast")
+    .starts_with("Step 3 will chip off 44.0 kg, for a likeness of 30%.")
+  throw_and_skip(tab, -20, 35, 20)
+  expect text_of(tab, "li small") == "8.5 s, 12 chips, 0 shoves"
+}
+
+test "a chip is forecast and listed, though a blunter corner is struck harder" {
+  (customer, tilt, speed, spin, step, blow) =
+    each(("Miller", -38, 10, 12, 1, "3.4 m/s | 99°"), ("Duchess", -59, 38, 16, 3, "4.3 m/s | 96°"))
+  tab = open_game()
+  choose(tab, customer)
+  aim(tab, tilt, speed, spin)
+  expect text_of(tab, "#forecast").starts_with("Step {step} will chip off")
+  throw_and_skip(tab, tilt, speed, spin)
+  expect first_rows(tab, 1)[0].starts_with("1 | 1 | {step} | {blow} |")
+}
+
+test "two chips on one step are forecast together, and get a row each" {
+  tab = open_game()
+  choose(tab, "Abbot")
+  aim(tab, 14, 35, 20)
+  expect text_of(tab, "#forecast")
+    .starts_with("Step 3 will chip off 27.4 kg, for a likeness of 35%.")
+  throw_and_skip(tab, 14, 35, 20)
+  expect first_rows(tab, 2)
+    == ["1 | 1 | 3 | 5.4 m/s | 157° | 6.5 kg", "2 | 1 | 3 | 4.3 m/s | 102° | 20.9 kg"]
+
+  // That's 1,216.6 kg less both chips.
+  tab.click("Show chip 2")
+  expect text_of(tab, "#likeness, #weight") == "35% | 1,189 kg"
+}
+
+test "a landing across two steps names both" {
+  tab = open_game()
+  choose(tab, "Carter")
+  aim(tab, -115, 35, 20)
+  expect text_of(tab, "#forecast")
+    .starts_with("Steps 2 and 3 will chip off 46.7 kg, for a likeness of 11%.")
+  throw_and_skip(tab, -115, 35, 20)
+  expect first_rows(tab, 2)
+    == ["1 | 1 | 3 | 5.2 m/s | 96° | 34.0 kg", "2 | 1 | 2 | 3.6 m/s | 98° | 12.6 kg"]
+  tab.click("Show chip 1")
+  expect text_of(tab, "#likeness") == "11%"
+}
+
+test "the warning of a light stone counts every chip of the landing" {
+  tab = open_game()
+  choose(tab, "Abbot")
+  throw_and_skip(tab, -10, 55, 60)
+
+  // The first chip leaves just the 850 kg that's wanted, and the second leaves 829.
+  aim(tab, 117, 35, 20)
+  expect tab.has_text(css("#forecast"), "That leaves it too light.")
+}
