@@ -73,6 +73,27 @@ test "two corners that land together are both red, and each gets a tag" {
   expect tags_under(tab, 3, camera.on_loft) == 2
 }
 
+test "two chips that break together each get a label" {
+  var history = Replay(:granite, Order.carter.block())
+  history.tip(Throw { tilt: -115, speed: 35, spin: 20 })
+  chip = history.carving.chips[0]
+  pose = history.frames[chip.blow.tick].pose
+  tab = open_game()
+  tab.set_reduced_motion(true)
+  choose(tab, "Carter")
+  throw_and_skip(tab, -115, 35, 20)
+  tab.click("Show chip 1")
+  wait(400ms)
+
+  // This looks beside each label's words, for its dark backing against the sky.
+  is_dark = [1.6, 1.98, 2.36].map(height => {
+    place = polygon.center(pose.place(chip.shard)) + Vector(0.95, -height)
+    color(tab, place, camera.following(pose.middle)).r < 100
+  })
+
+  expect is_dark == [true, true, false]
+}
+
 test "a chip leaves the stone and gets one tag at its own tick, and not before" {
   set_time_limit(2m)
   history = expected_history()

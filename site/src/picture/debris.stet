@@ -33,11 +33,20 @@ pub fn draw(pen: Pen, history: Replay, playhead: F64) {
     tags_above = chips[..at].count(other => other.blow.step == chip.blow.step)
     draw_tag(pen, at + 1, tag_place(chip.blow.step, tags_above), color_of(history, chip))
     if age < label_seconds {
-      origin = polygon.center(history.frames[chip.blow.tick].pose.place(chip.shard))
-      draw_dust(pen, chip, origin, age / label_seconds)
-      if at == chips.size - 1 { draw_label(pen, chip, origin, age / label_seconds) }
+      draw_dust(pen, chip, break_place(history, chip), age / label_seconds)
+      if at == chips.size - 1 {
+        draw_labels(pen, history, chip.blow.tick, age / label_seconds)
+      }
     }
   }
+}
+
+fn chips_at(history: Replay, tick: Int) -> [Chip] {
+  history.carving.chips[history.chips_by(tick - 1)..history.chips_by(tick)]
+}
+
+fn break_place(history: Replay, chip: Chip) -> Vector {
+  polygon.center(history.frames[chip.blow.tick].pose.place(chip.shard))
 }
 
 // `progress` goes from 0 at the break to 1 when the shard lies on its longest face.
@@ -45,7 +54,7 @@ fn place_shard(history: Replay, chip: Chip, progress: F64) -> List<Vector> {
   broken = history.frames[chip.blow.tick].pose.place(chip.shard)
   corners = polygon.centered(broken)
   (face, height) = longest_face(corners)
-  x = stair.nose(chip.blow.step).x - 0.25 - 0.4 * noise(chip.blow.tick)
+  x = stair.nose(chip.blow.step).x - 0.25 - 0.4 * scatter(history, chip)
   rest = Vector(x, stair.level_at(x) - height)
   from = polygon.center(broken)
   hop = (1.5 + 2.0 * noise(chip.blow.tick, 1)) * progress * (1.0 - progress)
@@ -53,6 +62,13 @@ fn place_shard(history: Replay, chip: Chip, progress: F64) -> List<Vector> {
   floor = -stair.upward(chip.blow.step).quarter_turn()
   heading = Vector.toward((face.cross(floor).atan2(face.dot(floor)) - 2.0 * pi) * progress)
   corners.map(corner => center + corner.turned(heading))
+}
+
+// How far back a shard settles, from 0 to 1. Those of one moment are spread out evenly.
+fn scatter(history: Replay, chip: Chip) -> F64 {
+  together = chips_at(history, chip.blow.tick)
+  turn = together.find_where(other => other.blow == chip.blow) else panic("the chip isn't listed")
+  (noise(chip.blow.tick) + F64(turn) / F64(together.size)).floor_mod(1.0)
 }
 
 // The longest edge, and its distance from the origin.
@@ -91,10 +107,16 @@ fn draw_dust(pen: Pen, chip: Chip, origin: Vector, progress: F64) {
   }
 }
 
-fn draw_label(pen: Pen, chip: Chip, origin: Vector, progress: F64) {
-  place = origin - Vector(0.0, 1.6 + 0.3 * progress)
+// Each chip of this moment gets a label, and they're stacked with the first on top.
+fn draw_labels(pen: Pen, history: Replay, tick: Int, progress: F64) {
+  chips = chips_at(history, tick)
+  lowest = break_place(history, chips[0]) - Vector(0.0, 1.6 + 0.3 * progress)
   pen.global_alpha = min(3.0 - 3.0 * progress, 1.0)
-  line(pen, [place - Vector(0.85, 0.0), place + Vector(0.85, 0.0)], "#181322d0", 0.34)
-  write(pen, "Step {chip.blow.step}: −{words.kilos(chip.doubled_area)}", place, 0.2, chalk)
+  for at, chip in chips {
+    place = lowest - Vector(0.0, 0.38 * F64(chips.size - 1 - at))
+    line(pen, [place - Vector(0.85, 0.0), place + Vector(0.85, 0.0)], "#181322d0", 0.34)
+    write(pen, "Step {chip.blow.step}: −{words.kilos(chip.doubled_area)}", place, 0.2, chalk)
+  }
+
   pen.global_alpha = 1.0
 }

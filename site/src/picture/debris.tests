@@ -11,3 +11,10 @@ test "each shard settles on the step that caused it" (order: Order, throw: Throw
     expect heights[0].abs() < 0.01 and heights[1].abs() < 0.01
   }
 }
+
+test "two shards that break together settle apart" {
+  var history = Replay(:limestone, Order.abbot.block())
+  history.tip(Throw { tilt: 14, speed: 35, spin: 20 })
+  places = history.carving.chips[..2].map(chip => polygon.center(place_shard(history, chip, 1.0)))
+  expect (places[0].x - places[1].x).abs().is_near(0.2, 1e-6)
+}
