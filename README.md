@@ -12,7 +12,8 @@ It's written in Stet, whose pages are experimental. It has been tried only in Ch
 ## Playing
 
 - Set the block's angle, speed and spin, and **Tip it down**. You can also drag the stone to turn
-  it, and the arrow for its speed. The red part is what the first landing will take.
+  it, and the arrow for its speed. The red part is what the first landing will take. That can be
+  several chips, and the forecast's weight, likeness and warning count them all.
 - A slab thuds to a stop, and the apprentice has to shove it. A rounded stone rolls by itself.
 - Each chip stays on its step, with a numbered tag. **Replay** goes over every descent so far, and
   a row in the table jumps to that chip's break.
@@ -32,13 +33,19 @@ only tested.
 
 **Impact and sharpness decide a break.** It's proved that each chip's recorded impact and angle were
 enough for its rock, that anything harder or sharper would be enough too, and that a gentle touch or
-a flat face never is. Measuring the impact and the angle is only tested, and so is that a blow
-that's enough always takes a chip.
+a flat face never is. Each corner is judged by its own impact and its angle as it lands, whatever
+else is touching the stair. That's only tested, and so are the measuring, and that a corner that's
+struck hard enough always breaks away.
+
+**A chip takes the corner that was struck.** It's proved that the corner which a chip records was on
+the stone before it, and is gone afterward. Each cut is checked for that as it's made. That it's the
+corner which met the step, and that it's in the piece that's drawn, are only tested.
 
 **Each chip appears once in the replay, tied to its step.** It's proved that the chips and the stone
-add up to the block, that each chip names a step from 1 to 24, and that playing the timeline through
-brings in each chip exactly once, at any frame rate. It's only tested that the named step is the one
-that the corner hit, and that the table and the canvas show it.
+add up to the block, that each chip names a step from 1 to 24, that those of one moment are numbered
+hardest blow first, and that playing the timeline through brings in each chip exactly once, at any
+frame rate. It's only tested that the named step is the one that the corner hit, and that the table
+and the canvas show it.
 
 It's also proved that a block gets no more than three descents, that a sale takes 60% and the
 ordered weight, that a closer or heavier stone never earns fewer stars, and that booking a result
@@ -52,6 +59,12 @@ reads the small map.
 
 - "Angle" is how the block is tilted as it's let go. It always leaves level.
 - Blocks are convex and breaks are straight, so a stone has corners but no hollows.
+- A break leans toward the face of the step. If that would leave the struck corner on, it goes
+  straight across the corner instead.
+- A corner that's struck twice at one moment makes one chip, for the harder blow. One that an earlier
+  chip has carried off makes none.
+- Equal blows go in a fixed order: those from treads and risers clockwise round the outline, and
+  then those from the steps' noses, from the top down.
 - Only numbered steps chip. The loft is wood, and the yard is straw.
 - A descent counts once it starts, even if you reload or go to another customer.
 - Only throws are saved, so a change to the physics changes saved stones, though not best stars.
