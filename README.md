@@ -61,8 +61,8 @@ reads the small map.
 - Blocks are convex and breaks are straight, so a stone has corners but no hollows.
 - A break leans toward the face of the step. If that would leave the struck corner on, it goes
   straight across the corner instead.
-- A corner that's struck twice at one moment makes one chip, for the harder blow. One that an earlier
-  chip has carried off makes none.
+- A corner that's struck twice at one moment makes one chip, for the harder blow. One that an
+  earlier chip has carried off makes none.
 - Equal blows go in a fixed order: those from treads and risers clockwise round the outline, and
   then those from the steps' noses, from the top down.
 - Only numbered steps chip. The loft is wood, and the yard is straw.
