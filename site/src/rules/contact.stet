@@ -6,6 +6,9 @@ import ./vector { Vector }
 // A step's nose counts as hitting a corner if it lands this near to one.
 const corner_reach = 0.09
 
+// A tip may slip past a nose, as long as it overlaps the step by less than this.
+const graze = 0.02
+
 // `normal` is the way that the stair pushes. There's no `corner` if a nose meets a flat face.
 pub data Contact { point: Vector, normal: Vector, depth: F64, floor: Floor, corner: Int? }
 
@@ -19,8 +22,9 @@ pub fn all(corners: [Vector]) -> List<Contact> {
     if corner_in_floor(corner, at, floor) is some(contact) { found.push(contact) }
   }
 
-  for floor in first..last {
-    if nose_in_stone(corners, floor) is some(contact) { found.push(contact) }
+  for floor in first..=min(last, stair.step_count) {
+    touch = nose_in_stone(corners, floor) else nose_past_tip(corners, floor) else continue
+    found.push(touch)
   }
 
   found
@@ -41,16 +45,56 @@ fn corner_in_floor(point: Vector, corner: Int, floor: Floor) -> Contact? {
 fn nose_in_stone(corners: [Vector], floor: Floor) -> Contact? {
   point = stair.nose(floor)
   var depth = F64.infinity(), normal = Vector {}
-  var corner: Int? = none, corner_distance = corner_reach
   for at, from in corners {
-    inward = (corners[next(at, corners.size)] - from).unit().quarter_turn()
-    offset = point - from
-    if offset.dot(inward) <= 0.0 { return none }
-    if offset.dot(inward) < depth { (depth, normal) = (offset.dot(inward), inward) }
-    if offset.length() < corner_distance { (corner, corner_distance) = (at, offset.length()) }
+    inward = inward_from(corners, at)
+    behind = (point - from).dot(inward)
+    if behind <= 0.0 { return none }
+    if behind < depth { (depth, normal) = (behind, inward) }
   }
 
   // A nose can only push up or forward. Otherwise it would hook a thin tip that had sunk past it.
   if normal.x - normal.y < 0.9 { return none }
-  Contact { point, normal, depth, floor, corner }
+  Contact { point, normal, depth, floor, corner: corner_near(corners, point) }
+}
+
+// Once a tip has sunk past a nose, the nearest edge is on its far side. So the nose pushes on an
+// edge that faces the step, unless the tread or the riser has a shorter way to push the stone out.
+fn nose_past_tip(corners: [Vector], floor: Floor) -> Contact? {
+  point = stair.nose(floor)
+  (upward, forward) = (stair.upward(floor), Vector(1.0, 0.0))
+  var depth = min(overlap(corners, point, upward), overlap(corners, point, forward))
+  if depth < graze { return none }
+
+  var normal: Vector? = none
+  for at, from in corners {
+    inward = inward_from(corners, at)
+    behind = (point - from).dot(inward)
+    faces_step = upward.cross(inward) > 0.0 and inward.cross(forward) > 0.0
+    if faces_step and behind < depth { (depth, normal) = (behind, inward) }
+  }
+
+  if depth < graze { return none }
+  Contact { point, normal: try normal, depth, floor, corner: corner_near(corners, point) }
+}
+
+// How far the stone would have to move in this direction for all of it to be past the point.
+fn overlap(corners: [Vector], point: Vector, direction: Vector) -> F64 {
+  var furthest = 0.0
+  for corner in corners { furthest = max(furthest, (point - corner).dot(direction)) }
+  furthest
+}
+
+// The way into the stone from the edge that starts at this corner.
+fn inward_from(corners: [Vector], at: Int) -> Vector {
+  (corners[next(at, corners.size)] - corners[at]).unit().quarter_turn()
+}
+
+fn corner_near(corners: [Vector], point: Vector) -> Int? {
+  var nearest: Int? = none, least = corner_reach
+  for at, corner in corners {
+    distance = (point - corner).length()
+    if distance < least { (nearest, least) = (at, distance) }
+  }
+
+  nearest
 }

@@ -1,19 +1,12 @@
 import ./carving { Chip }
-import ./helpers { rounded, shape, square }
+import ./helpers { played, rounded, shape, square, toss }
 import ./orders { Order }
 import ./outline { Point }
 import ./polygon
+import ./replay { Replay }
 import ./rock { Rock }
+import ./survey { distance_to_step, is_sunk }
 import ./throw { Speed, Spin, Tilt }
-
-// How far a point is from a step's tread and the riser below it, worked out afresh.
-fn distance_to_step(point: Vector, step: Int) -> F64 {
-  (back, nose) = (stair.nose(step - 1), stair.nose(step))
-  x = point.x.clamp(back.x, nose.x)
-  on_tread = Vector(x, nose.y - 0.12 * (nose.x - x))
-  on_riser = Vector(nose.x, point.y.clamp(nose.y, nose.y + stair.rise))
-  min((point - on_tread).length(), (point - on_riser).length())
-}
 
 test "every throw reaches the yard, and each chip breaks at its step" (rock: Rock, throw: Throw) {
   var carving = Carving(rock, square())
@@ -29,6 +22,53 @@ test "every throw reaches the yard, and each chip breaks at its step" (rock: Roc
     tip = frames[chip.blow.tick].pose.place([polygon.in_meters(chip.blow.corner)])[0]
     expect distance_to_step(tip, chip.blow.step) < 0.12
   }
+}
+
+// The ticks at which the replay shows the stone 10 cm into the stair. A fast corner goes half as
+// far as that in one tick.
+fn sunken_ticks(history: Replay) -> List<Int> {
+  var ticks = List<Int>()
+  for tick, frame in history.frames {
+    stone = history.carving.stone_after(history.chips_by(tick))
+    if is_sunk(frame.pose.place(polygon.of(stone)), 0.1) { ticks.push(tick) }
+  }
+
+  ticks
+}
+
+// The numbers of the chips whose corner is 12 cm from their step as it breaks, or nearer to
+// another. A nose counts as hitting a corner from 9 cm away.
+fn misplaced_chips(history: Replay) -> List<Int> {
+  var numbers = List<Int>()
+  for at, chip in history.carving.chips {
+    tip = history.frames[chip.blow.tick].pose.place([polygon.in_meters(chip.blow.corner)])[0]
+    distances = List.filled_by(24, above => distance_to_step(tip, above + 1))
+    named = distances[chip.blow.step - 1]
+    if named >= 0.12 or distances.any(other => other < named - 1e-9) { numbers.push(at + 1) }
+  }
+
+  numbers
+}
+
+test "a real block stays out of the stair, and each chip breaks at the step that it names" (
+  order: Order,
+  throws: [Throw; 3],
+) {
+  set_time_limit(2m)
+  history = played(order, throws)
+  expect misplaced_chips(history) == []
+  expect sunken_ticks(history) == []
+}
+
+test "a corner that lands on the brink of a step doesn't sink through it" {
+  history = each(
+    played(:giant, [toss(-180, 60, -21)]),
+    played(:abbot, [toss(0, 50, -120), toss(180, 0, -22), toss(57, 60, 70)]),
+    played(:carter, [toss(-8, 39, 39)]),
+    played(:admiral, [toss(-96, 10, -29), toss(129, 10, 87)]),
+  )
+  expect misplaced_chips(history) == []
+  expect sunken_ticks(history) == []
 }
 
 test "the same throw always goes the same way" {

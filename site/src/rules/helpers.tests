@@ -1,4 +1,7 @@
+import ./orders { Order }
 import ./outline { Millimeters, Outline, Point }
+import ./replay { Replay }
+import ./throw { Speed, Spin, Throw, Tilt }
 import ./vector { Vector }
 
 pub fn points(pairs: [(Millimeters, Millimeters)]) -> List<Point> {
@@ -18,3 +21,12 @@ pub fn rounded(corners: [Vector]) -> Outline {
 }
 
 fn millimeters(meters: F64) -> Millimeters { (meters * 1000.0).round().to_int_clamped(-2000, 2000) }
+
+pub fn toss(tilt: Tilt, speed: Speed, spin: Spin) -> Throw { Throw { tilt, speed, spin } }
+
+// A customer's block, after these throws.
+pub fn played(order: Order, throws: [Throw]) -> Replay {
+  var history = Replay(order.rock, order.block())
+  for throw in throws { history.tip(throw) }
+  history
+}

@@ -22,7 +22,7 @@ table winning_throws(order: Order) -> List<(Tilt, Speed, Spin)> {
   :giant   => [(125, 13, -120), (-155, 33, -115), (-5, 14, 35)]
   :abbot   => [(135, 21, 85), (-160, 56, 5), (-45, 43, -20)]
   :carter  => [(5, 59, -95), (20, 53, 65), (55, 28, -100)]
-  :admiral => [(75, 31, 95), (-115, 60, 15), (65, 5, 60)]
+  :admiral => [(75, 31, 95), (150, 4, -90), (-135, 20, -15)]
 }
 
 test "every order can be filled for three stars" {
