@@ -6,7 +6,8 @@ import ./vector { Vector }
 // A step's nose counts as hitting a corner if it lands this near to one.
 const corner_reach = 0.09
 
-// A tip may slip past a nose, as long as it overlaps the step by less than this.
+// A tip may slip past a nose, or past the foot of a riser, as long as it overlaps by less than
+// this.
 const graze = 0.02
 
 // `normal` is the way that the stair pushes. There's no `corner` if a nose meets a flat face.
@@ -35,6 +36,12 @@ fn corner_in_floor(point: Vector, corner: Int, floor: Floor) -> Contact? {
   behind = stair.nose(floor).x - point.x
   if below <= 0.0 { return none }
   if floor != stair.yard and behind < below {
+    // A corner that slides down a riser is stopped by the floor at its foot.
+    if below - stair.rise >= graze {
+      (under, depth) = (floor + 1, below - stair.rise)
+      return Contact { point, normal: stair.upward(under), depth, floor: under, corner }
+    }
+
     return Contact { point, normal: Vector(1.0, 0.0), depth: behind, floor, corner }
   }
 

@@ -15,6 +15,16 @@ test "a corner that backs into a riser is pushed forward by the step above" {
   expect contact.floor == 3 and contact.corner == 0 and contact.normal == Vector(1.0, 0.0)
 }
 
+// The riser of step 3 ends 1.524 m down.
+test "a corner that slides down a riser is stopped by the step at its foot" {
+  [contact] = all(diamond(2.798, 1.674)).filter(touch => touch.corner == 0) else {
+    panic("expected one contact")
+  }
+
+  expect contact.floor == 4 and contact.normal == Vector(0.12, -1.0).unit()
+  expect contact.depth.is_near(0.05, 0.001)
+}
+
 test "a nose under the middle of a face touches no corner" {
   slab = [Vector(2.3, 0.83), Vector(3.1, 0.83), Vector(3.0, 1.53)]
   [contact] = all(slab) else panic("expected one contact")

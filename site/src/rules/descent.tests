@@ -24,13 +24,13 @@ test "every throw reaches the yard, and each chip breaks at its step" (rock: Roc
   }
 }
 
-// The ticks at which the replay shows the stone 10 cm into the stair. A fast corner goes half as
-// far as that in one tick.
-fn sunken_ticks(history: Replay) -> List<Int> {
+// The ticks at which the replay shows the stone this far into the stair. A fast corner goes 5 cm in
+// one tick.
+fn sunken_ticks(history: Replay, depth: F64 = 0.1) -> List<Int> {
   var ticks = List<Int>()
   for tick, frame in history.frames {
     stone = history.carving.stone_after(history.chips_by(tick))
-    if is_sunk(frame.pose.place(polygon.of(stone)), 0.1) { ticks.push(tick) }
+    if is_sunk(frame.pose.place(polygon.of(stone)), depth) { ticks.push(tick) }
   }
 
   ticks
@@ -69,6 +69,10 @@ test "a corner that lands on the brink of a step doesn't sink through it" {
   )
   expect misplaced_chips(history) == []
   expect sunken_ticks(history) == []
+}
+
+test "a block that slides down the loft's riser stops on the first step" {
+  expect sunken_ticks(played(:abbot, [toss(-119, 0, 14)]), depth: 0.04) == []
 }
 
 test "the same throw always goes the same way" {
