@@ -48,6 +48,15 @@ pub type Carving {
   // The chips and the stone add up to the block, so no chip is missing or counted twice.
   claim @chips.sum(chip => chip.doubled_area)
     == @block.doubled_area - shape_after(@block, @chips, @chips.size).doubled_area
+  claim every method { @continues(old self) }
+
+// It's the same block of the same rock, and has all the same chips before any new ones.
+pub spec fn Carving.continues(self, earlier: Carving) -> Bool {
+  @rock == earlier.rock
+    and @block == earlier.block
+    and earlier.chips.size <= @chips.size
+    and every at, chip in earlier.chips { identical(@chips[at], chip) }
+}
 
 // Chips are numbered by time, and those of one moment by the hardest blow first.
 pub spec fn are_in_order(first: Blow, second: Blow) -> Bool {
@@ -124,4 +133,11 @@ pub proof fn stone_never_returns(carving: Carving, earlier: Int, later: Int, poi
     outline.a_cut_adds_no_stone(carving.stone_after(later), carving.stone_after(later - 1), point)
     stone_never_returns(carving, earlier, later - 1, point)
   }
+}
+
+pub proof fn a_later_stone_lies_inside(earlier: Carving, later: Carving, point: Point) {
+  require later.continues(earlier) and later.stone().covers(point)
+  claim earlier.stone().covers(point)
+
+  stone_never_returns(later, earlier.chips.size, later.chips.size, point)
 }

@@ -24,7 +24,11 @@ pub data Frame { pose: Pose, apprentice: Apprentice, jolt: F64 = 0.0 }
 pub fn descend(edit carving: Carving, throw: Throw, start: Size) -> List<Frame> {
   proved require every chip in carving.chips { 0 < chip.blow.tick < start }
   claim result.size > 0
+  claim carving.continues(old carving)
   claim every chip in carving.chips { 0 < chip.blow.tick < start + result.size }
+  claim every at in (old carving.chips.size)..carving.chips.size {
+    carving.chips[at].blow.tick > start
+  }
 
   var stone = throw.launch(carving.stone())
   var helper = Apprentice {}
@@ -48,6 +52,10 @@ pub fn advance(
 ) -> StepNumber? {
   proved require tick > 0 and every chip in carving.chips { 0 < chip.blow.tick < tick }
   claim every chip in carving.chips { 0 < chip.blow.tick <= tick }
+  claim carving.continues(old carving)
+  claim every at in (old carving.chips.size)..carving.chips.size {
+    carving.chips[at].blow.tick == tick
+  }
 
   stone.fly(tick_seconds)
   contacts = stone.contacts()

@@ -2,7 +2,7 @@
 // this, so watching a descent for the first time is the same as replaying it.
 import ./carving { Carving }
 import ./descent { Frame, descend }
-import ./outline { Outline }
+import ./outline { Outline, Point }
 import ./rock { Rock }
 import ./throw { Throw }
 
@@ -18,6 +18,16 @@ pub type Replay {
   claim @descents.size <= descents_per_block
   // Each chip comes after the first frame, and no later than the last.
   claim every chip in @carving.chips { 0 < chip.blow.tick < @frames.size }
+  // What has happened stays as it was: the block, its chips, the descents and their frames.
+  claim every method { @continues(old self) }
+
+pub spec fn Replay.continues(self, earlier: Replay) -> Bool {
+  @carving.continues(earlier.carving)
+    and earlier.descents.size <= @descents.size
+    and earlier.frames.size <= @frames.size
+    and @descents[..earlier.descents.size] == earlier.descents[..]
+    and identical(@frames[..earlier.frames.size], earlier.frames[..])
+}
 
 pub fn Replay.new(rock: Rock, block: Outline) -> Replay {
   Replay { carving: Carving(rock, block), descents: [], frames: [] }
@@ -29,6 +39,18 @@ pub fn Replay.last_tick(self) -> Int { max(@frames.size - 1, 0) }
 pub fn Replay.tip(edit self, throw: Throw) {
   claim if old @descents.size == 3 { identical(self, old self) }
   claim if old @descents.size < 3 { @descents.size == old @descents.size + 1 }
+
+  // No descent gives back stone that an earlier one took.
+  claim every point: Point {
+    if @carving.stone().covers(point) { (old self).carving.stone().covers(point) }
+  } by {
+    carving.a_later_stone_lies_inside(old @carving, @carving, point)
+  }
+
+  // Its chips all come after those frames, so the replay of the earlier descents is unchanged.
+  claim every at in (old @carving.chips.size)..@carving.chips.size {
+    @carving.chips[at].blow.tick > old @frames.size
+  }
 
   if @is_complete() { return }
   start = @frames.size
