@@ -1,7 +1,7 @@
 // A block, and the chips that it has lost. The stone's shape is read from that list, so it can't
 // change without a chip to show for it.
 import ./chisel
-import ./outline { Outline, Point }
+import ./outline { Outline, Point, next, previous }
 import ./polygon
 import ./rock { Degrees, Impact, Rock }
 import ./stair { StepNumber }
@@ -89,20 +89,40 @@ pub fn Carving.strike(edit self, blow: Blow) -> Bool {
 
   claim identical(@chips[..count], old @chips[..]) and @block == old @block
 
-  if not @rock.breaks(blow.impact, blow.angle) { return false }
-  if not @stone().corners.has(blow.corner) { return false }
-
-  corners = polygon.of(@stone())
-  for (outward, limit) in cracks(corners, blow, @rock) {
-    stone_left = chisel.cut(@stone(), outward, limit) else continue
-    if stone_left.covers(blow.corner) { continue }
-    doubled_area = @stone().doubled_area - stone_left.doubled_area
-    shard = polygon.clip(corners, -outward, -limit)
-    @chips.push(Chip { blow, doubled_area, shard, stone_left })
-    return true
+  // The impact and the angle alone decide, for any stone that weighs over 8 kg.
+  spec before = (old self).stone()
+  claim if before.doubled_area > outline.crumb {
+    result == (@rock.breaks(blow.impact, blow.angle) and before.corners.has(blow.corner))
   }
 
-  false
+  if not @rock.breaks(blow.impact, blow.angle) { return false }
+  at = @stone().corners.find(blow.corner) else return false
+  (stone_left, shard) = crack(@stone(), blow, @rock) else snap(@stone(), at) else return false
+  doubled_area = @stone().doubled_area - stone_left.doubled_area
+  @chips.push(Chip { blow, doubled_area, shard, stone_left })
+  true
+}
+
+// What's left and what falls, by the first crack that takes the corner.
+fn crack(stone: Outline, blow: Blow, rock: Rock) -> (Outline, List<Vector>)? {
+  claim if result is some((left, _)) { left.is_cut_from(stone) and not left.covers(blow.corner) }
+
+  corners = polygon.of(stone)
+  for (outward, limit) in cracks(corners, blow, rock) {
+    left = chisel.cut(stone, outward, limit) else continue
+    if not left.covers(blow.corner) { return (left, polygon.clip(corners, -outward, -limit)) }
+  }
+
+  none
+}
+
+// The last resort, for a stone so thin that rounding spoils every crack.
+fn snap(stone: Outline, at: Int) -> (Outline, List<Vector>)? {
+  left = try stone.without_corner(at)
+  size = stone.corners.size
+  lost = [previous(at, size), at, next(at, size)].map(place => stone.corners[place])
+  gained = left.corners.filter(corner => not stone.corners.has(corner))
+  (left, (lost + gained).map(polygon.in_meters))
 }
 
 // The lines that a corner may break along, in the order that they're tried. The first leans toward

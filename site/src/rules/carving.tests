@@ -1,5 +1,7 @@
-import ./helpers { shape, square }
+import ./helpers { played, shape, square }
+import ./orders { Order }
 import ./rock { corner_angle }
+import ./throw { Throw }
 
 // Unless it's told otherwise, this goes straight onto the square's bottom right corner.
 fn blow(
@@ -11,6 +13,16 @@ fn blow(
 ) -> Blow {
   angle = corner_angle(stone, corner)
   Blow { tick: 40 * step, step, corner: stone.corners[corner], angle, impact, toward_step }
+}
+
+// The last resort would hide a fault in the cracks, so tests check that it wasn't needed.
+fn is_all_cracked(carving: Carving) -> Bool {
+  for at, chip in carving.chips {
+    cracked = crack(carving.stone_after(at), chip.blow, carving.rock)
+    if cracked != (chip.stone_left, chip.shard) { return false }
+  }
+
+  true
 }
 
 test "a soft blow leaves the block whole" {
@@ -49,6 +61,7 @@ test "the impact and the angle alone decide" (rock: Rock, hits: [(u8, u8, i8); 6
     should_break = rock.breaks(impact, corner_angle(carving.stone(), corner))
     hit = blow(carving.stone(), impact, at + 1, corner, toward_step)
     expect carving.strike(hit) == should_break
+    expect is_all_cracked(carving)
   }
 }
 
@@ -71,6 +84,7 @@ test "a blow that's enough takes its corner, from any side, off a block or a peb
       is_broken = carving.strike(blow(block, impact, 1, corner, toward_step))
       expect is_broken == rock.breaks(impact, angle)
       expect carving.stone().covers(tip) == not is_broken
+      expect is_all_cracked(carving)
       expect carving.chips.all(chip => chip.shard.has(polygon.in_meters(tip)))
     }
   }
@@ -81,4 +95,35 @@ test "a pebble's corner breaks, and so does a tip that's thinner than a millimet
   var carving = Carving(:sandstone, block)
   expect carving.strike(blow(block, 70, toward_step: Vector(0.0, 1.0)))
   expect not carving.stone().covers(block.corners[2])
+  expect is_all_cracked(carving)
+}
+
+test "a sliver's corner breaks, though rounding spoils every crack" {
+  block = shape([(0, 0), (-1, -1), (20, 0), (2, 1)])
+  var carving = Carving(:sandstone, block)
+  hit = blow(block, 600, corner: 1)
+  expect crack(block, hit, :sandstone) is none and carving.strike(hit)
+  expect carving.stone() == shape([(0, 0), (20, 0), (2, 1)])
+  expect carving.chips[0].shard == polygon.of(shape([(0, 0), (-1, -1), (20, 0)]))
+}
+
+test "the last resort draws just the piece that it takes" {
+  block = each(square(), shape([(0, 0), (900, 0), (0, 600)]))
+  (left, shard) = snap(block, each(0..3)) else panic("the corner held")
+  expect polygon.area(shard).is_near(F64(block.doubled_area - left.doubled_area) / 2e6, 1e-9)
+}
+
+test "in a real game each chip is a crack, and the piece that's drawn is what was lost" (
+  order: Order,
+  throws: [Throw; 3],
+) {
+  set_time_limit(2m)
+  carving = played(order, throws).carving
+  expect is_all_cracked(carving)
+  for chip in carving.chips {
+    expect chip.shard.has(polygon.in_meters(chip.blow.corner))
+
+    // Rounding moves a break by up to 3 mm, and no break is 2 m long.
+    expect polygon.area(chip.shard).is_near(F64(chip.doubled_area) / 2e6, 0.006)
+  }
 }

@@ -1,4 +1,5 @@
 // The outline of a stone. Its corners are whole millimeters, so that the rules about it are exact.
+part outline_lemmas
 
 pub type Millimeters = Int where -2000 <= it <= 2000
 
@@ -93,40 +94,30 @@ pub proof fn a_cut_adds_no_stone(part: Outline, whole: Outline, point: Point) {
   }
 }
 
-// If no corner crosses the line from a to b, then no point of the stone does. That's because the
-// point lies between the two edges of the corner that's nearest the line, and both lead away.
-proof fn stays_behind(stone: Outline, a: Point, b: Point, point: Point) {
-  require stone.covers(point)
-  require every corner in stone.corners { turn(a, b, corner) >= 0 }
-  claim turn(a, b, point) >= 0
+// A triangle of this doubled area, which weighs 8 kg, may be too thin for any cut on the grid.
+pub const crumb = 16_000
 
-  corners = stone.corners
-  at = nearest(corners, a, b, corners.size)
-  before = previous(at, corners.size)
-  after = next(at, corners.size)
-  prove side(corners, before, corners[after]) > 0
-  leads_away(a, b, corners[before], corners[at], corners[after], point)
-}
+// The stone without this corner, by a cut that rounding can't spoil. It runs between the corner's
+// neighbors. A triangle has no corner to spare, so there the corner moves to the middle.
+pub fn Outline.without_corner(self, at: Int) -> Outline? {
+  require 0 <= at < @corners.size
+  claim (result is not none) == (@corners.size > 3 or @doubled_area > crumb)
+  claim if result is some(left) { left.is_cut_from(self) and not left.covers(@corners[at]) }
 
-// Which of the first few corners is nearest the line from a to b.
-spec fn nearest(corners: [Point], a: Point, b: Point, count: Int) -> Int {
-  require 1 <= count <= corners.size
-  claim 0 <= result < count
-  claim every at in 0..count { turn(a, b, corners[result]) <= turn(a, b, corners[at]) }
+  if @corners.size > 3 {
+    rest = @corners[..at] + @corners[at + 1..]
+    proof the_rest_is_one_piece(@corners, at, rest)
+    left = try Outline.of(rest)
+    proof the_rest_is_a_cut(self, at, left)
+    return left
+  }
 
-  if count == 1 { return 0 }
-  best = nearest(corners, a, b, count - 1)
-  if turn(a, b, corners[best]) <= turn(a, b, corners[count - 1]) { best } else { count - 1 }
-}
-
-proof fn leads_away(a: Point, b: Point, before: Point, corner: Point, after: Point, point: Point) {
-  require turn(before, corner, after) > 0
-  require turn(before, corner, point) >= 0 and turn(corner, after, point) >= 0
-  require turn(a, b, before) >= turn(a, b, corner) and turn(a, b, after) >= turn(a, b, corner)
-  claim turn(a, b, point) >= turn(a, b, corner)
-
-  // The way from the corner to the point is a mix of the two edges, and neither weight is negative.
-  prove turn(before, corner, after) * (turn(a, b, point) - turn(a, b, corner))
-    == turn(before, corner, point) * (turn(a, b, after) - turn(a, b, corner))
-      + turn(corner, after, point) * (turn(a, b, before) - turn(a, b, corner))
+  if @doubled_area <= crumb { return none }
+  (tip, after, before) = (@corners[at], @corners[next(at, 3)], @corners[previous(at, 3)])
+  middle = Point { x: (tip.x + after.x + before.x) / 3, y: (tip.y + after.y + before.y) / 3 }
+  proof a_triangle_has_its_area(self, at)
+  proof the_middle_is_inside(tip, after, before, middle)
+  left = try Outline.of([middle, after, before])
+  proof the_third_is_a_cut(self, at, middle, left)
+  left
 }

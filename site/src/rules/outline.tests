@@ -21,3 +21,10 @@ test "what's left after a chip is smaller, and sticks out nowhere" {
   expect not square().is_cut_from(square())
   expect not shape([(0, 0), (501, 0), (0, 9)]).is_cut_from(square())
 }
+
+test "a corner can always be taken off, unless the stone is a crumb with only three" {
+  expect square().without_corner(0) == shape([(500, -500), (500, 500), (-500, 500)])
+  expect shape([(0, 0), (900, 0), (0, 600)]).without_corner(0)
+    == shape([(300, 200), (900, 0), (0, 600)])
+  expect shape([(0, 0), (1500, 0), (700, 1)]).without_corner(2) is none
+}
