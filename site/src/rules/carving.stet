@@ -3,7 +3,7 @@
 import ./chisel
 import ./outline { Outline, Point, next, previous }
 import ./polygon
-import ./rock { Degrees, Impact, Rock }
+import ./rock { Degrees, Impact, Rock, corner_angle }
 import ./stair { StepNumber }
 import ./vector { Vector }
 
@@ -42,6 +42,10 @@ pub type Carving {
   claim every chip in @chips {
     @rock.breaks(chip.blow.impact, chip.blow.angle) and chip.doubled_area > 0
   }
+  // A chip's angle is that of its own corner, on the stone as it landed.
+  claim every chip in @chips {
+    is_measured_on(chip.blow, shape_after(@block, @chips, count_before(@chips, chip.blow.tick)))
+  }
   claim every later in 0..@chips.size {
     every earlier in 0..later { are_in_order(@chips[earlier].blow, @chips[later].blow) }
   }
@@ -63,6 +67,20 @@ pub spec fn are_in_order(first: Blow, second: Blow) -> Bool {
   first.tick < second.tick or (first.tick == second.tick and first.impact >= second.impact)
 }
 
+pub spec fn is_measured_on(blow: Blow, stone: Outline) -> Bool {
+  opaque
+  any at in 0..stone.corners.size {
+    stone.corners[at] == blow.corner and corner_angle(stone, at) == blow.angle
+  }
+}
+
+spec fn count_before(chips: [Chip], tick: Int) -> Int { chips.count(chip => chip.blow.tick < tick) }
+
+// The stone as it was before any chip of this tick.
+pub spec fn Carving.stone_before(self, tick: Int) -> Outline {
+  shape_after(@block, @chips, count_before(@chips, tick))
+}
+
 spec fn shape_after(block: Outline, chips: [Chip], count: Int) -> Outline {
   if count == 0 { block } else { chips[count - 1].stone_left }
 }
@@ -81,6 +99,7 @@ pub fn Carving.stone(self) -> read Outline { @stone_after(@chips.size) }
 // Returns whether the corner broke. One that has already been carried off makes no chip.
 pub fn Carving.strike(edit self, blow: Blow) -> Bool {
   proved require every chip in @chips { are_in_order(chip.blow, blow) }
+  proved require is_measured_on(blow, @stone_before(blow.tick))
   spec count = old @chips.size
   claim if not result { identical(self, old self) }
   claim if result {
@@ -88,6 +107,7 @@ pub fn Carving.strike(edit self, blow: Blow) -> Bool {
   }
 
   claim identical(@chips[..count], old @chips[..]) and @block == old @block
+  claim @stone_before(blow.tick) == (old self).stone_before(blow.tick)
 
   // The impact and the angle alone decide, for any stone that weighs over 8 kg.
   spec before = (old self).stone()

@@ -1,7 +1,7 @@
 // One trip down the stair. It's worked out in full when the stone is let go, and then played back.
 import ./apprentice { Apprentice }
 import ./body { Body, Pose }
-import ./carving { Blow, Carving }
+import ./carving { Blow, Carving, is_measured_on }
 import ./contact { Contact }
 import ./outline { Outline }
 import ./rock { corner_angle }
@@ -59,21 +59,50 @@ pub fn advance(
 
   stone.fly(tick_seconds)
   contacts = stone.contacts()
-  blows = contacts.filter_map(touch => blow_from(touch, stone, carving.stone(), tick))
+
+  // All the blows are measured before any chips the stone.
+  blows = blows_from(contacts, stone, carving.stone(), tick)
   stone.bounce(contacts)
-
-  // All the blows are measured before any chips the stone. Equal ones keep the contacts' order.
-  for blow in blows.sorted_by(blow => -blow.impact) {
-    if carving.strike(blow) { stone.reshape(carving.stone()) }
-  }
-
+  strike_all(edit stone, edit carving, blows, tick)
   helper.follow(edit stone, tick_seconds)
   slow_in_straw(edit stone)
   contacts.filter_map(touch => StepNumber.of(touch.floor)).first()
 }
 
+// The hardest blow goes first, and equal ones keep their order.
+fn strike_all(edit stone: Body, edit carving: Carving, blows: [Blow], tick: Int) {
+  proved require every chip in carving.chips { chip.blow.tick < tick }
+  proved require every blow in blows { blow.tick == tick and is_measured_on(blow, carving.stone()) }
+  spec landed = old carving
+  claim carving.continues(landed)
+  claim every at in landed.chips.size..carving.chips.size { carving.chips[at].blow.tick == tick }
+
+  hardest_first = blows.sorted_by(blow => -blow.impact)
+  for turn, blow in hardest_first {
+    invariant carving.continues(landed)
+    invariant carving.stone_before(tick) == landed.stone()
+    invariant every at in landed.chips.size..carving.chips.size {
+      carving.chips[at].blow.tick == tick
+        and (turn == hardest_first.size
+          or carving.chips[at].blow.impact >= hardest_first[turn].impact)
+    }
+
+    if carving.strike(blow) { stone.reshape(carving.stone()) }
+  }
+}
+
+fn blows_from(contacts: [Contact], stone: Body, outline: Outline, tick: Int) -> List<Blow> {
+  claim every blow in result { blow.tick == tick and is_measured_on(blow, outline) }
+
+  contacts.filter_map(touch => blow_from(touch, stone, outline, tick))
+}
+
 // Only a numbered step strikes a blow, since the loft is wood and the yard is soft.
 fn blow_from(touch: Contact, stone: Body, outline: Outline, tick: Int) -> Blow? {
+  claim if result is some(blow) {
+    blow.tick == tick and blow.step == touch.floor and is_measured_on(blow, outline)
+  }
+
   corner = try touch.corner
   Blow {
     tick,
