@@ -7,6 +7,8 @@ import ./rock { Degrees, Impact, Rock, corner_angle }
 import ./stair { StepNumber }
 import ./vector { Vector }
 
+part carving_lemmas
+
 // A step hits a corner. `angle` is the corner's as it lands, and `toward_step` is a unit vector in
 // the stone's own frame.
 pub data Blow {
@@ -96,6 +98,13 @@ pub fn Carving.stone_after(self, count: Int) -> read Outline {
 
 pub fn Carving.stone(self) -> read Outline { @stone_after(@chips.size) }
 
+// A blow has had its due if it was too weak or its corner is gone, or if only a crumb is left.
+pub spec fn Carving.has_answered(self, blow: Blow) -> Bool {
+  not @rock.breaks(blow.impact, blow.angle)
+    or not @stone().covers(blow.corner)
+    or @stone().doubled_area <= outline.crumb
+}
+
 // Returns whether the corner broke. One that has already been carried off makes no chip.
 pub fn Carving.strike(edit self, blow: Blow) -> Bool {
   proved require every chip in @chips { are_in_order(chip.blow, blow) }
@@ -173,11 +182,4 @@ pub proof fn stone_never_returns(carving: Carving, earlier: Int, later: Int, poi
     outline.a_cut_adds_no_stone(carving.stone_after(later), carving.stone_after(later - 1), point)
     stone_never_returns(carving, earlier, later - 1, point)
   }
-}
-
-pub proof fn a_later_stone_lies_inside(earlier: Carving, later: Carving, point: Point) {
-  require later.continues(earlier) and later.stone().covers(point)
-  claim earlier.stone().covers(point)
-
-  stone_never_returns(later, earlier.chips.size, later.chips.size, point)
 }

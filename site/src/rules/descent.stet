@@ -1,7 +1,7 @@
 // One trip down the stair. It's worked out in full when the stone is let go, and then played back.
 import ./apprentice { Apprentice }
 import ./body { Body, Pose }
-import ./carving { Blow, Carving, is_measured_on }
+import ./carving { Blow, Carving, a_struck_corner_is_kept_or_lost, an_answer_lasts, is_measured_on }
 import ./contact { Contact }
 import ./outline { Outline }
 import ./rock { corner_angle }
@@ -77,9 +77,20 @@ fn strike_all(edit stone: Body, edit carving: Carving, blows: [Blow], tick: Int)
   claim carving.continues(landed)
   claim every at in landed.chips.size..carving.chips.size { carving.chips[at].blow.tick == tick }
 
+  // Every corner that's struck hard enough breaks away, and nothing else makes a chip.
+  claim every blow in blows { carving.has_answered(blow) }
+  claim every at in landed.chips.size..carving.chips.size {
+    any blow in blows { identical(carving.chips[at].blow, blow) }
+  }
+
   hardest_first = blows.sorted_by(blow => -blow.impact)
   for turn, blow in hardest_first {
     invariant carving.continues(landed)
+    invariant every done in 0..turn { carving.has_answered(hardest_first[done]) }
+    invariant every at in landed.chips.size..carving.chips.size {
+      any given in blows { identical(carving.chips[at].blow, given) }
+    }
+
     invariant carving.stone_before(tick) == landed.stone()
     invariant every at in landed.chips.size..carving.chips.size {
       carving.chips[at].blow.tick == tick
@@ -87,7 +98,15 @@ fn strike_all(edit stone: Body, edit carving: Carving, blows: [Blow], tick: Int)
           or carving.chips[at].blow.impact >= hardest_first[turn].impact)
     }
 
-    if carving.strike(blow) { stone.reshape(carving.stone()) }
+    spec before = carving
+    proof a_struck_corner_is_kept_or_lost(carving, blow)
+    is_broken = carving.strike(blow)
+    prove carving.has_answered(blow)
+    prove every done in 0..turn { carving.has_answered(hardest_first[done]) } by {
+      an_answer_lasts(before, carving, hardest_first[done])
+    }
+
+    if is_broken { stone.reshape(carving.stone()) }
   }
 }
 

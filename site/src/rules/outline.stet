@@ -94,6 +94,23 @@ pub proof fn a_cut_adds_no_stone(part: Outline, whole: Outline, point: Point) {
   }
 }
 
+// A cut leaves a corner as it is, or else takes it. It never leaves it in the middle of a face.
+pub proof fn a_corner_is_kept_or_lost(part: Outline, whole: Outline, corner: Point) {
+  require part.is_cut_from(whole) and whole.corners.has(corner) and part.covers(corner)
+  claim part.corners.has(corner)
+
+  // The corner is the one point of the whole that sticks out furthest past its neighbors.
+  at = whole.corners.find(corner) else return
+  before = whole.corners[previous(at, whole.corners.size)]
+  after = whole.corners[next(at, whole.corners.size)]
+  is_inside(whole.corners, previous(at, whole.corners.size), next(at, whole.corners.size))
+  stays_behind(part, before, after, corner)
+  furthest = part.corners[nearest(part.corners, before, after, part.corners.size)]
+  prove side(whole.corners, at, furthest) >= 0
+  prove side(whole.corners, previous(at, whole.corners.size), furthest) >= 0
+  is_the_tip(before, corner, after, furthest)
+}
+
 // A triangle of this doubled area, which weighs 8 kg, may be too thin for any cut on the grid.
 pub const crumb = 16_000
 

@@ -1,12 +1,13 @@
 // The geometry behind the claims in outline.stet.
 part of outline
 
-// If no corner crosses the line from a to b, then no point of the stone does. That's because the
-// point lies between the two edges of the corner that's nearest the line, and both lead away.
+// No point of the stone is further over the line from a to b than all of its corners. That's
+// because the point lies between the two edges of the corner that's nearest the line, and both lead
+// away.
 proof fn stays_behind(stone: Outline, a: Point, b: Point, point: Point) {
   require stone.covers(point)
-  require every corner in stone.corners { turn(a, b, corner) >= 0 }
-  claim turn(a, b, point) >= 0
+  claim turn(a, b, point)
+    >= turn(a, b, stone.corners[nearest(stone.corners, a, b, stone.corners.size)])
 
   corners = stone.corners
   at = nearest(corners, a, b, corners.size)
@@ -37,6 +38,19 @@ proof fn leads_away(a: Point, b: Point, before: Point, corner: Point, after: Poi
   prove turn(before, corner, after) * (turn(a, b, point) - turn(a, b, corner))
     == turn(before, corner, point) * (turn(a, b, after) - turn(a, b, corner))
       + turn(corner, after, point) * (turn(a, b, before) - turn(a, b, corner))
+}
+
+proof fn is_the_tip(before: Point, tip: Point, after: Point, point: Point) {
+  require turn(before, tip, after) > 0
+  require turn(before, tip, point) >= 0 and turn(tip, after, point) >= 0
+  require turn(before, after, point) <= turn(before, after, tip)
+  claim point == tip
+
+  prove turn(before, tip, point) == 0 and turn(tip, after, point) == 0
+  prove turn(before, tip, after) * (point.x - tip.x)
+    == turn(before, tip, point) * (after.x - tip.x) + turn(tip, after, point) * (before.x - tip.x)
+  prove turn(before, tip, after) * (point.y - tip.y)
+    == turn(before, tip, point) * (after.y - tip.y) + turn(tip, after, point) * (before.y - tip.y)
 }
 
 // Rounding moves a triangle's middle by under a millimeter each way, which leaves it well inside.
