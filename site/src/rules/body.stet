@@ -39,6 +39,9 @@ pub fn Body.new(stone: Outline, middle: Vector, angle: F64, velocity: Vector, sp
   Body { shape: Shape(stone), middle, angle, velocity, spin }
 }
 
+// Its corners, balance and inertia are all those of this outline.
+pub spec fn Body.is_shaped_as(self, stone: Outline) -> Bool { identical(@shape, Shape(stone)) }
+
 pub fn Body.pose(self) -> Pose {
   origin = @middle - @shape.center.turned(Vector.toward(@angle))
   Pose { origin, middle: @middle, angle: @angle }

@@ -51,7 +51,11 @@ pub fn advance(
   tick: Int,
 ) -> StepNumber? {
   proved require tick > 0 and every chip in carving.chips { 0 < chip.blow.tick < tick }
+  proved require stone.is_shaped_as(carving.stone())
   claim every chip in carving.chips { 0 < chip.blow.tick <= tick }
+
+  // What takes the next step is the stone that's left.
+  claim stone.is_shaped_as(carving.stone())
   claim carving.continues(old carving)
   claim every at in (old carving.chips.size)..carving.chips.size {
     carving.chips[at].blow.tick == tick
@@ -73,7 +77,9 @@ pub fn advance(
 fn strike_all(edit stone: Body, edit carving: Carving, blows: [Blow], tick: Int) {
   proved require every chip in carving.chips { chip.blow.tick < tick }
   proved require every blow in blows { blow.tick == tick and is_measured_on(blow, carving.stone()) }
+  proved require stone.is_shaped_as(carving.stone())
   spec landed = old carving
+  claim stone.is_shaped_as(carving.stone())
   claim carving.continues(landed)
   claim every at in landed.chips.size..carving.chips.size { carving.chips[at].blow.tick == tick }
 
