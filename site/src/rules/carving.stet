@@ -46,10 +46,14 @@ pub type Carving {
   }
   // A chip's angle is that of its own corner, on the stone as it landed.
   claim every chip in @chips {
-    is_measured_on(chip.blow, shape_after(@block, @chips, count_before(@chips, chip.blow.tick)))
+    is_measured_on(chip.blow, shape_before(@block, @chips, chip.blow.tick))
   }
   claim every later in 0..@chips.size {
     every earlier in 0..later { are_in_order(@chips[earlier].blow, @chips[later].blow) }
+  }
+  // Each chip weighs just what the stone lost by it.
+  claim every at, chip in @chips {
+    chip.doubled_area == shape_after(@block, @chips, at).doubled_area - chip.stone_left.doubled_area
   }
   // The chips and the stone add up to the block, so no chip is missing or counted twice.
   claim @chips.sum(chip => chip.doubled_area)
@@ -79,8 +83,11 @@ pub spec fn is_measured_on(blow: Blow, stone: Outline) -> Bool {
 spec fn count_before(chips: [Chip], tick: Int) -> Int { chips.count(chip => chip.blow.tick < tick) }
 
 // The stone as it was before any chip of this tick.
-pub spec fn Carving.stone_before(self, tick: Int) -> Outline {
-  shape_after(@block, @chips, count_before(@chips, tick))
+pub spec fn Carving.stone_before(self, tick: Int) -> Outline { shape_before(@block, @chips, tick) }
+
+spec fn shape_before(block: Outline, chips: [Chip], tick: Int) -> Outline {
+  opaque
+  shape_after(block, chips, count_before(chips, tick))
 }
 
 spec fn shape_after(block: Outline, chips: [Chip], count: Int) -> Outline {
@@ -129,6 +136,7 @@ pub fn Carving.strike(edit self, blow: Blow) -> Bool {
   (stone_left, shard) = crack(@stone(), blow, @rock) else snap(@stone(), at) else return false
   doubled_area = @stone().doubled_area - stone_left.doubled_area
   @chips.push(Chip { blow, doubled_area, shard, stone_left })
+  proof a_chip_changes_nothing_earlier(@block, old @chips, @chips)
   true
 }
 

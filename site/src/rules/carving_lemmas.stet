@@ -52,3 +52,12 @@ proof fn stone_only_shrinks(carving: Carving, earlier: Int, later: Int) {
 
   if earlier < later { stone_only_shrinks(carving, earlier, later - 1) }
 }
+
+proof fn a_chip_changes_nothing_earlier(block: Outline, before: [Chip], after: [Chip]) {
+  require after.size == before.size + 1 and identical(after[..before.size], before)
+  claim every tick: Int {
+    if tick <= after[before.size].blow.tick {
+      identical(shape_before(block, after, tick), shape_before(block, before, tick))
+    }
+  }
+}

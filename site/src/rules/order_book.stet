@@ -16,10 +16,24 @@ pub fn OrderBook.best_stars(self, order: Order) -> Stars {
   @jobs.get(order.name)?.best_stars else 0
 }
 
+spec fn OrderBook.throws(self, order: Order) -> [Throw] {
+  if @jobs.get(order.name) is some(job) { job.throws } else { [] }
+}
+
+// The order's own block, after the throws that were saved for it, or the first three of them.
 pub fn OrderBook.history(self, order: Order) -> Replay {
+  claim result.carving.rock == order.rock and result.carving.block == order.block()
+  claim result.descents.size == min(@throws(order).size, 3)
+  claim every at, trip in result.descents { trip.throw == @throws(order)[at] }
+
   var history = Replay(order.rock, order.block())
   if @jobs.get(order.name) is some(job) {
-    for throw in job.throws { history.tip(throw) }
+    for done, throw in job.throws {
+      invariant history.descents.size == min(done, 3)
+      invariant every at, trip in history.descents { trip.throw == job.throws[at] }
+
+      history.tip(throw)
+    }
   }
 
   history
@@ -27,6 +41,8 @@ pub fn OrderBook.history(self, order: Order) -> Replay {
 
 pub fn OrderBook.set_throws(edit self, order: Order, throws: [Throw]) {
   claim every any_order: Order { @best_stars(any_order) == (old self).best_stars(any_order) }
+  claim @throws(order) == throws
+  claim every other: Order { other == order or @throws(other) == (old self).throws(other) }
 
   @jobs.get_or_insert(order.name, Job {}).throws = throws
 }
@@ -34,6 +50,11 @@ pub fn OrderBook.set_throws(edit self, order: Order, throws: [Throw]) {
 pub fn OrderBook.award(edit self, order: Order, stars: Stars) {
   claim @best_stars(order) == max(stars, old @best_stars(order))
   claim every any_order: Order { @best_stars(any_order) >= (old self).best_stars(any_order) }
+  claim every other: Order {
+    other == order or @best_stars(other) == (old self).best_stars(other)
+  }
+
+  claim every any_order: Order { @throws(any_order) == (old self).throws(any_order) }
 
   edit job = @jobs.get_or_insert(order.name, Job {})
   job.best_stars = max(job.best_stars, stars)

@@ -25,6 +25,9 @@ pub fn Verdict.stars(self) -> Stars {
 
 pub fn Order.verdict(self, likeness: Percent, kilos: Int) -> Verdict {
   claim (result is :sold(_)) == (kilos >= @least_kilos and likeness >= 60)
+  claim (result == :too_light) == (kilos < @least_kilos)
+  claim (result.stars() >= 1) == (result is :sold(_))
+  claim (result.stars() >= 2) == (kilos >= @least_kilos and likeness >= 72)
   claim (result.stars() == 3) == (kilos >= @least_kilos and likeness >= 82)
 
   if kilos < @least_kilos { return :too_light }

@@ -8,11 +8,15 @@ pub data Point { x: Millimeters, y: Millimeters }
 
 // Twice the area of the triangle, which is positive if its corners go clockwise on the screen.
 pub fn turn(a: Point, b: Point, c: Point) -> Int {
+  claim result == a.x * (b.y - c.y) + b.x * (c.y - a.y) + c.x * (a.y - b.y)
+
   (b.x - a.x) * (c.y - a.y) - (b.y - a.y) * (c.x - a.x)
 }
 
 // The neighbors of a position in a ring.
 pub fn next(at: Int, size: Int) -> Int {
+  claim if 0 <= at < size { result == (at + 1) % size }
+
   if at == size - 1 { 0 } else { at + 1 }
 }
 

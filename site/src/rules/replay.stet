@@ -18,8 +18,18 @@ pub type Replay {
   claim @descents.size <= descents_per_block
   // Each chip comes after the first frame, and no later than the last.
   claim every chip in @carving.chips { 0 < chip.blow.tick < @frames.size }
+  // The descents follow one another, with no frame left out or shared.
+  claim every at, trip in @descents {
+    trip.start == frames_in(@descents, at) and trip.start <= trip.end
+  }
+  claim @frames.size == frames_in(@descents, @descents.size)
   // What has happened stays as it was: the block, its chips, the descents and their frames.
   claim every method { @continues(old self) }
+
+// How many frames the first few descents take up.
+spec fn frames_in(descents: [Descent], count: Int) -> Int {
+  if count == 0 { 0 } else { descents[count - 1].end + 1 }
+}
 
 pub spec fn Replay.continues(self, earlier: Replay) -> Bool {
   @carving.continues(earlier.carving)
@@ -38,7 +48,9 @@ pub fn Replay.last_tick(self) -> Int { max(@frames.size - 1, 0) }
 
 pub fn Replay.tip(edit self, throw: Throw) {
   claim if old @descents.size == 3 { identical(self, old self) }
-  claim if old @descents.size < 3 { @descents.size == old @descents.size + 1 }
+  claim if old @descents.size < 3 {
+    @descents.size == old @descents.size + 1 and @descents[@descents.size - 1].throw == throw
+  }
 
   // No descent gives back stone that an earlier one took.
   claim every point: Point {
@@ -60,7 +72,14 @@ pub fn Replay.tip(edit self, throw: Throw) {
 }
 
 // Which descent a tick is in, counting from 1.
-pub fn Replay.descent_number(self, tick: Int) -> Int { @descents.count(trip => trip.start <= tick) }
+pub fn Replay.descent_number(self, tick: Int) -> Int {
+  claim if 0 <= tick < @frames.size {
+    1 <= result <= @descents.size
+      and @descents[result - 1].start <= tick <= @descents[result - 1].end
+  }
+
+  @descents.count(trip => trip.start <= tick)
+}
 
 // How many chips have broken off by this tick. They're always the first that many.
 pub fn Replay.chips_by(self, tick: Int) -> Int {

@@ -26,6 +26,7 @@ const gentle_touch = 50
 fn stress(impact: Impact, angle: Degrees) -> Int { impact * (180 - angle) }
 
 pub fn Rock.breaks(self, impact: Impact, angle: Degrees) -> Bool {
+  claim result == (impact > 50 and impact * (180 - angle) >= @toughness * 90)
   claim if angle == 90 { result == (impact >= @toughness) }
 
   // A stone doesn't crumble from being set down, or from landing on a flat face.
