@@ -30,7 +30,6 @@ pub fn OrderBook.history(self, order: Order) -> Replay {
   if @jobs.get(order.name) is some(job) {
     for done, throw in job.throws {
       invariant history.descents.size == min(done, 3)
-      invariant every at, trip in history.descents { trip.throw == job.throws[at] }
 
       history.tip(throw)
     }

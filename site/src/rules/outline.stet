@@ -107,7 +107,6 @@ pub proof fn a_corner_is_kept_or_lost(part: Outline, whole: Outline, corner: Poi
   at = whole.corners.find(corner) else return
   before = whole.corners[previous(at, whole.corners.size)]
   after = whole.corners[next(at, whole.corners.size)]
-  is_inside(whole.corners, previous(at, whole.corners.size), next(at, whole.corners.size))
   stays_behind(part, before, after, corner)
   furthest = part.corners[nearest(part.corners, before, after, part.corners.size)]
   prove side(whole.corners, at, furthest) >= 0

@@ -40,6 +40,7 @@ proof fn leads_away(a: Point, b: Point, before: Point, corner: Point, after: Poi
       + turn(corner, after, point) * (turn(a, b, before) - turn(a, b, corner))
 }
 
+// No other point between a corner's two edges sticks out as far as the corner does.
 proof fn is_the_tip(before: Point, tip: Point, after: Point, point: Point) {
   require turn(before, tip, after) > 0
   require turn(before, tip, point) >= 0 and turn(tip, after, point) >= 0
@@ -47,10 +48,6 @@ proof fn is_the_tip(before: Point, tip: Point, after: Point, point: Point) {
   claim point == tip
 
   prove turn(before, tip, point) == 0 and turn(tip, after, point) == 0
-  prove turn(before, tip, after) * (point.x - tip.x)
-    == turn(before, tip, point) * (after.x - tip.x) + turn(tip, after, point) * (before.x - tip.x)
-  prove turn(before, tip, after) * (point.y - tip.y)
-    == turn(before, tip, point) * (after.y - tip.y) + turn(tip, after, point) * (before.y - tip.y)
 }
 
 // Rounding moves a triangle's middle by under a millimeter each way, which leaves it well inside.
@@ -66,6 +63,8 @@ proof fn the_middle_is_inside(a: Point, b: Point, c: Point, middle: Point) {
   is_a_third(c, a, b, middle)
 }
 
+// The true middle makes a third of the triangle with each edge, and no edge spans over 4 m each
+// way.
 proof fn is_a_third(a: Point, b: Point, c: Point, middle: Point) {
   require (a.x + b.x + c.x - 3 * middle.x).abs() <= 2
     and (a.y + b.y + c.y - 3 * middle.y).abs() <= 2
@@ -85,6 +84,7 @@ proof fn a_triangle_has_its_area(stone: Outline, at: Int) {
   a_fan_is_a_shoelace(stone.corners, 3)
 }
 
+// The middle splits a triangle in three, and the part that's across from the corner is kept.
 proof fn the_third_is_a_cut(whole: Outline, at: Int, middle: Point, left: Outline) {
   require whole.corners.size == 3 and 0 <= at < 3
   require every edge in 0..3 { side(whole.corners, edge, middle) > 0 }
@@ -93,24 +93,10 @@ proof fn the_third_is_a_cut(whole: Outline, at: Int, middle: Point, left: Outlin
 
   a_triangle_has_its_area(whole, at)
   a_triangle_has_its_area(left, 0)
-  covers_its_corners(whole)
   prove whole.doubled_area
     == side(whole.corners, previous(at, 3), middle)
       + side(whole.corners, at, middle)
       + left.doubled_area
-  prove side(left.corners, 0, whole.corners[at]) < 0
-}
-
-proof fn covers_its_corners(stone: Outline) {
-  claim every corner in stone.corners { stone.covers(corner) }
-
-  prove every at in 0..stone.corners.size { stone.covers(stone.corners[at]) } by {
-    prove every edge in 0..stone.corners.size {
-      side(stone.corners, edge, stone.corners[at]) >= 0
-    } by {
-      is_inside(stone.corners, edge, at)
-    }
-  }
 }
 
 proof fn the_rest_is_a_cut(whole: Outline, gone: Int, left: Outline) {
@@ -119,11 +105,10 @@ proof fn the_rest_is_a_cut(whole: Outline, gone: Int, left: Outline) {
   claim left.is_cut_from(whole) and not left.covers(whole.corners[gone])
 
   the_rest_is_smaller(whole.corners, gone, left.corners)
-  covers_its_corners(whole)
-  is_inside(whole.corners, previous(gone, whole.corners.size), next(gone, whole.corners.size))
   prove side(left.corners, previous(gone, left.corners.size), whole.corners[gone]) < 0
 }
 
+// When a corner is left out, every edge but the new one is an edge that the stone had before.
 proof fn the_rest_is_one_piece(corners: [Point], gone: Int, rest: [Point]) {
   require is_one_piece(corners) and corners.size > 3 and 0 <= gone < corners.size
   require rest == corners[..gone] + corners[gone + 1..]
@@ -165,10 +150,6 @@ proof fn is_behind_the_cut(corners: [Point], gone: Int, at: Int) {
 
   (before, after) = (previous(gone, corners.size), next(gone, corners.size))
   is_inside(corners, before, at)
-  is_inside(corners, gone, at)
-  is_inside(corners, at, before)
-  is_inside(corners, at, gone)
-  is_inside(corners, at, after)
   is_outside_triangle(
     corners[before],
     corners[gone],
@@ -197,6 +178,7 @@ spec fn shoelace(corners: [Point], edges: Int) -> Int {
 
 spec fn cross(a: Point, b: Point) -> Int { a.x * b.y - a.y * b.x }
 
+// So the area doesn't depend on which corner comes first, and that one can be left out too.
 proof fn a_fan_is_a_shoelace(corners: [Point], edges: Int) {
   require 0 <= edges <= corners.size and corners.size > 0
   claim fan_area(corners, edges)
