@@ -6,8 +6,7 @@ import ./vector { Vector }
 // A step's nose counts as hitting a corner if it lands this near to one.
 const corner_reach = 0.09
 
-// A tip may slip past a nose, or past the foot of a riser, as long as it overlaps by less than
-// this.
+// A tip may slip past a nose or the foot of a riser, if it overlaps the step by less than this.
 const graze = 0.02
 
 // `normal` is the way that the stair pushes. There's no `corner` if a nose meets a flat face.
@@ -23,7 +22,9 @@ pub fn all(corners: [Vector]) -> List<Contact> {
     if corner_in_floor(corner, at, floor) is some(contact) { found.push(contact) }
   }
 
-  for floor in first..=min(last, stair.step_count) {
+  // A nose that's ahead of the whole stone only matters if a corner is in a riser, or has sunk.
+  is_sunk = found.any(touch => touch.depth >= graze or touch.normal.y == 0.0)
+  for floor in first..(if is_sunk and last != stair.yard { last + 1 } else { last }) {
     touch = nose_in_stone(corners, floor) else nose_past_tip(corners, floor) else continue
     found.push(touch)
   }
@@ -69,26 +70,22 @@ fn nose_in_stone(corners: [Vector], floor: Floor) -> Contact? {
 fn nose_past_tip(corners: [Vector], floor: Floor) -> Contact? {
   point = stair.nose(floor)
   (upward, forward) = (stair.upward(floor), Vector(1.0, 0.0))
-  var depth = min(overlap(corners, point, upward), overlap(corners, point, forward))
-  if depth < graze { return none }
-
-  var normal: Vector? = none
+  var depth = F64.infinity(), normal = Vector {}
   for at, from in corners {
+    edge = corners[next(at, corners.size)] - from
+    faces_step = edge.x < 0.0 and edge.dot(upward) > 0.0
+    if not faces_step { continue }
     inward = inward_from(corners, at)
     behind = (point - from).dot(inward)
-    faces_step = upward.cross(inward) > 0.0 and inward.cross(forward) > 0.0
-    if faces_step and behind < depth { (depth, normal) = (behind, inward) }
+    if behind < graze { return none }
+    if behind < depth { (depth, normal) = (behind, inward) }
   }
 
-  if depth < graze { return none }
-  Contact { point, normal: try normal, depth, floor, corner: corner_near(corners, point) }
-}
+  for way_out in [upward, forward] {
+    if corners.all(corner => (point - corner).dot(way_out) <= depth) { return none }
+  }
 
-// How far the stone would have to move in this direction for all of it to be past the point.
-fn overlap(corners: [Vector], point: Vector, direction: Vector) -> F64 {
-  var furthest = 0.0
-  for corner in corners { furthest = max(furthest, (point - corner).dot(direction)) }
-  furthest
+  Contact { point, normal, depth, floor, corner: corner_near(corners, point) }
 }
 
 // The way into the stone from the edge that starts at this corner.
