@@ -53,13 +53,13 @@ pub fn advance(
   proved require tick > 0 and every chip in carving.chips { 0 < chip.blow.tick < tick }
   proved require stone.is_shaped_as(carving.stone())
   claim every chip in carving.chips { 0 < chip.blow.tick <= tick }
-
-  // What takes the next step is the stone that's left.
-  claim stone.is_shaped_as(carving.stone())
   claim carving.continues(old carving)
   claim every at in (old carving.chips.size)..carving.chips.size {
     carving.chips[at].blow.tick == tick
   }
+
+  // What takes the next step is the stone that's left.
+  claim stone.is_shaped_as(carving.stone())
 
   stone.fly(tick_seconds)
   contacts = stone.contacts()
