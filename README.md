@@ -23,44 +23,65 @@ It's written in Stet, whose pages are experimental. It has been tried only in Ch
 
 ## The rules
 
-The proofs cover calls that return, and say nothing about what's drawn.
+The proofs cover calls that return. They say nothing about what's drawn, or about the page passing
+the right values to the rules, which is only tested.
 
 **A chip only removes stone, and what's left is one piece.** Every outline is a single convex loop
 with some area. Each is smaller than the one before, and a point that has lost its stone never gets
-it back. That's proved, on the grid of whole millimeters that outlines use. It holds because each
-cut is checked as it's made, and would be refused if it broke the rule. That honest cuts pass is
-only tested.
+it back, in that descent or a later one. A descent keeps the block and every earlier chip and frame,
+and the stone that moves always has the shape that's left. That's proved, on the grid of whole
+millimeters that outlines use. It holds for a crack because each is checked as it's made, and would
+be refused if it broke the rule.
 
-**Impact and sharpness decide a break.** It's proved that each chip's recorded impact and angle were
-enough for its rock, that anything harder or sharper would be enough too, and that a gentle touch or
-a flat face never is. Each corner is judged by its own impact and its angle as it lands, whatever
-else is touching the stair. That's only tested, and so are the measuring, and that a corner that's
-struck hard enough always breaks away.
+**Impact and sharpness decide a break.** A blow is enough if it's faster than 0.5 m/s, and its speed
+times the corner's sharpness, which is 180° less its angle, reaches the rock's limit. It's proved
+that:
+
+- Each chip comes from a blow that was enough, and anything harder or sharper would be enough too.
+  A gentle touch or a flat face never is.
+- A chip's angle is the one measured at its own corner, on the stone as it landed.
+- Every corner that gets such a blow is gone by the end of that moment, whatever else was struck,
+  unless the stone is down to 8 kg or less.
+
+That last proof relies on a plain cut that's made if every crack is refused. That real games never
+need it, and how deep a crack goes, are only tested. So are finding the blows, and measuring their
+impacts and angles. Tests work out the blows and impacts afresh at every tick of generated games,
+and the angles on carved stones.
 
 **A chip takes the corner that was struck.** It's proved that the corner which a chip records was on
-the stone before it, and is gone afterward. Each cut is checked for that as it's made. That it's the
-corner which met the step, and that it's in the piece that's drawn, are only tested.
+the stone before it, and is gone afterward. Each crack is checked for that as it's made. That it's
+the corner which met the step, and that it's in the piece that's drawn, are only tested.
 
 **Each chip appears once in the replay, tied to its step.** It's proved that the chips and the stone
-add up to the block, that each chip names a step from 1 to 24, that those of one moment are numbered
-hardest blow first, and that playing the timeline through brings in each chip exactly once, at any
-frame rate. It's only tested that the named step is the one that the corner hit, and that the table
-and the canvas show it.
+add up to the block, that each chip weighs what the stone lost by it, falls in one descent and names
+a step from 1 to 24, that those of one moment are numbered hardest blow first, and that playing the
+timeline through brings in each chip exactly once, at any frame rate. It's only tested that the
+named step is the one that the corner hit, with the corner within 12 cm of it and no other step
+nearer. That the table, the tags and the small map show it is only tested too.
 
-It's also proved that a block gets no more than three descents, that a sale takes 60% and the
-ordered weight, that a closer or heavier stone never earns fewer stars, and that booking a result
-never lowers your best.
+It's also proved that:
 
-Only tested: the physics, that throws reach the yard, that the forecast comes true, the likeness,
-that every order can earn three stars, saving, and the controls. No test listens to the sound, or
-reads the small map.
+- A block gets no more than three descents.
+- A sale takes 60% and the ordered weight, more stars take 72% and 82%, and a closer or heavier
+  stone never earns fewer. Working out the likeness and the weight is only tested.
+- Booking a result never lowers your best, and booking stars or throws changes no other order's.
+- A saved block is rebuilt from its order's own block and throws. The browser's storage is only
+  tested.
+
+Only tested: the physics, that no frame shows the stone 10 cm into a step, that throws reach the
+yard, that the forecast comes true, that every order can earn three stars, and the controls. No test
+listens to the sound, or reads the words and numbers that are painted on the canvas.
 
 ## Where the brief was silent
 
 - "Angle" is how the block is tilted as it's let go. It always leaves level.
 - Blocks are convex and breaks are straight, so a stone has corners but no hollows.
 - A break leans toward the face of the step. If that would leave the struck corner on, it goes
-  straight across the corner instead.
+  straight across the corner instead. On a sliver where that fails too, it runs between the corner's
+  neighbors, or a triangle's corner moves to its middle.
+- A step's nose strikes a corner that's within 9 cm, at the speed of the stone where the nose meets
+  it. A tip that overlaps a step's edge by less than 2 cm may slip past it.
+- The customer's scale rounds to the nearest kilogram.
 - A corner that's struck twice at one moment makes one chip, for the harder blow. One that an
   earlier chip has carried off makes none.
 - Equal blows go in a fixed order: those from treads and risers clockwise round the outline, and
@@ -73,7 +94,8 @@ reads the small map.
 ## The code
 
 site/src/rules/ has the rules and the physics, with no state or views. site/src/picture/ draws on
-the canvas. workshop.stet has the state, and the files beside it are the views, input and sound.
+the canvas. workshop.stet has the state, and the files beside it are the views, input and sound. The
+longer proofs are in the files that end in _lemmas.stet.
 
 The page uses Stet's look, icons, tabs, dialog, shortcuts and data table. It leaves out toasts,
 since a chip is announced where it breaks, and tooltips, since nearly every control has its words on
