@@ -55,6 +55,19 @@ test "a landing across two steps names both" {
   expect text_of(tab, "#likeness") == "11%"
 }
 
+test "a chip that comes a blink after the first touch is forecast" {
+  tab = open_game()
+  choose(tab, "Admiral")
+  aim(tab, -163, 58, 81)
+  expect text_of(tab, "#forecast").starts_with("Step 6 will chip off 388.7 kg")
+
+  // Here the first touch takes 1.8 kg, and another corner loses 49.6 kg in the next tick.
+  choose(tab, "Carter")
+  aim(tab, -14, 33, 72)
+  expect text_of(tab, "#forecast")
+    .starts_with("Step 3 will chip off 51.4 kg, for a likeness of 13%.")
+}
+
 test "the warning of a light stone counts every chip of the landing" {
   tab = open_game()
   choose(tab, "Abbot")

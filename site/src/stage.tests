@@ -73,24 +73,22 @@ test "two corners that land together are both red, and each gets a tag" {
   expect tags_under(tab, 3, camera.on_loft) == 2
 }
 
-test "two chips that break together each get a label" {
+test "two chips that break together, or a tick apart, each get a label" {
+  throw = each(Throw { tilt: -115, speed: 35, spin: 20 }, Throw { tilt: -14, speed: 33, spin: 72 })
   var history = Replay(:granite, Order.carter.block())
-  history.tip(Throw { tilt: -115, speed: 35, spin: 20 })
-  chip = history.carving.chips[0]
-  pose = history.frames[chip.blow.tick].pose
+  history.tip(throw)
+  (first, second) = (history.carving.chips[0], history.carving.chips[1])
+  origin = polygon.center(history.frames[first.blow.tick].pose.place(first.shard))
+  shot = camera.following(history.frames[second.blow.tick].pose.middle)
   tab = open_game()
   tab.set_reduced_motion(true)
   choose(tab, "Carter")
-  throw_and_skip(tab, -115, 35, 20)
-  tab.click("Show chip 1")
+  throw_and_skip(tab, throw.tilt, throw.speed, throw.spin)
+  tab.click("Show chip 2")
   wait(400ms)
 
   // This looks beside each label's words, for its dark backing against the sky.
-  is_dark = [1.6, 1.98, 2.36].map(height => {
-    place = polygon.center(pose.place(chip.shard)) + Vector(0.95, -height)
-    color(tab, place, camera.following(pose.middle)).r < 100
-  })
-
+  is_dark = [1.6, 1.98, 2.36].map(up => color(tab, origin + Vector(0.95, -up), shot).r < 100)
   expect is_dark == [true, true, false]
 }
 
