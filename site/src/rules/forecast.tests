@@ -2,7 +2,11 @@ import ./orders { Order }
 import ./outline { Point }
 import ./polygon
 
-test "the forecast comes true" (order: Order, throws: [Throw; 2]) {
+test "the forecast has just the chips of the first touch, and of the next tenth of a second" (
+  order: Order,
+  throws: [Throw; 3],
+) {
+  set_time_limit(2m)
   var history = Replay(order.rock, order.block())
   for throw in throws {
     landing = first_landing(history, throw)
@@ -10,7 +14,8 @@ test "the forecast comes true" (order: Order, throws: [Throw; 2]) {
     history.tip(throw)
     expect history.frames[tick].pose == landing.pose
     expect history.chips_by(tick - 1) == before
-    expect history.carving.chips.filter(chip => chip.blow.tick == tick) == landing.chips
+    expect history.carving.chips.filter(chip => tick <= chip.blow.tick <= tick + 24)
+      == landing.chips
   }
 }
 
