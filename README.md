@@ -86,6 +86,7 @@ listens to the sound, or reads the words and numbers that are painted on the can
   earlier chip has carried off makes none.
 - Equal blows go in a fixed order: those from treads and risers clockwise round the outline, and
   then those from the steps' noses, from the top down.
+- A landing lasts a tenth of a second from its first touch. The forecast looks no further.
 - Only numbered steps chip. The loft is wood, and the yard is straw.
 - A descent counts once it starts, even if you reload or go to another customer.
 - Only throws are saved, so a change to the physics changes saved stones, though not best stars.

@@ -3,7 +3,7 @@
 import browser
 import math { pi }
 import ../rules/carving { Chip }
-import ../rules/descent { tick_seconds }
+import ../rules/descent { landing_ticks, tick_seconds }
 import ../rules/outline { next }
 import ../rules/polygon
 import ../rules/replay { Replay }
@@ -41,8 +41,8 @@ pub fn draw(pen: Pen, history: Replay, playhead: F64) {
   }
 }
 
-fn chips_at(history: Replay, tick: Int) -> [Chip] {
-  history.carving.chips[history.chips_by(tick - 1)..history.chips_by(tick)]
+fn chips_during(history: Replay, first_tick: Int, last_tick: Int) -> [Chip] {
+  history.carving.chips[history.chips_by(first_tick - 1)..history.chips_by(last_tick)]
 }
 
 fn break_place(history: Replay, chip: Chip) -> Vector {
@@ -66,7 +66,7 @@ fn place_shard(history: Replay, chip: Chip, progress: F64) -> List<Vector> {
 
 // How far back a shard settles, from 0 to 1. Those of one moment are spread out evenly.
 fn scatter(history: Replay, chip: Chip) -> F64 {
-  together = chips_at(history, chip.blow.tick)
+  together = chips_during(history, chip.blow.tick, chip.blow.tick)
   turn = together.find_where(other => other.blow == chip.blow) else panic("the chip isn't listed")
   (noise(chip.blow.tick) + F64(turn) / F64(together.size)).floor_mod(1.0)
 }
@@ -107,9 +107,9 @@ fn draw_dust(pen: Pen, chip: Chip, origin: Vector, progress: F64) {
   }
 }
 
-// Each chip of this moment gets a label, and they're stacked with the first on top.
+// Each chip of this landing gets a label, and they're stacked with the first on top.
 fn draw_labels(pen: Pen, history: Replay, tick: Int, progress: F64) {
-  chips = chips_at(history, tick)
+  chips = chips_during(history, tick - landing_ticks, tick)
   lowest = break_place(history, chips[0]) - Vector(0.0, 1.6 + 0.3 * progress)
   pen.global_alpha = min(3.0 - 3.0 * progress, 1.0)
   for at, chip in chips {

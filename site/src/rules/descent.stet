@@ -12,6 +12,9 @@ import ./vector { Vector }
 pub const ticks_per_second = 240
 pub const tick_seconds = 1.0 / F64(ticks_per_second)
 
+// A stone that grazes a step can slam down a few ticks later. To the eye, that's all one landing.
+pub const landing_ticks = ticks_per_second / 10
+
 // No descent should come near this, but it keeps a stone that's stuck from freezing the page.
 const most_ticks = 90 * ticks_per_second
 

@@ -2,12 +2,13 @@
 import ./apprentice { Apprentice }
 import ./body { Pose }
 import ./carving { Chip }
-import ./descent { advance, ticks_per_second }
+import ./descent { advance, landing_ticks, ticks_per_second }
 import ./replay { Replay }
 import ./stair { StepNumber }
 import ./throw { Throw }
 import ./vector { Vector }
 
+// The path, pose and step are those of the first touch, and the chips are the whole landing's.
 pub data Landing { path: List<Vector>, pose: Pose, step: StepNumber, chips: List<Chip> }
 
 pub fn first_landing(history: Replay, throw: Throw) -> Landing {
@@ -18,8 +19,12 @@ pub fn first_landing(history: Replay, throw: Throw) -> Landing {
   for tick in start..start + 60 * ticks_per_second {
     path.push(stone.middle)
     if advance(edit stone, edit helper, edit trial, tick) is some(step) {
-      chips = trial.chips[history.carving.chips.size..]
-      return Landing { path, pose: stone.pose(), step, chips }
+      pose = stone.pose()
+      for later in 1..=landing_ticks {
+        _ = advance(edit stone, edit helper, edit trial, tick + later)
+      }
+
+      return Landing { path, pose, step, chips: trial.chips[history.carving.chips.size..] }
     }
   }
 
