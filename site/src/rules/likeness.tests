@@ -1,4 +1,4 @@
-import ./helpers { rounded, square }
+import ./helpers { played, rounded, square, toss }
 
 test "a pattern fits itself, however it's turned, flipped, moved or sized" {
   shape = each(Shape.wheel, Shape.wedge, Shape.egg)
@@ -7,6 +7,13 @@ test "a pattern fits itself, however it's turned, flipped, moved or sized" {
   stone = rounded(model.map(corner => corner.turned(Vector.toward(2.2)) * 0.6 + Vector(0.3, 0.1)))
   expect fit(stone, shape).likeness >= 99
   expect Shape.all.all(other => other == shape or fit(stone, other).likeness < 40)
+}
+
+test "a stone gets the likeness of its best fit, though that's at an awkward angle" {
+  wedge = played(:giant, [toss(12, 52, 9), toss(1, 60, 0), toss(-109, 47, 6)])
+  expect fit(wedge.carving.stone(), :wedge).likeness == 73
+  egg = played(:duchess, [toss(-66, 41, -114), toss(76, 23, 42), toss(30, 19, 39)])
+  expect fit(egg.carving.stone(), :egg).likeness == 60
 }
 
 test "a square is 40% of a wheel" {
