@@ -1,6 +1,6 @@
 // How a stone is compared with the shape that was ordered.
 import math { tau }
-import ./outline { Outline, next }
+import ./outline { Outline, next, previous }
 import ./polygon
 import ./vector { Vector }
 
@@ -16,31 +16,68 @@ pub type Percent = Int where 0 <= it <= 100
 // The ordered shape, laid over a stone in the stone's own frame.
 pub data Fit { pattern: List<Vector>, likeness: Percent }
 
+// The pattern is first tried at every few degrees, and its best angles are then narrowed down.
+const rough_degrees = 3
+const fine_degrees = 0.01
+
+// The pattern at one angle, and the area of stone that it covers there.
+type Overlay { degrees: F64, pattern: List<Vector>, shared: F64 }
+
+fn Overlay.new(face: [Vector], corners: [Vector], degrees: F64) -> Overlay {
+  heading = Vector.toward(degrees.to_radians())
+  pattern = face.map(corner => corner.turned(heading))
+  Overlay { degrees, shared: shared_area(pattern, corners), pattern }
+}
+
 // Only the form counts. So the pattern is given the stone's area and center, and is then turned
 // and flipped until it covers as much of the stone as it can.
 pub fn fit(stone: Outline, shape: Shape) -> Fit {
-  corners = polygon.of(stone)
+  center = polygon.center(polygon.of(stone))
+  corners = polygon.centered(polygon.of(stone))
   area = polygon.area(corners)
-  center = polygon.center(corners)
-  model = polygon.centered(shape.corners())
-  faces = [model, model.reversed().map(corner => Vector(-corner.x, corner.y))]
-  scale = (area / polygon.area(model)).sqrt()
-
-  var pattern = List<Vector>(), most_shared = -1.0
-  for degrees in 0..(if shape == :wheel { 1 } else { 360 }) by 3 {
-    heading = Vector.toward(F64(degrees).to_radians())
-    for face in faces {
-      candidate = face.map(corner => center + corner.turned(heading) * scale)
-      shared = shared_area(candidate, corners)
-      if shared > most_shared { (pattern, most_shared) = (candidate, shared) }
-    }
+  scale = (area / polygon.area(shape.corners())).sqrt()
+  face = polygon.centered(shape.corners()).map(corner => corner * scale)
+  flipped = face.reversed().map(corner => Vector(-corner.x, corner.y))
+  candidates = match shape {
+    :wheel => [Overlay(face, corners, 0.0)]
+    :egg => peaks(face, corners)
+    :wedge => peaks(face, corners) + peaks(flipped, corners)
   }
 
-  miss = 1.0 - most_shared / area
+  best = candidates.max_by(overlay => overlay.shared) else panic("no angle fits best")
+  miss = 1.0 - best.shared / area
   Fit {
-    pattern,
+    pattern: best.pattern.map(corner => center + corner),
     likeness: (100.0 - 100.0 * miss / shape.hopeless_miss).round().to_int_clamped(0, 100),
   }
+}
+
+// Each angle at which the pattern fits better than it would a little to either side. All of them
+// are narrowed down, since the one that's roughly best needn't end up best.
+fn peaks(face: [Vector], corners: [Vector]) -> List<Overlay> {
+  count = 360 / rough_degrees
+  rough = List.filled_by(count, at => Overlay(face, corners, F64(at * rough_degrees)))
+  var found = List<Overlay>()
+  for at, overlay in rough {
+    beside = max(rough[previous(at, count)].shared, rough[next(at, count)].shared)
+    if overlay.shared >= beside { found.push(narrowed(overlay, face, corners)) }
+  }
+
+  found
+}
+
+fn narrowed(take best: Overlay, face: [Vector], corners: [Vector]) -> Overlay {
+  var nudge = F64(rough_degrees) / 2.0
+  while nudge > fine_degrees {
+    for degrees in [best.degrees - nudge, best.degrees + nudge] {
+      nudged = Overlay(face, corners, degrees)
+      if nudged.shared > best.shared { best = nudged }
+    }
+
+    nudge /= 2.0
+  }
+
+  best
 }
 
 pub fn Shape.corners(self) -> List<Vector> {
