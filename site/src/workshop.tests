@@ -1,4 +1,4 @@
-import test_tabs { css, wait }
+import test_tabs { BrowserTab, css, wait }
 import ./playing { carve_a_fine_wheel, choose, open_game, text_of, throw_and_skip }
 
 with test_tabs
@@ -69,6 +69,36 @@ test "two tabs that work on different orders keep both" {
     choose(first, customer)
     expect first.is_visible("Descent 2 of 3")
   }
+}
+
+test "a tab that was left open doesn't throw away the descents made in another" {
+  set_time_limit(2m)
+  (forgotten, tab) = (open_game(), open_game())
+  throw_and_skip(tab, 120, 49, -35)
+  throw_and_skip(tab, 55, 1, -105)
+  throw_and_skip(forgotten, -50, 7, 115)
+  tab.reload()
+  expect text_of(tab, "li strong")
+    == "120°, 4.9 m/s, -35 rpm | 55°, 0.1 m/s, -105 rpm | -50°, 0.7 m/s, 115 rpm"
+}
+
+// Saves one throw for an order, as another tab would while this one is frozen.
+fn save_unheard(tab: BrowserTab, order: Str) {
+  job = `{"throws":[{"tilt":120,"speed":49,"spin":-35}]}`
+  tab.store(:local, "order-book", `{"jobs":{"` + order + `":` + job + "}}", is_heard: false)
+}
+
+test "a tab that slept through another's descent shows it, in place of tipping or scrapping" {
+  set_time_limit(2m)
+  tab = open_game()
+  is_scrapping = each(false, true)
+  if is_scrapping { throw_and_skip(tab, 0, 10, 0) }
+  save_unheard(tab, "miller")
+  tab.click(if is_scrapping { "Scrap this block" } else { "Tip it down" })
+  if is_scrapping { tab.click("Scrap it") }
+  expect text_of(tab, ".caption, li strong") == "Descent 2 of 3 | 120°, 4.9 m/s, -35 rpm"
+  tab.reload()
+  expect text_of(tab, ".caption, li strong") == "Descent 2 of 3 | 120°, 4.9 m/s, -35 rpm"
 }
 
 test "a save that makes no sense gives a fresh game" {
