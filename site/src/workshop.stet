@@ -65,8 +65,9 @@ pub fn open(chosen: Order) {
 pub fn open_next() { open(Order.all[(Int(@order) + 1) % Order.all.size]) }
 
 pub fn start_over() {
+  seen = @history.throws()
   @history = Replay(@order.rock, @order.block())
-  save_throws()
+  save_throws(seen)
   catch_up()
 }
 
@@ -76,16 +77,17 @@ pub fn set_aim(chosen: Throw) {
 
 pub fn tip() {
   if not @is_aiming { return }
+  seen = @history.throws()
   @playhead = F64(@history.frames.size)
   @history.tip(@aim)
   @mode = :descending
   sound.wake()
-  save_throws()
+  save_throws(seen)
 }
 
-fn save_throws() {
-  (job, throws) = (@order, @history.descents.map(trip => trip.throw))
-  @saved.change(it => it.set_throws(job, throws))
+fn save_throws(seen: [Throw]) {
+  (job, throws) = (@order, @history.throws())
+  @saved.change(it => it.set_throws(job, seen, throws))
 }
 
 // Stars are booked when the verdict is shown, so that they don't give it away.

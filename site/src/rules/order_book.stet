@@ -38,10 +38,18 @@ pub fn OrderBook.history(self, order: Order) -> Replay {
   history
 }
 
-pub fn OrderBook.set_throws(edit self, order: Order, throws: [Throw]) {
+// `seen` has the throws of the block that the player was looking at.
+pub fn OrderBook.set_throws(edit self, order: Order, seen: [Throw], throws: [Throw]) {
   claim every any_order: Order { @best_stars(any_order) == (old self).best_stars(any_order) }
-  claim @throws(order) == throws
   claim every other: Order { other == order or @throws(other) == (old self).throws(other) }
+
+  // A block is only ever replaced by someone who has seen all of its descents.
+  spec before = (old self).throws(order)
+  claim if before[..min(before.size, 3)] == seen {
+    @throws(order) == throws
+  } else {
+    identical(self, old self)
+  }
 
   @jobs.get_or_insert(order.name, Job {}).throws = throws
 }

@@ -45,6 +45,7 @@ pub fn Replay.new(rock: Rock, block: Outline) -> Replay {
 
 pub fn Replay.is_complete(self) -> Bool { @descents.size == descents_per_block }
 pub fn Replay.last_tick(self) -> Int { max(@frames.size - 1, 0) }
+pub fn Replay.throws(self) -> List<Throw> { @descents.map(trip => trip.throw) }
 
 pub fn Replay.tip(edit self, throw: Throw) {
   claim if old @descents.size == 3 { identical(self, old self) }
