@@ -65,8 +65,8 @@ It's also proved that:
 - A sale takes 60% and the ordered weight, more stars take 72% and 82%, and a closer or heavier
   stone never earns fewer. Working out the likeness and the weight is only tested.
 - Booking a result never lowers your best, and booking stars or throws changes no other order's.
-- A saved block is rebuilt from its order's own block and throws. The browser's storage is only
-  tested.
+- A saved block is rebuilt from its order's own block and throws, and is replaced only from a tab
+  that has all of its descents. The browser's storage is only tested.
 
 Only tested: the physics, that no frame shows the stone 10 cm into a step, that throws reach the
 yard, that the forecast comes true, that every order can earn three stars, and the controls. No test
@@ -90,7 +90,8 @@ listens to the sound, or reads the words and numbers that are painted on the can
 - Only numbered steps chip. The loft is wood, and the yard is straw.
 - A descent counts once it starts, even if you reload or go to another customer.
 - Only throws are saved, so a change to the physics changes saved stones, though not best stars.
-  If two tabs work on the same order, the later throw's block is the one that's kept.
+- Tabs that are open on the same order share its block. One that has slept through a descent shows
+  it at the next throw or scrapping, and does nothing else.
 
 ## The code
 

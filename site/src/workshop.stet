@@ -19,7 +19,7 @@ const lingering_ticks = 240
 // Someone who tips the first block without touching a slider sees a good corner come off.
 const opening_aim = Throw { tilt: -20, speed: 35, spin: 20 }
 
-live saved = storage.slot("order-book", OrderBook {})
+live saved = storage.slot("order-book", OrderBook {}, on.outside_change: follow_saved_block())
 pub live book = @saved.value
 
 pub var order = @book.open_order()
@@ -65,9 +65,8 @@ pub fn open(chosen: Order) {
 pub fn open_next() { open(Order.all[(Int(@order) + 1) % Order.all.size]) }
 
 pub fn start_over() {
-  seen = @history.throws()
+  if not save_throws([]) { return }
   @history = Replay(@order.rock, @order.block())
-  save_throws(seen)
   catch_up()
 }
 
@@ -76,24 +75,30 @@ pub fn set_aim(chosen: Throw) {
 }
 
 pub fn tip() {
-  if not @is_aiming { return }
-  seen = @history.throws()
+  if not @is_aiming or not save_throws(@history.throws() + [@aim]) { return }
   @playhead = F64(@history.frames.size)
   @history.tip(@aim)
   @mode = :descending
   sound.wake()
-  save_throws(seen)
 }
 
-fn save_throws(seen: [Throw]) {
-  (job, throws) = (@order, @history.throws())
+// Returns false if this tab has slept through a change to the block, which it hears of only now.
+fn save_throws(throws: [Throw]) -> Bool {
+  (job, seen) = (@order, @history.throws())
   @saved.change(it => it.set_throws(job, seen, throws))
+}
+
+// Another tab may be working on the same order.
+fn follow_saved_block() {
+  if @book.has_block(@order, @history.throws()) { return }
+  @history = @book.history(@order)
+  catch_up()
 }
 
 // Stars are booked when the verdict is shown, so that they don't give it away.
 task book_stars {
   run while @is_finished
-  restart on @order
+  restart on @order, @verdict
 
   (job, stars) = (@order, @verdict.stars())
   @saved.change(it => it.award(job, stars))

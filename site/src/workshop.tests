@@ -1,5 +1,7 @@
+import json
 import test_tabs { BrowserTab, css, wait }
 import ./playing { carve_a_fine_wheel, choose, open_game, text_of, throw_and_skip }
+import ./rules/helpers { toss }
 
 with test_tabs
 
@@ -82,10 +84,11 @@ test "a tab that was left open doesn't throw away the descents made in another" 
     == "120°, 4.9 m/s, -35 rpm | 55°, 0.1 m/s, -105 rpm | -50°, 0.7 m/s, 115 rpm"
 }
 
-// Saves one throw for an order, as another tab would while this one is frozen.
-fn save_unheard(tab: BrowserTab, order: Str) {
-  job = `{"throws":[{"tilt":120,"speed":49,"spin":-35}]}`
-  tab.store(:local, "order-book", `{"jobs":{"` + order + `":` + job + "}}", is_heard: false)
+// Saves a block as another tab would. A tab that's asleep doesn't hear of it.
+fn save_elsewhere(tab: BrowserTab, order: Order, throws: [Throw], is_heard: Bool) {
+  var theirs = OrderBook {}
+  _ = theirs.set_throws(order, [], throws)
+  tab.store(:local, "order-book", json.encode(theirs), is_heard: is_heard)
 }
 
 test "a tab that slept through another's descent shows it, in place of tipping or scrapping" {
@@ -93,12 +96,63 @@ test "a tab that slept through another's descent shows it, in place of tipping o
   tab = open_game()
   is_scrapping = each(false, true)
   if is_scrapping { throw_and_skip(tab, 0, 10, 0) }
-  save_unheard(tab, "miller")
+  save_elsewhere(tab, :miller, [toss(120, 49, -35)], is_heard: false)
   tab.click(if is_scrapping { "Scrap this block" } else { "Tip it down" })
   if is_scrapping { tab.click("Scrap it") }
   expect text_of(tab, ".caption, li strong") == "Descent 2 of 3 | 120°, 4.9 m/s, -35 rpm"
   tab.reload()
   expect text_of(tab, ".caption, li strong") == "Descent 2 of 3 | 120°, 4.9 m/s, -35 rpm"
+}
+
+test "a tab that slept through a descent shows it on going to that customer" {
+  set_time_limit(2m)
+  tab = open_game()
+  save_elsewhere(tab, :giant, [toss(120, 49, -35)], is_heard: false)
+  choose(tab, "Giant")
+  expect text_of(tab, "li strong") == "120°, 4.9 m/s, -35 rpm"
+}
+
+test "a descent plays on through another tab's work on a different order" {
+  set_time_limit(2m)
+  tab = open_game()
+  save_elsewhere(tab, :giant, [toss(120, 49, -35)], is_heard: false)
+  tab.click("Tip it down")
+  choose(open_game(), "Abbot")
+  tab.click("Skip to the bottom")
+  expect text_of(tab, "li strong") == "-20°, 3.5 m/s, 20 rpm"
+  choose(tab, "Giant")
+  expect text_of(tab, "li strong") == "120°, 4.9 m/s, -35 rpm"
+}
+
+test "a tab that's replaying follows when another scraps the block" {
+  set_time_limit(2m)
+  (watcher, tab) = (open_game(), open_game())
+  throw_and_skip(tab, 120, 49, -35)
+  watcher.click("Replay")
+  tab.click("Scrap this block")
+  tab.click("Scrap it")
+  wait(400ms)
+  expect text_of(watcher, ".caption, #weight") == "Descent 1 of 3 | 1,166 kg"
+}
+
+test "a block can be finished though the browser has no room to save it" {
+  set_time_limit(2m)
+  tab = open_game()
+  throw_and_skip(tab, 120, 49, -35)
+  tab.set_storage_full(true)
+  throw_and_skip(tab, 55, 1, -105)
+  throw_and_skip(tab, -50, 7, 115)
+  expect text_of(tab, ".stars") == "★★★"
+}
+
+test "a verdict that takes another's place has its stars booked" {
+  set_time_limit(2m)
+  tab = open_game()
+  save_elsewhere(tab, :miller, [toss(0, 60, 120); 3], is_heard: true)
+  expect text_of(tab, ".stars") == "☆☆☆"
+  fine_wheel = [toss(120, 49, -35), toss(55, 1, -105), toss(-50, 7, 115)]
+  save_elsewhere(tab, :miller, fine_wheel, is_heard: true)
+  expect tab.texts(css(".earned"))[0] == "★★★"
 }
 
 test "a save that makes no sense gives a fresh game" {

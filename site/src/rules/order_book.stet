@@ -1,7 +1,7 @@
 // What's kept between visits. A descent follows from its throw, so only the throws are saved.
 import json { Json }
 import ./orders { Order, Stars }
-import ./replay { Replay }
+import ./replay { Replay, descents_per_block }
 import ./throw { Throw }
 
 pub data Job { throws: List<Throw> = [], best_stars: Stars = 0 }
@@ -18,6 +18,12 @@ pub fn OrderBook.best_stars(self, order: Order) -> Stars {
 
 spec fn OrderBook.throws(self, order: Order) -> [Throw] {
   if @jobs.get(order.name) is some(job) { job.throws } else { [] }
+}
+
+// Whether the order's saved block is the one that these throws make.
+pub fn OrderBook.has_block(self, order: Order, throws: [Throw]) -> Bool {
+  job = @jobs.get(order.name) else return throws.is_empty()
+  job.throws[..min(job.throws.size, descents_per_block)] == throws
 }
 
 // The order's own block, after the throws that were saved for it, or the first three of them.
@@ -38,20 +44,20 @@ pub fn OrderBook.history(self, order: Order) -> Replay {
   history
 }
 
-// `seen` has the throws of the block that the player was looking at.
-pub fn OrderBook.set_throws(edit self, order: Order, seen: [Throw], throws: [Throw]) {
+// `seen` has the throws of the block that the player was looking at. Returns false if that's
+// no longer the one that's saved.
+pub fn OrderBook.set_throws(edit self, order: Order, seen: [Throw], throws: [Throw]) -> Bool {
   claim every any_order: Order { @best_stars(any_order) == (old self).best_stars(any_order) }
   claim every other: Order { other == order or @throws(other) == (old self).throws(other) }
 
   // A block is only ever replaced by someone who has seen all of its descents.
   spec before = (old self).throws(order)
-  claim if before[..min(before.size, 3)] == seen {
-    @throws(order) == throws
-  } else {
-    identical(self, old self)
-  }
+  claim result == (before[..min(before.size, 3)] == seen)
+  claim if result { @throws(order) == throws } else { identical(self, old self) }
 
+  if not @has_block(order, seen) { return false }
   @jobs.get_or_insert(order.name, Job {}).throws = throws
+  true
 }
 
 pub fn OrderBook.award(edit self, order: Order, stars: Stars) {
