@@ -17,14 +17,16 @@ It's written in Stet, whose pages are experimental. It has been tried only in Ch
 - A slab thuds to a stop, and the apprentice has to shove it. A rounded stone rolls by itself.
 - Each chip stays on its step, with a numbered tag. **Replay** goes over every descent so far, and
   a row in the table jumps to that chip's break.
-- The chalk line is the order, at the stone's own size and turned to fit best. Likeness falls with
-  the share of stone outside it. 60%, 72% and 82% each earn a star, if the stone is heavy enough.
+- The chalk line is the order, at the stone's own size and center, turned or flipped to fit best.
+  Likeness falls with the share of stone outside it. 60%, 72% and 82% each earn a star, if the stone
+  is heavy enough.
 - Your descents and best stars are kept in the browser. `?` lists the keys.
 
 ## The rules
 
 The proofs cover calls that return. They say nothing about what's drawn, or about the page passing
-the right values to the rules, which is only tested.
+the right values to the rules, which is only tested. A moment is one tick of the physics, which is
+1/240 of a second.
 
 **A chip only removes stone, and what's left is one piece.** Every outline is a single convex loop
 with some area. Each is smaller than the one before, and a point that has lost its stone never gets
@@ -39,7 +41,7 @@ that:
 
 - Each chip comes from a blow that was enough, and anything harder or sharper would be enough too.
   A gentle touch or a flat face never is.
-- A chip's angle is the one measured at its own corner, on the stone as it landed.
+- A chip's angle is the one measured at its own corner, just before the moment of its blow.
 - Every corner that gets such a blow is gone by the end of that moment, whatever else was struck,
   unless the stone is down to 8 kg or less.
 
@@ -78,7 +80,8 @@ listens to the sound, or reads the words and numbers that are painted on the can
 - Blocks are convex and breaks are straight, so a stone has corners but no hollows.
 - A break leans toward the face of the step. If that would leave the struck corner on, it goes
   straight across the corner instead. On a sliver where that fails too, it runs between the corner's
-  neighbors, or a triangle's corner moves to its middle.
+  neighbors, or a triangle's corner moves to its middle. A leaning break can run along a whole face,
+  so once in a while a light blow takes a large piece.
 - A step's nose strikes a corner that's within 9 cm, at the speed of the stone where the nose meets
   it. A tip that overlaps a step's edge by less than 2 cm may slip past it.
 - The customer's scale rounds to the nearest kilogram.
@@ -91,7 +94,7 @@ listens to the sound, or reads the words and numbers that are painted on the can
 - A descent counts once it starts, even if you reload or go to another customer.
 - Only throws are saved, so a change to the physics changes saved stones, though not best stars.
 - Tabs that are open on the same order share its block. One that has slept through a descent shows
-  it at the next throw or scrapping, and does nothing else.
+  the newer block when you next tip or scrap, in place of doing so.
 
 ## The code
 
