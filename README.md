@@ -14,6 +14,11 @@ It's written in Stet, whose pages are experimental. It has been tried only in Ch
 - Set the block's angle, speed and spin, and **Tip it down**. You can also drag the stone to turn
   it, and the arrow for its speed. The red part is what the first landing will take. That can be
   several chips, and the forecast's weight, likeness and warning count them all.
+- **Dress the steps** while you aim. Pick straw, iron or bare, and press a step's number. Straw breaks
+  nothing, and iron hits half as hard again. A block has 48 bales and 6 plates for all three
+  descents, and tipping spends what's laid. Every descent starts bare.
+- The forecast follows the stone over straw, to its first landing on a bare or iron step, which the
+  small map marks. **Straw below the landing** covers the bare steps below it, while bales last.
 - A slab thuds to a stop, and the apprentice has to shove it. A rounded stone rolls by itself.
 - Each chip stays on its step, with a numbered tag. **Replay** goes over every descent so far, and
   a row in the table jumps to that chip's break.
@@ -54,6 +59,13 @@ and the angles on carved stones.
 the stone before it, and is gone afterward. Each crack is checked for that as it's made. That it's
 the corner which met the step, and that it's in the piece that's drawn, are only tested.
 
+**Straw breaks nothing, and iron hits harder.** No chip comes from a step that has straw in that
+descent. A blow from iron counts as one and a half times its impact in whole cm/s, rounded down, and
+that figure decides the break, its depth and its place among one moment's chips. Neither changes how
+a stone bounces or grips, and on bare steps a throw carves what it did before there was dressing.
+
+**A block never uses more than 48 bales or 6 plates,** whatever is reloaded or done in another tab.
+
 **Each chip appears once in the replay, tied to its step.** It's proved that the chips and the stone
 add up to the block, that each chip weighs what the stone lost by it, falls in one descent and names
 a step from 1 to 24, that those of one moment are numbered hardest blow first, and that playing the
@@ -92,7 +104,11 @@ listens to the sound, or reads the words and numbers that are painted on the can
 - A landing lasts a tenth of a second from its first touch. The forecast looks no further.
 - Only numbered steps chip. The loft is wood, and the yard is straw.
 - A descent counts once it starts, even if you reload or go to another customer.
-- Only throws are saved, so a change to the physics changes saved stones, though not best stars.
+- Only throws and their dressing are saved, so a change to the physics changes saved stones, though
+  not best stars. Saves from before there was dressing open as bare descents.
+- A step's riser is the one below its nose.
+- Dressing that hasn't been tipped outlasts a look at the replay. It's forgotten on a reload, a change
+  of customer or a new block, and when another tab tips or scraps this block.
 - Tabs that are open on the same order share its block. One that has slept through a descent shows
   the newer block when you next tip or scrap, in place of doing so.
 
