@@ -1,6 +1,6 @@
 import ./carving { Carving }
 import ./descent { descend }
-import ./helpers { square }
+import ./helpers { played, square, toss }
 import ./throw { Speed, Spin, Throw, Tilt }
 
 expect whole_kilos(square()) == 1000
@@ -34,4 +34,30 @@ test "every order can be filled for three stars" {
 
   fit = likeness.fit(work.stone(), order.shape)
   expect order.verdict(fit.likeness, whole_kilos(work.stone())) == :sold(3)
+}
+
+// Any change to a chip, or to how long a descent takes, changes this.
+fn fingerprint(order: Order) -> Int {
+  var digest = 0
+  for game in 0..12 {
+    throws = List.filled_by(3, turn => {
+      seed = game * 3 + turn
+      toss(seed * 67 % 361 - 180, seed * 23 % 61, seed * 101 % 241 - 120)
+    })
+
+    for chip in played(order, throws).carving.chips {
+      for figure in [chip.blow.tick, chip.blow.step, chip.blow.impact, chip.doubled_area] {
+        digest = (digest * 31 + figure) % 1_000_000_007
+      }
+    }
+  }
+
+  digest
+}
+
+// Only throws are saved, so these were recorded before there was straw or iron.
+test "on bare steps, throws carve what they always have" {
+  set_time_limit(2m)
+  expect Order.all.map(fingerprint)
+    == [142135381, 765403093, 62902281, 924335509, 223886592, 739189079]
 }
