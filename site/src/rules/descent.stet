@@ -3,6 +3,7 @@ import ./apprentice { Apprentice }
 import ./body { Body, Pose }
 import ./carving { Blow, Carving, a_struck_corner_is_kept_or_lost, an_answer_lasts, is_measured_on }
 import ./contact { Contact }
+import ./dressing { Dressing }
 import ./outline { Outline }
 import ./rock { corner_angle }
 import ./stair { StepNumber }
@@ -30,7 +31,7 @@ pub fn descend(edit carving: Carving, throw: Throw, start: Size) -> List<Frame> 
   claim carving.continues(old carving)
   claim every chip in carving.chips { 0 < chip.blow.tick < start + result.size }
   claim every at in (old carving.chips.size)..carving.chips.size {
-    carving.chips[at].blow.tick > start
+    carving.chips[at].blow.tick > start and throw.dressing.on(carving.chips[at].blow.step) != :straw
   }
 
   var stone = throw.launch(carving.stone())
@@ -38,7 +39,7 @@ pub fn descend(edit carving: Carving, throw: Throw, start: Size) -> List<Frame> 
   var frames: List<Frame> = [Frame { pose: stone.pose(), apprentice: helper }]
   while frames.size < most_ticks and not has_arrived(stone) {
     velocity = stone.velocity
-    _ = advance(edit stone, edit helper, edit carving, start + frames.size)
+    _ = advance(edit stone, edit helper, edit carving, throw.dressing, start + frames.size)
     jolt = (stone.velocity - velocity).length()
     frames.push(Frame { pose: stone.pose(), apprentice: helper, jolt })
   }
@@ -51,6 +52,7 @@ pub fn advance(
   edit stone: Body,
   edit helper: Apprentice,
   edit carving: Carving,
+  dressing: Dressing,
   tick: Int,
 ) -> StepNumber? {
   proved require tick > 0 and every chip in carving.chips { 0 < chip.blow.tick < tick }
@@ -58,7 +60,7 @@ pub fn advance(
   claim every chip in carving.chips { 0 < chip.blow.tick <= tick }
   claim carving.continues(old carving)
   claim every at in (old carving.chips.size)..carving.chips.size {
-    carving.chips[at].blow.tick == tick
+    carving.chips[at].blow.tick == tick and dressing.on(carving.chips[at].blow.step) != :straw
   }
 
   // What takes the next step is the stone that's left.
@@ -68,7 +70,7 @@ pub fn advance(
   contacts = stone.contacts()
 
   // All the blows are measured before any chips the stone.
-  blows = blows_from(contacts, stone, carving.stone(), tick)
+  blows = blows_from(contacts, stone, carving.stone(), dressing, tick)
   stone.bounce(contacts)
   strike_all(edit stone, edit carving, blows, tick)
   helper.follow(edit stone, tick_seconds)
@@ -119,27 +121,59 @@ fn strike_all(edit stone: Body, edit carving: Carving, blows: [Blow], tick: Int)
   }
 }
 
-fn blows_from(contacts: [Contact], stone: Body, outline: Outline, tick: Int) -> List<Blow> {
+fn blows_from(
+  contacts: [Contact],
+  stone: Body,
+  outline: Outline,
+  dressing: Dressing,
+  tick: Int,
+) -> List<Blow> {
   claim every blow in result { blow.tick == tick and is_measured_on(blow, outline) }
+  claim every blow in result { dressing.on(blow.step) != :straw }
 
-  contacts.filter_map(touch => blow_from(touch, stone, outline, tick))
+  contacts.filter_map(touch => blow_from(touch, stone, outline, dressing, tick))
 }
 
-// Only a numbered step strikes a blow, since the loft is wood and the yard is soft.
-fn blow_from(touch: Contact, stone: Body, outline: Outline, tick: Int) -> Blow? {
+// Only a numbered step strikes a blow, since the loft is wood and the yard is soft. So is straw.
+fn blow_from(
+  touch: Contact,
+  stone: Body,
+  outline: Outline,
+  dressing: Dressing,
+  tick: Int,
+) -> Blow? {
   claim if result is some(blow) {
     blow.tick == tick and blow.step == touch.floor and is_measured_on(blow, outline)
   }
 
+  // Every corner that meets a step gets a blow, unless there's straw between them.
+  claim (result is not none)
+    == (touch.corner is not none and 1 <= touch.floor <= 24 and dressing.on(touch.floor) != :straw)
+  claim if result is some(blow) {
+    speed = impact_of(touch, stone)
+    blow.impact == (if dressing.on(blow.step) == :iron { speed + speed / 2 } else { speed })
+  }
+
   corner = try touch.corner
+  step = try StepNumber.of(touch.floor)
+  impact = match dressing.on(step) {
+    :bare => impact_of(touch, stone)
+    :straw => return none
+    :iron => impact_of(touch, stone) * 3 / 2
+  }
+
   Blow {
     tick,
-    step: try StepNumber.of(touch.floor),
+    step,
     corner: outline.corners[corner],
     angle: corner_angle(outline, corner),
-    impact: (stone.closing_speed(touch) * 100.0).to_int_clamped(0, 10_000),
+    impact,
     toward_step: -touch.normal.turned(Vector.toward(-stone.angle)),
   }
+}
+
+fn impact_of(touch: Contact, stone: Body) -> Int {
+  (stone.closing_speed(touch) * 100.0).to_int_clamped(0, 10_000)
 }
 
 fn slow_in_straw(edit stone: Body) {

@@ -1,6 +1,6 @@
 import ./carving { Chip }
-import ./helpers { played, rounded, shape, square, toss }
-import ./orders { Order }
+import ./helpers { dressed, played, rounded, shape, square, steps, toss }
+import ./orders { Order, weigh }
 import ./outline { Point }
 import ./polygon
 import ./replay { Replay }
@@ -96,7 +96,7 @@ test "a wheel rolls down by itself, where a slab thuds to a stop and has to be s
 fn first_chips(order: Order, tilt: Tilt, speed: Speed, spin: Spin) -> List<(Int, Int, Int)> {
   var carving = Carving(order.rock, order.block()), helper = Apprentice {}
   var stone = Throw { tilt, speed, spin }.launch(order.block()), tick = 1
-  while advance(edit stone, edit helper, edit carving, tick) is none { tick += 1 }
+  while advance(edit stone, edit helper, edit carving, Dressing {}, tick) is none { tick += 1 }
   carving.chips.map(chip => (Int(chip.blow.step), Int(chip.blow.impact), Int(chip.blow.angle)))
 }
 
@@ -112,12 +112,59 @@ test "two corners that land together both break, and the harder blow comes first
   expect first_chips(:carter, -115, 35, 20) == [(3, 516, 96), (2, 359, 98)]
 }
 
+// The step, impact and weight of each chip of a fresh block's first descent.
+fn chips_of(order: Order, throw: Throw) -> List<Text> {
+  played(order, [throw]).carving.chips.map(chip => {
+    "{chip.blow.step}: {chip.blow.impact} cm/s, {weigh(chip.doubled_area).to_fixed(1)} kg"
+  })
+}
+
+test "straw breaks nothing" {
+  opening = toss(-20, 35, 20)
+  expect chips_of(:miller, dressed(opening, straw: steps(1, 24))) == []
+  expect chips_of(:miller, dressed(opening, straw: steps(4, 24))) == ["3: 532 cm/s, 44.0 kg"]
+  expect played(:miller, [dressed(opening, straw: steps(1, 15))]).carving.chips
+      .map(chip => chip.blow.step)
+    == [16, 22, 24]
+}
+
+test "iron breaks deeper, and breaks a corner that would have held" {
+  throw = dressed(toss(-20, 35, 20), iron: [3])
+  expect chips_of(:miller, throw)[0] == "3: 798 cm/s, 218.3 kg"
+  expect first_chips(:giant, -20, 35, 20) == []
+  expect chips_of(:giant, throw)[0] == "3: 486 cm/s, 7.1 kg"
+}
+
+test "each step's own cover counts, when two are struck at one moment" {
+  throw = toss(-115, 35, 20)
+  expect chips_of(:carter, dressed(throw, iron: [2]))[..2]
+    == ["2: 538 cm/s, 61.2 kg", "3: 516 cm/s, 33.1 kg"]
+  expect chips_of(:carter, dressed(throw, straw: steps(3, 24))) == ["2: 359 cm/s, 11.7 kg"]
+}
+
+test "dressing doesn't change how a stone moves, until it changes what breaks" (
+  order: Order,
+  throw: Throw,
+) {
+  var bare = Carving(order.rock, order.block()), covered = Carving(order.rock, order.block())
+  on_bare = descend(edit bare, toss(throw.tilt, throw.speed, throw.spin), 0)
+  on_covered = descend(edit covered, throw, 0)
+  for tick, frame in on_bare {
+    if bare.chips.filter(chip => chip.blow.tick == tick)
+        != covered.chips.filter(chip => chip.blow.tick == tick) {
+      break
+    }
+
+    expect on_covered[tick] == frame
+  }
+}
+
 // The chips of a block that's dropped flat on the middle of step 8.
 fn dropped_flat(rock: Rock, speed: F64) -> List<Chip> {
   var carving = Carving(rock, square()), helper = Apprentice {}
   middle = Vector(7.2, stair.level_at(7.2)) + stair.upward(8) * 0.5
   var stone = Body(square(), middle, F64(0.12).atan(), stair.upward(8) * -speed, 0.0)
-  _ = advance(edit stone, edit helper, edit carving, 1)
+  _ = advance(edit stone, edit helper, edit carving, Dressing {}, 1)
   carving.chips
 }
 
@@ -135,14 +182,16 @@ test "a corner that the first chip carries off makes no chip of its own" {
 data Hit { corner: Point, step: Int, impact: Int, angle: Int }
 
 // Each blow of the coming tick that's enough for its corner, as that corner is now.
-fn hard_hits(take stone: Body, carving: Carving) -> List<Hit> {
+fn hard_hits(take stone: Body, carving: Carving, dressing: Dressing) -> List<Hit> {
   stone.fly(tick_seconds)
   var hits = List<Hit>()
   for touch in stone.contacts() {
     at = touch.corner else continue
-    impact = (stone.closing_speed(touch) * 100.0).to_int_clamped(0, 10_000)
+    if not (1 <= touch.floor <= 24) or dressing.covers[touch.floor - 1] == :straw { continue }
+    var impact = (stone.closing_speed(touch) * 100.0).to_int_clamped(0, 10_000)
+    if dressing.covers[touch.floor - 1] == :iron { impact += impact / 2 }
     angle = corner_angle(carving.stone(), at)
-    if 1 <= touch.floor <= 24 and carving.rock.breaks(impact, angle) {
+    if carving.rock.breaks(impact, angle) {
       hits.push(Hit { corner: carving.stone().corners[at], step: touch.floor, impact, angle })
     }
   }
@@ -159,10 +208,10 @@ test "every corner that's struck hard enough breaks away, and no lesser blow tak
   for throw in throws {
     var stone = throw.launch(carving.stone()), helper = Apprentice {}
     while not has_arrived(stone) {
-      var owed = hard_hits(stone, carving)
+      var owed = hard_hits(stone, carving, throw.dressing)
       before = carving.chips.size
       tick += 1
-      _ = advance(edit stone, edit helper, edit carving, tick)
+      _ = advance(edit stone, edit helper, edit carving, throw.dressing, tick)
 
       // Each chip answers the hardest blow that's still owed one, or the first found in a tie. It
       // also settles every other blow to a corner that it carries off.

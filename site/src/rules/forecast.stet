@@ -18,10 +18,10 @@ pub fn first_landing(history: Replay, throw: Throw) -> Landing {
   start = history.frames.size + 1
   for tick in start..start + 60 * ticks_per_second {
     path.push(stone.middle)
-    if advance(edit stone, edit helper, edit trial, tick) is some(step) {
+    if advance(edit stone, edit helper, edit trial, throw.dressing, tick) is some(step) {
       pose = stone.pose()
       for later in 1..=landing_ticks {
-        _ = advance(edit stone, edit helper, edit trial, tick + later)
+        _ = advance(edit stone, edit helper, edit trial, throw.dressing, tick + later)
       }
 
       return Landing { path, pose, step, chips: trial.chips[history.carving.chips.size..] }

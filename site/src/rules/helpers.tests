@@ -24,6 +24,17 @@ fn millimeters(meters: F64) -> Millimeters { (meters * 1000.0).round().to_int_cl
 
 pub fn toss(tilt: Tilt, speed: Speed, spin: Spin) -> Throw { Throw { tilt, speed, spin } }
 
+// The steps from `first` to `last`.
+pub fn steps(first: Int, last: Int) -> List<Int> {
+  List.filled_by(last - first + 1, at => first + at)
+}
+
+pub fn dressed(take throw: Throw, straw: [Int] = [], iron: [Int] = []) -> Throw {
+  for step in straw { throw.dressing.covers[step - 1] = :straw }
+  for step in iron { throw.dressing.covers[step - 1] = :iron }
+  throw
+}
+
 // A customer's block, after these throws.
 pub fn played(order: Order, throws: [Throw]) -> Replay {
   var history = Replay(order.rock, order.block())

@@ -4,7 +4,8 @@ import ./apprentice { Apprentice }
 import ./body { Body, Pose }
 import ./carving { Blow, Carving }
 import ./descent { advance }
-import ./helpers { played, toss }
+import ./dressing { Cover }
+import ./helpers { dressed, played, steps, toss }
 import ./orders { Order }
 import ./polygon
 import ./rock { Impact, corner_angle }
@@ -87,8 +88,20 @@ fn approach(stone: Body, touch: Touch) -> F64 {
   -travel.dot(touch.push) / 2e-5 * 100.0
 }
 
-// An impact is rounded down to a whole number.
-fn is_rounded_from(impact: Impact, speed: F64) -> Bool { -0.01 < speed - F64(impact) < 1.01 }
+// A speed is rounded down to a whole number, and on iron, so is one and a half times that.
+fn counted(speed: F64, cover: Cover) -> Impact {
+  factor = match cover {
+    :bare => 1.0
+    :straw => 0.0
+    :iron => 1.5
+  }
+
+  (speed.floor() * factor).floor().to_int_clamped(0, 15_000)
+}
+
+fn is_rounded_from(impact: Impact, speed: F64, cover: Cover) -> Bool {
+  impact == counted(speed - 0.01, cover) or impact == counted(speed + 0.01, cover)
+}
 
 fn push_of(blow: Blow, angle: F64) -> Vector { -blow.toward_step.turned(Vector.toward(angle)) }
 
@@ -98,20 +111,21 @@ fn watch(order: Order, throws: [Throw]) -> (List<Surface>, List<Text>) {
   var carving = Carving(order.rock, order.block()), tick = 0
   for trip in played(order, throws).descents {
     var stone = trip.throw.launch(carving.stone()), helper = Apprentice {}
+    covers = trip.throw.dressing.covers
     for _ in trip.start..trip.end {
       var landing = copy stone
       landing.fly(1.0 / ticks_a_second)
       (outline, before) = (copy carving.stone(), carving.chips.size)
       met = touches(landing.pose().place(polygon.of(outline)))
       tick += 1
-      _ = advance(edit stone, edit helper, edit carving, tick)
+      _ = advance(edit stone, edit helper, edit carving, trip.throw.dressing, tick)
 
       for chip in carving.chips[before..] {
         cause = met.first_where(touch => {
           outline.corners[touch.corner] == chip.blow.corner
             and touch.step == chip.blow.step
             and (touch.push - push_of(chip.blow, landing.angle)).length() < 1e-6
-            and is_rounded_from(chip.blow.impact, approach(landing, touch))
+            and is_rounded_from(chip.blow.impact, approach(landing, touch), covers[touch.step - 1])
         })
 
         match cause {
@@ -121,7 +135,7 @@ fn watch(order: Order, throws: [Throw]) -> (List<Surface>, List<Text>) {
       }
 
       for touch in met.filter(touch => touch.is_certain) {
-        impact = (approach(landing, touch) - 0.01).to_int_clamped(0, 10_000)
+        impact = counted(approach(landing, touch) - 0.01, covers[touch.step - 1])
         is_enough = order.rock.breaks(impact, corner_angle(outline, touch.corner))
         if is_enough and carving.stone().covers(outline.corners[touch.corner]) {
           faults.push("A corner outlasted a blow from step {touch.step} at tick {tick}.")
@@ -143,6 +157,13 @@ test "each impact is the speed at which its corner met its step, and no hard one
 
 test "that holds for treads, risers and noses alike" {
   (surfaces, faults) = watch(:miller, [toss(120, 49, -35), toss(55, 1, -105), toss(-50, 7, 115)])
+  expect faults == []
+  expect Surface.all.all(surface => surfaces.has(surface))
+}
+
+test "iron covers treads, risers and noses alike" {
+  throw = dressed(toss(170, 4, 50), straw: steps(7, 24), iron: steps(1, 6))
+  (surfaces, faults) = watch(:miller, [throw])
   expect faults == []
   expect Surface.all.all(surface => surfaces.has(surface))
 }
@@ -171,10 +192,11 @@ fn impacts_as_shown(order: Order, throws: [Throw]) -> List<Bool> {
     if run_up.any(frame => not frame.jolt.is_near(9.8 / ticks_a_second, 1e-9)) { return none }
     (pose, velocity, spin) = try extrapolated(run_up.map(frame => frame.pose))
     tip = pose.place([polygon.in_meters(blow.corner)])[0]
+    cover = throws[history.descent_number(blow.tick) - 1].dressing.covers[blow.step - 1]
     [tip, nose_of(blow.step)].any(point => {
       arm = point - pose.middle
       speed = -(velocity + Vector(-arm.y, arm.x) * spin).dot(push_of(blow, pose.angle))
-      (point - tip).length() < 0.09 and is_rounded_from(blow.impact, speed * 100.0)
+      (point - tip).length() < 0.09 and is_rounded_from(blow.impact, speed * 100.0, cover)
     })
   })
 }

@@ -23,6 +23,14 @@ pub type Replay {
     trip.start == frames_in(@descents, at) and trip.start <= trip.end
   }
   claim @frames.size == frames_in(@descents, @descents.size)
+  // No chip comes from a step that has straw in that descent.
+  claim every trip in @descents {
+    every chip in @carving.chips {
+      if trip.start <= chip.blow.tick <= trip.end {
+        trip.throw.dressing.on(chip.blow.step) != :straw
+      }
+    }
+  }
   // What has happened stays as it was: the block, its chips, the descents and their frames.
   claim every method { @continues(old self) }
 

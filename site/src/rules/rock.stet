@@ -14,8 +14,9 @@ pub table Rock | toughness: Int | brittleness: F64 | cleavage: F64 {
   flint        | 400            | 0.026            | 5.0
 }
 
-// How fast a corner meets a step, in centimeters a second.
-pub type Impact = Int where 0 <= it <= 10_000
+// How fast a corner meets a step, in centimeters a second. On iron it counts for half as much
+// again.
+pub type Impact = Int where 0 <= it <= 15_000
 
 // The angle inside a corner. The smaller it is, the sharper the corner.
 pub type Degrees = Int where 0 <= it <= 180

@@ -1,7 +1,8 @@
-// The three things that the player sets before a descent.
+// What the player sets before a descent.
 import json { Json }
 import math { tau }
 import ./body { Body }
+import ./dressing { Dressing }
 import ./outline { Outline }
 import ./vector { Vector }
 
@@ -12,7 +13,13 @@ pub type Tilt = Int where -180 <= it <= 180  // Degrees, clockwise.
 pub type Speed = Int where 0 <= it <= 60     // Tenths of a meter a second.
 pub type Spin = Int where -120 <= it <= 120  // Turns a minute, clockwise.
 
-pub data Throw { tilt: Tilt = 0, speed: Speed = 25, spin: Spin = 0 }
+pub data Throw {
+  tilt: Tilt = 0,
+  speed: Speed = 25,
+  spin: Spin = 0,
+  dressing: Dressing = Dressing {},
+}
+
 pub Throw is Json
 
 pub fn Throw.launch(self, stone: Outline) -> Body {
