@@ -161,3 +161,18 @@ test "a save that makes no sense gives a fresh game" {
   tab.reload()
   expect text_of(tab, ".caption, #weight") == "Descent 1 of 3 | 1,166 kg"
 }
+
+test "a save from before there was dressing opens with the same stone and stars" {
+  set_time_limit(2m)
+  tab = open_game()
+  throws = [
+    `{"tilt":-117,"speed":4,"spin":55}`,
+    `{"tilt":-143,"speed":4,"spin":52}`,
+    `{"tilt":83,"speed":9,"spin":-102}`,
+  ]
+  save = `{"open":"giant","jobs":{"giant":{"throws":[THROWS],"best_stars":2}}}`
+  tab.store(:local, "order-book", save.replace("THROWS", throws.join(",")))
+  tab.reload()
+  expect text_of(tab, "#likeness, #weight, .stars") == "72% | 828 kg | ★★☆"
+  expect text_of(tab, "#total").starts_with("3 chips,")
+}

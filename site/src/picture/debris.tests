@@ -1,9 +1,9 @@
+import ../rules/helpers { bare_then_dressed, played }
 import ../rules/orders { Order }
 import ../rules/throw { Throw }
 
 test "each shard settles on the step that caused it" (order: Order, throw: Throw) {
-  var history = Replay(order.rock, order.block())
-  history.tip(throw)
+  history = played(order, bare_then_dressed([throw]))
   for chip in history.carving.chips {
     (shard, step) = (place_shard(history, chip, 1.0), chip.blow.step)
     expect stair.floor_at(polygon.center(shard).x) == step

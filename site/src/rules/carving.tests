@@ -1,4 +1,4 @@
-import ./helpers { played, shape, square }
+import ./helpers { bare_then_dressed, played, shape, square }
 import ./orders { Order }
 import ./rock { corner_angle }
 import ./throw { Throw }
@@ -118,7 +118,7 @@ test "in a real game each chip is a crack, and the piece that's drawn is what wa
   throws: [Throw; 3],
 ) {
   set_time_limit(2m)
-  carving = played(order, throws).carving
+  carving = played(order, bare_then_dressed(throws)).carving
   expect is_all_cracked(carving)
   for chip in carving.chips {
     expect chip.shard.has(polygon.in_meters(chip.blow.corner))

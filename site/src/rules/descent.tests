@@ -1,5 +1,5 @@
 import ./carving { Chip }
-import ./helpers { dressed, played, rounded, shape, square, steps, toss }
+import ./helpers { bare_then_dressed, dressed, played, rounded, shape, square, steps, toss }
 import ./orders { Order, weigh }
 import ./outline { Point }
 import ./polygon
@@ -11,8 +11,8 @@ import ./throw { Speed, Spin, Tilt }
 test "every throw reaches the yard, and each chip breaks at its step" (rock: Rock, throw: Throw) {
   var carving = Carving(rock, square())
   var frames = List<Frame>()
-  for _ in 0..3 {
-    trip = descend(edit carving, throw, frames.size)
+  for again in bare_then_dressed([throw; 3]) {
+    trip = descend(edit carving, again, frames.size)
     expect trip.size < 40 * ticks_per_second
     expect trip[trip.size - 1].pose.middle.x >= stair.straw
     frames.append(trip)
@@ -55,7 +55,7 @@ test "a real block stays out of the stair, and each chip breaks at the step that
   throws: [Throw; 3],
 ) {
   set_time_limit(2m)
-  history = played(order, throws)
+  history = played(order, bare_then_dressed(throws))
   expect misplaced_chips(history) == []
   expect sunken_ticks(history) == []
 }
@@ -205,7 +205,7 @@ test "every corner that's struck hard enough breaks away, and no lesser blow tak
 ) {
   set_time_limit(2m)
   var carving = Carving(order.rock, order.block()), tick = 0
-  for throw in throws {
+  for throw in bare_then_dressed(throws) {
     var stone = throw.launch(carving.stone()), helper = Apprentice {}
     while not has_arrived(stone) {
       var owed = hard_hits(stone, carving, throw.dressing)

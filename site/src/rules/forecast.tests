@@ -1,3 +1,4 @@
+import ./helpers { bare_then_dressed }
 import ./orders { Order }
 import ./outline { Point }
 import ./polygon
@@ -8,7 +9,7 @@ test "the forecast has just the chips of the first touch, and of the next tenth 
 ) {
   set_time_limit(2m)
   var history = Replay(order.rock, order.block())
-  for throw in throws {
+  for throw in bare_then_dressed(throws) {
     landing = first_landing(history, throw)
     (before, tick) = (history.carving.chips.size, history.frames.size + landing.path.size)
     history.tip(throw)

@@ -35,9 +35,26 @@ pub fn dressed(take throw: Throw, straw: [Int] = [], iron: [Int] = []) -> Throw 
   throw
 }
 
+// Generated throws are tried on bare steps, and then with as much of their dressing as a block has
+// the stock for.
+pub fn bare_then_dressed(throws: [Throw]) -> List<Throw> {
+  var game: List<Throw> = throws
+  var (bales, plates) = each((0, 0), (48, 6))
+  for edit throw in game {
+    for edit cover in throw.dressing.covers {
+      if cover == :straw { bales -= 1 }
+      if cover == :iron { plates -= 1 }
+      if (cover == :straw and bales < 0) or (cover == :iron and plates < 0) { cover = :bare }
+    }
+  }
+
+  game
+}
+
 // A customer's block, after these throws.
 pub fn played(order: Order, throws: [Throw]) -> Replay {
   var history = Replay(order.rock, order.block())
   for throw in throws { history.tip(throw) }
+  if history.throws() != throws { panic("a throw was refused") }
   history
 }

@@ -5,7 +5,7 @@ import ./body { Body, Pose }
 import ./carving { Blow, Carving }
 import ./descent { advance }
 import ./dressing { Cover }
-import ./helpers { dressed, played, steps, toss }
+import ./helpers { bare_then_dressed, dressed, played, steps, toss }
 import ./orders { Order }
 import ./polygon
 import ./rock { Impact, corner_angle }
@@ -152,7 +152,7 @@ test "each impact is the speed at which its corner met its step, and no hard one
   throws: [Throw; 3],
 ) {
   set_time_limit(2m)
-  expect watch(order, throws).1 == []
+  expect watch(order, bare_then_dressed(throws)).1 == []
 }
 
 test "that holds for treads, risers and noses alike" {
@@ -206,7 +206,7 @@ test "a chip that ends a flight has the impact that the replay's own frames show
   throws: [Throw; 3],
 ) {
   set_time_limit(2m)
-  expect not impacts_as_shown(order, throws).has(false)
+  expect not impacts_as_shown(order, bare_then_dressed(throws)).has(false)
 }
 
 test "most of a wheel's chips end a flight" {

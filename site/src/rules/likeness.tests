@@ -1,4 +1,4 @@
-import ./helpers { played, rounded, square, toss }
+import ./helpers { bare_then_dressed, played, rounded, square, toss }
 import ./orders { Order }
 import ./throw { Throw }
 
@@ -21,7 +21,7 @@ test "no turn or flip of the chalk line covers more of a carved stone" (
   throw: Throw,
 ) {
   set_time_limit(2m)
-  stone = played(order, [throw]).carving.stone()
+  stone = played(order, bare_then_dressed([throw])).carving.stone()
   corners = polygon.centered(polygon.of(stone))
   chalk = polygon.centered(fit(stone, order.shape).pattern)
   most = shared_area(chalk, corners) + 0.00015 * polygon.area(corners)

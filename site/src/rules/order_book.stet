@@ -1,10 +1,14 @@
-// What's kept between visits. A descent follows from its throw, so only the throws are saved.
+// What's kept between visits. A descent follows from its throw and dressing, so only those are
+// saved.
 import json { Json }
 import ./orders { Order, Stars }
 import ./replay { Replay, descents_per_block }
-import ./throw { Throw }
+import ./throw { Throw, stock_after }
 
-pub data Job { throws: List<Throw> = [], best_stars: Stars = 0 }
+// A save that has used more than a block's stock can't be read.
+type Throws = List<Throw> where not stock_after(it).is_overdrawn()
+
+pub data Job { throws: Throws = [], best_stars: Stars = 0 }
 pub Job is Json
 
 pub data OrderBook { open: Text = "", jobs: Map<Text, Job> = Map() }
@@ -45,17 +49,17 @@ pub fn OrderBook.history(self, order: Order) -> Replay {
 }
 
 // `seen` has the throws of the block that the player was looking at. Returns false if that's
-// no longer the one that's saved.
+// no longer the one that's saved, or if `throws` would take more than a block's stock.
 pub fn OrderBook.set_throws(edit self, order: Order, seen: [Throw], throws: [Throw]) -> Bool {
   claim every any_order: Order { @best_stars(any_order) == (old self).best_stars(any_order) }
   claim every other: Order { other == order or @throws(other) == (old self).throws(other) }
 
   // A block is only ever replaced by someone who has seen all of its descents.
   spec before = (old self).throws(order)
-  claim result == (before[..min(before.size, 3)] == seen)
+  claim result == (before[..min(before.size, 3)] == seen and not stock_after(throws).is_overdrawn())
   claim if result { @throws(order) == throws } else { identical(self, old self) }
 
-  if not @has_block(order, seen) { return false }
+  if not @has_block(order, seen) or stock_after(throws).is_overdrawn() { return false }
   @jobs.get_or_insert(order.name, Job {}).throws = throws
   true
 }

@@ -2,9 +2,10 @@
 // this, so watching a descent for the first time is the same as replaying it.
 import ./carving { Carving }
 import ./descent { Frame, descend }
+import ./dressing { Stock }
 import ./outline { Outline, Point }
 import ./rock { Rock }
-import ./throw { Throw }
+import ./throw { Throw, stock_after }
 
 pub const descents_per_block = 3
 
@@ -31,6 +32,9 @@ pub type Replay {
       }
     }
   }
+  // A block never uses more than its stock.
+  claim @descents.sum(trip => trip.throw.dressing.count(:straw)) <= 48
+  claim @descents.sum(trip => trip.throw.dressing.count(:iron)) <= 6
   // What has happened stays as it was: the block, its chips, the descents and their frames.
   claim every method { @continues(old self) }
 
@@ -54,10 +58,12 @@ pub fn Replay.new(rock: Rock, block: Outline) -> Replay {
 pub fn Replay.is_complete(self) -> Bool { @descents.size == descents_per_block }
 pub fn Replay.last_tick(self) -> Int { max(@frames.size - 1, 0) }
 pub fn Replay.throws(self) -> List<Throw> { @descents.map(trip => trip.throw) }
+pub fn Replay.stock(self) -> Stock { stock_after(@throws()) }
 
 pub fn Replay.tip(edit self, throw: Throw) {
-  claim if old @descents.size == 3 { identical(self, old self) }
-  claim if old @descents.size < 3 {
+  spec is_in_stock = not (old self).stock().less(throw.dressing).is_overdrawn()
+  claim if old @descents.size == 3 or not is_in_stock { identical(self, old self) }
+  claim if old @descents.size < 3 and is_in_stock {
     @descents.size == old @descents.size + 1 and @descents[@descents.size - 1].throw == throw
   }
 
@@ -73,7 +79,7 @@ pub fn Replay.tip(edit self, throw: Throw) {
     @carving.chips[at].blow.tick > old @frames.size
   }
 
-  if @is_complete() { return }
+  if @is_complete() or @stock().less(throw.dressing).is_overdrawn() { return }
   start = @frames.size
   frames = descend(edit @carving, throw, start)
   @frames.append(frames)

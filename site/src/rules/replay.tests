@@ -1,3 +1,4 @@
+import ./helpers { bare_then_dressed, dressed, played, steps }
 import ./orders { Order }
 import ./stair
 
@@ -14,8 +15,7 @@ test "any game ends in the yard, with each chip at the tick of its blow" (
   order: Order,
   throws: [Throw; 3],
 ) {
-  var replay = Replay(order.rock, order.block())
-  for throw in throws { replay.tip(throw) }
+  replay = played(order, bare_then_dressed(throws))
   for trip in replay.descents {
     expect replay.frames[trip.end].pose.middle.x >= stair.straw
     expect trip.end - trip.start < 40 * descent.ticks_per_second
@@ -26,4 +26,15 @@ test "any game ends in the yard, with each chip at the tick of its blow" (
     expect chips[replay.chips_by(tick - 1)..replay.chips_by(tick)]
       == chips.filter(chip => chip.blow.tick == tick)
   }
+}
+
+test "tipping spends the dressing, touched or not, and no more than is left" {
+  var replay = played(:miller, [dressed(Throw { speed: 60 }, straw: steps(1, 24))])
+  replay.tip(dressed(Throw { speed: 60 }, straw: steps(5, 24), iron: steps(1, 4)))
+  expect replay.stock() == Stock { bales: 4, plates: 2 }
+  replay.tip(dressed(Throw {}, straw: steps(1, 5)))
+  replay.tip(dressed(Throw {}, iron: steps(1, 3)))
+  expect replay.descents.size == 2
+  replay.tip(dressed(Throw {}, straw: steps(1, 4), iron: [5, 6]))
+  expect replay.is_complete() and replay.stock() == Stock { bales: 0, plates: 0 }
 }

@@ -1,4 +1,4 @@
-import ./helpers { played, shape, square }
+import ./helpers { bare_then_dressed, played, shape, square }
 import ./orders { Order }
 import ./throw { Throw }
 
@@ -44,7 +44,7 @@ test "every corner of a carved stone has the angle that calipers would give" (
   order: Order,
   throw: Throw,
 ) {
-  stone = played(order, [throw]).carving.stone()
+  stone = played(order, bare_then_dressed([throw])).carving.stone()
   corners = stone.corners.map(corner => Vector(F64(corner.x), F64(corner.y)))
   hand = (F64(stone.doubled_area) / 2.0).sqrt() / 5.0
   for at, tip in corners {

@@ -2,7 +2,7 @@
 import json { Json }
 import math { tau }
 import ./body { Body }
-import ./dressing { Dressing }
+import ./dressing { Dressing, Stock, full_stock }
 import ./outline { Outline }
 import ./vector { Vector }
 
@@ -25,4 +25,14 @@ pub Throw is Json
 pub fn Throw.launch(self, stone: Outline) -> Body {
   velocity = Vector(F64(@speed) / 10.0, 0.0)
   Body(stone, start, F64(@tilt).to_radians(), velocity, F64(@spin) * tau / 60.0)
+}
+
+// What's left of a block's stock, once these throws have been tipped.
+pub fn stock_after(throws: [Throw]) -> Stock {
+  claim result.bales == 48 - throws.sum(throw => throw.dressing.count(:straw))
+  claim result.plates == 6 - throws.sum(throw => throw.dressing.count(:iron))
+
+  var left = full_stock
+  for throw in throws { left = left.less(throw.dressing) }
+  left
 }

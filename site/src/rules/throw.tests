@@ -1,11 +1,11 @@
-import ./helpers { played }
+import ./helpers { bare_then_dressed, played }
 import ./orders { Order }
 
 test "a stone leaves at the angle, speed and spin that were set, and falls" (
   order: Order,
   throw: Throw,
 ) {
-  frames = played(order, [throw]).frames
+  frames = played(order, bare_then_dressed([throw])).frames
   expect frames[0].pose.angle.to_degrees().is_near(F64(throw.tilt), 1e-9)
 
   // In an eighth of a second it falls about 8 cm, which is too little to reach anything.
