@@ -1,4 +1,5 @@
 // The sliders and the button that send the stone down.
+import ./rules/forecast { Landing }
 import ./rules/orders { whole_kilos }
 import ./rules/throw { Speed, Spin, Throw, Tilt }
 import ./words
@@ -37,7 +38,11 @@ pub view Controls() {
     </fieldset>
     <p id="forecast">
       if workshop.is_aiming {
-        <Forecast/>
+        if workshop.landing is some(landing) {
+          <Forecast landing={landing}/>
+        } else {
+          "It will reach the yard without a chip."
+        }
       } else if workshop.mode == :descending {
         "The stairs are at work."
       } else {
@@ -50,8 +55,8 @@ pub view Controls() {
   </section>
 }
 
-view Forecast() {
-  live chips = workshop.landing.chips
+view Forecast(landing: Landing) {
+  live chips = landing.chips
 
   if workshop.likeness_after_landing is some(likeness) {
     steps = words.steps(@chips.map(chip => chip.blow.step))
@@ -65,7 +70,7 @@ view Forecast() {
     </strong>
     "."
   } else {
-    "It will land on step {workshop.landing.step} without a chip."
+    "It will land on step {landing.step} without a chip."
   }
   if @chips.last() is some(chip) and whole_kilos(chip.stone_left) < workshop.order.least_kilos {
     <strong class="danger">" That leaves it too light."</strong>

@@ -68,10 +68,10 @@ fn draw_onlookers(pen: Pen, clock: F64) {
 fn draw_aim(pen: Pen) {
   people.draw_apprentice(pen, Apprentice {})
   pose = workshop.pose
-  aiming.draw_landing(pen, workshop.stone, workshop.landing)
+  if workshop.landing is some(landing) { aiming.draw_landing(pen, workshop.stone, landing) }
   aiming.draw_hoist(pen, is_loaded: true)
   boulder.draw(pen, workshop.history.carving, workshop.chip_count, pose)
-  aiming.mark_chips(pen, workshop.landing, pose)
+  if workshop.landing is some(landing) { aiming.mark_chips(pen, landing, pose) }
   comparison.draw_pattern(pen, pose.place(workshop.fit.pattern))
   aiming.draw_arrows(pen, workshop.aim)
 }

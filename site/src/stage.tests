@@ -35,7 +35,7 @@ fn red_corners(tab: BrowserTab, order: Order, throw: Throw, corners: [Vector]) -
   choose(tab, order.customer)
   aim(tab, throw.tilt, throw.speed, throw.spin)
   wait(400ms)
-  landing = first_landing(Replay(order.rock, order.block()), throw)
+  landing = first_landing(Replay(order.rock, order.block()), throw) else panic("no landing")
   tips = landing.pose.place(corners.map(corner => corner * 0.97))
   colors = tips.map(tip => color(tab, tip, camera.on_loft))
   colors.map(seen => seen.r == 255 and seen.g is 69 | 70 and seen.b is 53 | 54)

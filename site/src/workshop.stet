@@ -51,7 +51,7 @@ pub live verdict = @order.verdict(@fit.likeness, @kilos)
 pub live landing = first_landing(@history, @aim)
 
 pub live likeness_after_landing =
-  @landing.chips.last().map(chip => likeness.fit(chip.stone_left, @order.shape).likeness)
+  @landing?.chips.last().map(chip => likeness.fit(chip.stone_left, @order.shape).likeness)
 
 pub fn open(chosen: Order) {
   if chosen == @order { return }

@@ -17,7 +17,7 @@ pub const tick_seconds = 1.0 / F64(ticks_per_second)
 pub const landing_ticks = ticks_per_second / 10
 
 // No descent should come near this, but it keeps a stone that's stuck from freezing the page.
-const most_ticks = 90 * ticks_per_second
+pub const most_ticks = 90 * ticks_per_second
 
 const straw_drag = 5.0
 
@@ -47,7 +47,7 @@ pub fn descend(edit carving: Carving, throw: Throw, start: Size) -> List<Frame> 
   frames
 }
 
-// Moves on by one tick, and returns a step that the stone touched in it, if there was one.
+// Moves on by one tick, and returns a bare or iron step that the stone touched, if there was one.
 pub fn advance(
   edit stone: Body,
   edit helper: Apprentice,
@@ -75,7 +75,7 @@ pub fn advance(
   strike_all(edit stone, edit carving, blows, tick)
   helper.follow(edit stone, tick_seconds)
   slow_in_straw(edit stone)
-  contacts.filter_map(touch => StepNumber.of(touch.floor)).first()
+  contacts.filter_map(touch => StepNumber.of(touch.floor)).first_where(step => dressing.on(step) != :straw)
 }
 
 // The hardest blow goes first, and equal ones keep their order.
@@ -182,4 +182,4 @@ fn slow_in_straw(edit stone: Body) {
   stone.spin *= 1.0 - straw_drag * tick_seconds
 }
 
-fn has_arrived(stone: Body) -> Bool { stone.middle.x >= stair.straw and stone.is_slower_than(0.08) }
+pub fn has_arrived(stone: Body) -> Bool { stone.middle.x >= stair.straw and stone.is_slower_than(0.08) }

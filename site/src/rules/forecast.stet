@@ -1,8 +1,9 @@
-// What a throw's first landing will do. It takes the same ticks as the descent, so it's exact.
+// What a throw's first landing on a bare or iron step will do. It takes the same ticks as the
+// descent, so it's exact.
 import ./apprentice { Apprentice }
 import ./body { Pose }
 import ./carving { Chip }
-import ./descent { advance, landing_ticks, ticks_per_second }
+import ./descent { advance, has_arrived, landing_ticks, most_ticks }
 import ./replay { Replay }
 import ./stair { StepNumber }
 import ./throw { Throw }
@@ -11,12 +12,14 @@ import ./vector { Vector }
 // The path, pose and step are those of the first touch, and the chips are the whole landing's.
 pub data Landing { path: List<Vector>, pose: Pose, step: StepNumber, chips: List<Chip> }
 
-pub fn first_landing(history: Replay, throw: Throw) -> Landing {
+// This is none if the stone touches nothing but straw on its way to the yard.
+pub fn first_landing(history: Replay, throw: Throw) -> Landing? {
   var trial = copy history.carving
   var stone = throw.launch(trial.stone()), helper = Apprentice {}
   var path = List<Vector>()
-  start = history.frames.size + 1
-  for tick in start..start + 60 * ticks_per_second {
+  start = history.frames.size
+  for tick in start + 1..start + most_ticks {
+    if has_arrived(stone) { break }
     path.push(stone.middle)
     if advance(edit stone, edit helper, edit trial, throw.dressing, tick) is some(step) {
       pose = stone.pose()
@@ -28,5 +31,5 @@ pub fn first_landing(history: Replay, throw: Throw) -> Landing {
     }
   }
 
-  panic("the stone never landed")
+  none
 }
