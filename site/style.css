@@ -18,7 +18,7 @@ html, body { background: #181322 }
 }
 
 h2, p { margin: 0 }
-button:not(.primary, .ghost, .link, [role], table *) { background-color: var(--accent) }
+button:not(.primary, .ghost, .link, .plain, [role], table *) { background-color: var(--accent) }
 
 main {
   display: grid;
@@ -31,7 +31,7 @@ main {
 
 .workshop {
   display: grid;
-  grid-template-columns: minmax(0, 1fr) 22rem;
+  grid-template: 1fr auto / minmax(0, 1fr) 22rem;
   gap: 0.75rem;
   margin: 0;
   padding: 0.3rem 0 0;
@@ -60,14 +60,21 @@ main > header {
 
 input[type="range"] { width: 100%; min-width: 0; accent-color: var(--gold) }
 
+/* In their usual corner, they'd cover the main button. */
+.toasts { --toasts-inset: 0.75rem 0.75rem auto auto }
+
 .theater, aside > section { background: var(--card); border-radius: 0.8rem }
 .theater { display: flex; flex-direction: column; overflow: hidden }
-aside { display: flex; flex-direction: column; gap: 0.75rem }
+aside { grid-area: 1 / 2 / span 2; display: flex; flex-direction: column; gap: 0.75rem }
 aside > section { display: flex; flex-direction: column; gap: 0.6rem; padding: 1rem }
 
 @media (width < 56rem) {
   main { padding-inline: 0.6rem }
-  .workshop { grid-template-columns: minmax(0, 1fr) }
+  .workshop { grid-template: none / minmax(0, 1fr) }
+
+  /* The sliders come straight after the picture, and the dressing straight after the forecast. */
+  aside { display: contents }
+  .theater { order: -2 }
   main > header h1 { font-size: 1.35rem }
   main > header > p { display: none }
 }

@@ -1,8 +1,10 @@
 // A game in which a staircase does the carving.
 import widgets/dialog
 import widgets/tabs
+import widgets/toasts
 import ./controls { Controls }
 import ./descents { Descents }
+import ./dresser { Dresser }
 import ./ledger { Ledger }
 import ./order_card { OrderCard, VerdictCard }
 import ./replay_bar { ReplayBar }
@@ -22,6 +24,7 @@ view Page() {
     <Customers/>
     <tabs.Panel id="orders" class="workshop">
       <div class="theater"><Stage/><ReplayBar/></div>
+      <Dresser/>
       <aside>
         <OrderCard/>
         if workshop.is_finished { <VerdictCard/> } else { <Controls/> }
@@ -30,6 +33,7 @@ view Page() {
       <Descents/>
     </tabs.Panel>
     <dialog.ConfirmDialog/>
+    <toasts.ToastList/>
   </main>
 }
 

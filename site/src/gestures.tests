@@ -1,5 +1,5 @@
 import test_tabs { BrowserTab, css }
-import ./playing { open_game, pixel_of, text_of }
+import ./playing { open_game, pixel_of, steps_with, text_of }
 
 with test_tabs
 
@@ -32,4 +32,15 @@ test "a second finger is ignored, and a touch that's interrupted changes nothing
   expect tab.value("Speed") == "0"
   tab.cancel_touch()
   expect tab.value("Speed") == "35"
+}
+
+test "a drag that outlasts a descent doesn't bring its dressing back" {
+  tab = open_game()
+  tab.click("Step 9, bare")
+  point(tab, 2.0, 0.0)
+  tab.pointer_down()
+  tab.press("t")
+  tab.press("s")
+  point(tab, 2.9, 0.0)
+  expect tab.value("Speed") == "55" and steps_with(tab, "straw") == []
 }

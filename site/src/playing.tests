@@ -39,3 +39,13 @@ pub fn pixel_of(tab: BrowserTab, place: Vector, lens: Camera = camera.on_loft) -
   screen = Vector(box.width, box.height)
   screen / 2.0 + (place - lens.center) * lens.pixels_per_meter(screen)
 }
+
+pub fn lay(tab: BrowserTab, cover: Str, steps: [Int]) {
+  tab.click(cover)
+  for step in steps { tab.click(css("#step-{step}")) }
+}
+
+// The steps whose buttons show this cover.
+pub fn steps_with(tab: BrowserTab, cover: Str) -> List<Int> {
+  tab.texts(css(".steps .cover-{cover}")).filter_map(number => number.to_int())
+}

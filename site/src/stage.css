@@ -1,4 +1,4 @@
-.stage { position: relative; flex: 1; min-height: clamp(22rem, 100dvh - 12rem, 46rem) }
+.stage { position: relative; flex: 1; min-height: clamp(20rem, 100dvh - 19rem, 46rem) }
 canvas { position: absolute; inset: 0; width: 100%; height: 100% }
 canvas.aiming { cursor: grab; touch-action: pan-y }
 

@@ -2,11 +2,13 @@
 import storage
 import ./rules/carving { Chip }
 import ./rules/descent { ticks_per_second }
+import ./rules/dressing { Cover, Dressing }
 import ./rules/forecast { first_landing }
 import ./rules/likeness
 import ./rules/order_book { OrderBook }
 import ./rules/orders { Order, whole_kilos }
 import ./rules/replay { Replay }
+import ./rules/stair { StepNumber }
 import ./rules/throw { Throw }
 import ./sound
 
@@ -39,6 +41,8 @@ pub live chip_count = @history.chips_by(@tick)
 pub live stone = @history.carving.stone_after(@chip_count)
 pub live pose = if @is_aiming { @aim.launch(@stone).pose() } else { @history.frames[@tick].pose }
 pub live descent_number = @history.descent_number(@tick) + (if @is_aiming { 1 } else { 0 })
+pub live dressing = if @is_aiming { @aim.dressing } else { @history.dressing_at(@tick) }
+pub live stock = @history.stock().less(@aim.dressing)
 
 // A descent is worked out ahead of time, but its chips stay secret until they've been watched.
 live seen_count = if @mode == :descending { @chip_count } else { @history.carving.chips.size }
@@ -67,17 +71,27 @@ pub fn open_next() { open(Order.all[(Int(@order) + 1) % Order.all.size]) }
 pub fn start_over() {
   if not save_throws([]) { return }
   @history = Replay(@order.rock, @order.block())
+  clear_stair()
   catch_up()
 }
 
+// This leaves the dressing alone, since it may have changed or been spent during a drag.
 pub fn set_aim(chosen: Throw) {
-  if @is_aiming { @aim = chosen }
+  if @is_aiming { @aim = Throw { ..chosen, dressing: @aim.dressing } }
 }
+
+// Returns false if the step stays as it was.
+pub fn dress(step: StepNumber, cover: Cover) -> Bool {
+  @is_aiming and @aim.dressing.lay(step, cover, @history.stock())
+}
+
+pub fn clear_stair() { @aim.dressing = Dressing {} }
 
 pub fn tip() {
   if not @is_aiming or not save_throws(@history.throws() + [@aim]) { return }
   @playhead = F64(@history.frames.size)
   @history.tip(@aim)
+  clear_stair()
   @mode = :descending
   sound.wake()
 }
@@ -92,6 +106,7 @@ fn save_throws(throws: [Throw]) -> Bool {
 fn follow_saved_block() {
   if @book.has_block(@order, @history.throws()) { return }
   @history = @book.history(@order)
+  clear_stair()
   catch_up()
 }
 

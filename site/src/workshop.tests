@@ -1,7 +1,7 @@
 import json
 import test_tabs { BrowserTab, css, wait }
-import ./playing { carve_a_fine_wheel, choose, open_game, text_of, throw_and_skip }
-import ./rules/helpers { toss }
+import ./playing { carve_a_fine_wheel, choose, lay, open_game, steps_with, text_of, throw_and_skip }
+import ./rules/helpers { dressed, steps, toss }
 
 with test_tabs
 
@@ -102,6 +102,29 @@ test "a tab that slept through another's descent shows it, in place of tipping o
   expect text_of(tab, ".caption, li strong") == "Descent 2 of 3 | 120°, 4.9 m/s, -35 rpm"
   tab.reload()
   expect text_of(tab, ".caption, li strong") == "Descent 2 of 3 | 120°, 4.9 m/s, -35 rpm"
+}
+
+test "two tabs that have each laid every plate can't both spend them" {
+  set_time_limit(2m)
+  (first, second) = (open_game(), open_game())
+  lay(first, "Iron", steps(1, 6))
+  lay(second, "Iron", steps(7, 12))
+  first.click("Tip it down")
+  wait(400ms)
+  expect steps_with(second, "iron") == []
+  expect text_of(second, "#stock") == "48 bales and 0 plates left"
+  second.click("Replay")
+  expect steps_with(second, "iron") == steps(1, 6)
+}
+
+test "a tab that slept while the plates were spent can't spend them again" {
+  set_time_limit(2m)
+  tab = open_game()
+  lay(tab, "Iron", [9])
+  save_elsewhere(tab, :miller, [dressed(toss(-20, 35, 20), iron: steps(1, 6))], is_heard: false)
+  tab.click("Tip it down")
+  expect text_of(tab, ".caption, #stock") == "Descent 2 of 3 | 48 bales and 0 plates left"
+  expect steps_with(tab, "iron") == []
 }
 
 test "a tab that slept through a descent shows it on going to that customer" {

@@ -75,7 +75,9 @@ pub fn advance(
   strike_all(edit stone, edit carving, blows, tick)
   helper.follow(edit stone, tick_seconds)
   slow_in_straw(edit stone)
-  contacts.filter_map(touch => StepNumber.of(touch.floor)).first_where(step => dressing.on(step) != :straw)
+  contacts
+    .filter_map(touch => StepNumber.of(touch.floor))
+    .first_where(step => dressing.on(step) != :straw)
 }
 
 // The hardest blow goes first, and equal ones keep their order.
@@ -182,4 +184,6 @@ fn slow_in_straw(edit stone: Body) {
   stone.spin *= 1.0 - straw_drag * tick_seconds
 }
 
-pub fn has_arrived(stone: Body) -> Bool { stone.middle.x >= stair.straw and stone.is_slower_than(0.08) }
+pub fn has_arrived(stone: Body) -> Bool {
+  stone.middle.x >= stair.straw and stone.is_slower_than(0.08)
+}

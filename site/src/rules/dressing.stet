@@ -24,3 +24,27 @@ pub fn Stock.less(self, dressing: Dressing) -> Stock {
 }
 
 pub fn Stock.is_overdrawn(self) -> Bool { @bales < 0 or @plates < 0 }
+
+// `stock` is what there was before any of this dressing was laid. Returns false if none of that
+// cover is left.
+pub fn Dressing.lay(edit self, step: StepNumber, cover: Cover, stock: Stock) -> Bool {
+  claim if result { @on(step) == cover } else { identical(self, old self) }
+  claim every other: StepNumber { other == step or @on(other) == (old self).on(other) }
+  claim if result { not stock.less(self).is_overdrawn() }
+
+  // Nothing is refused while there's any of it left, and a step can always be bared.
+  spec left = stock.less(old self)
+  claim if not left.is_overdrawn() {
+    result
+      == (cover == :bare
+        or cover == (old self).on(step)
+        or (cover == :straw and left.bales > 0)
+        or (cover == :iron and left.plates > 0))
+  }
+
+  var changed = self
+  changed.covers[step - 1] = cover
+  if stock.less(changed).is_overdrawn() { return false }
+  self = changed
+  true
+}

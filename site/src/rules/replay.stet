@@ -2,7 +2,7 @@
 // this, so watching a descent for the first time is the same as replaying it.
 import ./carving { Carving }
 import ./descent { Frame, descend }
-import ./dressing { Stock }
+import ./dressing { Dressing, Stock }
 import ./outline { Outline, Point }
 import ./rock { Rock }
 import ./throw { Throw, stock_after }
@@ -94,6 +94,10 @@ pub fn Replay.descent_number(self, tick: Int) -> Int {
   }
 
   @descents.count(trip => trip.start <= tick)
+}
+
+pub fn Replay.dressing_at(self, tick: Int) -> Dressing {
+  @descents[@descent_number(tick) - 1].throw.dressing
 }
 
 // How many chips have broken off by this tick. They're always the first that many.

@@ -1,0 +1,105 @@
+import test_tabs { css, open_blank_tab }
+import ./playing { choose, lay, open_game, steps_with, text_of, throw_and_skip }
+import ./rules/helpers { steps }
+
+with test_tabs
+
+test "a step keeps its straw if there's no iron left, and the page says why" {
+  set_time_limit(2m)
+  tab = open_game()
+  expect text_of(tab, "#stock") == "48 bales and 6 plates left"
+  lay(tab, "Iron", steps(1, 6))
+  lay(tab, "Straw", [7])
+  lay(tab, "Iron", [7])
+  expect tab.is_visible("This block has no plates left, so step 7 stays as it was.")
+  expect tab.is_visible("Step 7, straw") and steps_with(tab, "iron") == steps(1, 6)
+  lay(tab, "Straw", [6])
+  expect text_of(tab, "#stock") == "46 bales and 1 plate left"
+  lay(tab, "Iron", [7])
+  expect steps_with(tab, "straw") == [6] and steps_with(tab, "iron") == [1, 2, 3, 4, 5, 7]
+  expect text_of(tab, "#stock") == "47 bales and 0 plates left"
+}
+
+test "baring a step gives back what was on it, and so does pressing it again" {
+  tab = open_game()
+  lay(tab, "Straw", [1, 2, 24, 2])
+  lay(tab, "Iron", [3, 4])
+  lay(tab, "Bare", [1, 3, 9])
+  expect steps_with(tab, "straw") == [24] and steps_with(tab, "iron") == [4]
+  expect text_of(tab, "#stock") == "47 bales and 5 plates left"
+}
+
+test "the keyboard reaches every step, and they take just one press of Tab" {
+  tab = open_game()
+  tab.press_in("Iron", "enter")
+  tab.focus("Step 1, bare")
+  for key in ["right", "right", "space", "end", "enter", "left"] { tab.press(key) }
+  expect steps_with(tab, "iron") == [3, 24]
+  expect text_of(tab, `.steps [tabindex="0"]`) == "23" and tab.is_focused("Step 23, bare")
+}
+
+test "a finger can dress a step on a phone" {
+  tab = open_blank_tab()
+  tab.add_touch_screen()
+  tab.set_frame_rate(5)
+  tab.resize(360, 740)
+  tab.visit("/")
+  tab.tap("Step 16, bare")
+  expect steps_with(tab, "straw") == [16]
+  expect tab.bounding_boxes(css(".steps button")).all(box => min(box.width, box.height) >= 36.0)
+}
+
+test "the forecast allows for the dressing" {
+  set_time_limit(2m)
+  tab = open_game()
+  lay(tab, "Iron", [3])
+  expect text_of(tab, "#forecast")
+    .starts_with("Step 3 will chip off 218.3 kg, for a likeness of 11%.")
+  expect text_of(tab, "#stock") == "48 bales and 5 plates left"
+  lay(tab, "Straw", steps(1, 15))
+  expect text_of(tab, "#forecast")
+    .starts_with("Step 16 will chip off 10.4 kg, for a likeness of 28%.")
+  lay(tab, "Straw", steps(16, 24))
+  expect text_of(tab, "#forecast") == "It will reach the yard without a chip."
+  choose(tab, "Giant")
+  expect text_of(tab, "#forecast").starts_with("It will land on step 3 without a chip.")
+  lay(tab, "Iron", [3])
+  expect text_of(tab, "#forecast").starts_with("Step 3 will chip off 7.1 kg")
+}
+
+test "only dressing that has been tipped is spent, and every descent starts bare" {
+  set_time_limit(2m)
+  tab = open_game()
+  lay(tab, "Straw", [1, 9])
+  lay(tab, "Iron", [2])
+  tab.click("Tip it down")
+  expect tab.is_disabled("Step 9, straw")
+  tab.click("Skip to the bottom")
+  expect steps_with(tab, "bare").size == 24
+  lay(tab, "Iron", [5])
+  tab.click("Replay")
+  expect steps_with(tab, "iron") == [2]
+  tab.click("Leave the replay")
+  expect steps_with(tab, "iron") == [5] and text_of(tab, "#stock") == "46 bales and 4 plates left"
+  if each(true, false) {
+    tab.reload()
+  } else {
+    choose(tab, "Giant")
+    expect text_of(tab, "#stock") == "48 bales and 6 plates left"
+    choose(tab, "Miller")
+  }
+
+  expect steps_with(tab, "bare").size == 24
+  expect text_of(tab, "#stock") == "46 bales and 5 plates left"
+}
+
+test "a scrapped block's dressing goes with it" {
+  set_time_limit(2m)
+  tab = open_game()
+  lay(tab, "Iron", [2])
+  throw_and_skip(tab, -20, 35, 20)
+  lay(tab, "Straw", [5])
+  tab.click("Scrap this block")
+  tab.click("Scrap it")
+  expect text_of(tab, "#stock") == "48 bales and 6 plates left"
+}

@@ -1,0 +1,9 @@
+test "a step that changes its cover gives the old one back" {
+  var dressing = Dressing {}
+  stock = Stock { bales: 1, plates: 1 }
+  expect dressing.lay(1, :straw, stock) and dressing.lay(24, :iron, stock)
+  expect not dressing.lay(2, :straw, stock) and not dressing.lay(1, :iron, stock)
+  expect dressing.on(1) == :straw and dressing.on(2) == :bare
+  expect dressing.lay(24, :bare, stock) and dressing.lay(1, :iron, stock)
+  expect stock.less(dressing) == Stock { bales: 1, plates: 0 }
+}
