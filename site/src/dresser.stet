@@ -38,6 +38,12 @@ pub view Dresser() {
         "{workshop.stock.bales.with_noun("bale", "bales")} and "
         "{workshop.stock.plates.with_noun("plate", "plates")} left"
       </p>
+      <div class="row">
+        <button disabled={not workshop.can_lay_straw_below} on.click={workshop.lay_straw_below()}>
+          "Straw below the landing"
+        </button>
+        <button on.click={workshop.clear_stair()}>"Clear the stair"</button>
+      </div>
       <Steps/>
     </fieldset>
   </section>

@@ -1,5 +1,5 @@
 import test_tabs { css, open_blank_tab }
-import ./playing { choose, lay, open_game, steps_with, text_of, throw_and_skip }
+import ./playing { aim, choose, lay, open_game, steps_with, text_of, throw_and_skip }
 import ./rules/helpers { steps }
 
 with test_tabs
@@ -18,6 +18,9 @@ test "a step keeps its straw if there's no iron left, and the page says why" {
   lay(tab, "Iron", [7])
   expect steps_with(tab, "straw") == [6] and steps_with(tab, "iron") == [1, 2, 3, 4, 5, 7]
   expect text_of(tab, "#stock") == "47 bales and 0 plates left"
+  tab.click("Clear the stair")
+  expect steps_with(tab, "bare").size == 24
+  expect text_of(tab, "#stock") == "48 bales and 6 plates left"
 }
 
 test "baring a step gives back what was on it, and so does pressing it again" {
@@ -102,4 +105,55 @@ test "a scrapped block's dressing goes with it" {
   tab.click("Scrap this block")
   tab.click("Scrap it")
   expect text_of(tab, "#stock") == "48 bales and 6 plates left"
+}
+
+test "straw below the landing saves a stone from the other steps, while bales last" {
+  set_time_limit(2m)
+  tab = open_game()
+  tab.click("Straw below the landing")
+  expect steps_with(tab, "straw") == steps(4, 24) and tab.is_disabled("Straw below the landing")
+  expect text_of(tab, "#stock") == "27 bales and 6 plates left"
+  expect text_of(tab, "#forecast")
+    .starts_with("Step 3 will chip off 44.0 kg, for a likeness of 30%.")
+  throw_and_skip(tab, -20, 35, 20)
+  expect text_of(tab, "#weight, #total") == "1,122 kg | 1 chip, 44.0 kg"
+
+  lay(tab, "Straw", steps(1, 24))
+  expect text_of(tab, "#stock") == "3 bales and 6 plates left"
+  expect text_of(tab, "#forecast") == "It will reach the yard without a chip."
+  throw_and_skip(tab, -20, 35, 20)
+  expect text_of(tab, "#weight, #total") == "1,122 kg | 1 chip, 44.0 kg"
+
+  tab.click("Straw below the landing")
+  lay(tab, "Straw", [7])
+  expect tab.is_visible("This block has no bales left, so step 7 stays as it was.")
+  expect steps_with(tab, "straw") == [4, 5, 6] and tab.is_disabled("Straw below the landing")
+  throw_and_skip(tab, -20, 35, 20)
+  for _ in 0..2 {
+    expect text_of(tab, "#likeness, #weight") == "40% | 1,034 kg"
+    expect text_of(tab, "#total").starts_with("13 chips,")
+    tab.reload()
+  }
+
+  tab.click("Try a new block")
+  expect text_of(tab, "#stock") == "48 bales and 6 plates left"
+}
+
+test "straw goes below the lowest step that the forecast names, and nowhere if it names none" {
+  set_time_limit(2m)
+  tab = open_game()
+  lay(tab, "Straw", steps(3, 24))
+  expect tab.is_disabled("Straw below the landing")
+
+  // This one lands on step 3 without a chip.
+  choose(tab, "Giant")
+  tab.click("Straw below the landing")
+  expect steps_with(tab, "straw") == steps(4, 24)
+
+  // This one's first chip is on step 2, and its second on step 3.
+  choose(tab, "Carter")
+  aim(tab, -115, 35, 20)
+  lay(tab, "Iron", [2, 9])
+  tab.click("Straw below the landing")
+  expect steps_with(tab, "straw") == steps(4, 8) + steps(10, 24)
 }

@@ -57,6 +57,14 @@ pub live landing = first_landing(@history, @aim)
 pub live likeness_after_landing =
   @landing?.chips.last().map(chip => likeness.fit(chip.stone_left, @order.shape).likeness)
 
+live padded_dressing = if @landing is some(landing) {
+  @aim.dressing.with_straw_below(landing.lowest_step(), @history.stock())
+} else {
+  @aim.dressing
+}
+
+pub live can_lay_straw_below = @is_aiming and @padded_dressing != @aim.dressing
+
 pub fn open(chosen: Order) {
   if chosen == @order { return }
   @order = chosen
@@ -83,6 +91,10 @@ pub fn set_aim(chosen: Throw) {
 // Returns false if the step stays as it was.
 pub fn dress(step: StepNumber, cover: Cover) -> Bool {
   @is_aiming and @aim.dressing.lay(step, cover, @history.stock())
+}
+
+pub fn lay_straw_below() {
+  if @is_aiming { @aim.dressing = @padded_dressing }
 }
 
 pub fn clear_stair() { @aim.dressing = Dressing {} }

@@ -48,3 +48,27 @@ pub fn Dressing.lay(edit self, step: StepNumber, cover: Cover, stock: Stock) -> 
   self = changed
   true
 }
+
+// Covers each bare step below this one, from the top down, while bales last.
+pub fn Dressing.with_straw_below(self, landing: StepNumber, stock: Stock) -> Dressing {
+  claim every step: StepNumber {
+    result.on(step) == @on(step) or (step > landing and @on(step) == :bare and result.on(step) == :straw)
+  }
+
+  claim if not stock.less(self).is_overdrawn() { not stock.less(result).is_overdrawn() }
+
+  // If it leaves a step bare, the bales have run out, and none has gone to a step further down.
+  claim every step in landing + 1..=step_count {
+    if result.on(step) == :bare {
+      stock.less(result).bales <= 0 and every lower in step..=step_count { result.on(lower) == @on(lower) }
+    }
+  }
+
+  var padded = self
+  for step in landing + 1..=step_count {
+    if stock.less(padded).bales <= 0 { break }
+    if padded.on(step) == :bare { padded.covers[step - 1] = :straw }
+  }
+
+  padded
+}

@@ -7,3 +7,12 @@ test "a step that changes its cover gives the old one back" {
   expect dressing.lay(24, :bare, stock) and dressing.lay(1, :iron, stock)
   expect stock.less(dressing) == Stock { bales: 1, plates: 0 }
 }
+
+test "straw below a landing skips the steps that are dressed, and stops when the bales do" {
+  var dressing = Dressing {}
+  stock = Stock { bales: 3, plates: 1 }
+  expect dressing.lay(5, :iron, stock) and dressing.lay(20, :straw, stock)
+  padded = dressing.with_straw_below(3, stock)
+  expect padded.covers[2..7] == [:bare, :straw, :iron, :straw, :bare] and padded.count(:straw) == 3
+  expect dressing.with_straw_below(24, stock) == dressing
+}
