@@ -55,7 +55,7 @@ test "the page fits a phone" {
   tab = open_game()
   tab.resize(360, 740)
   tab.click("How to play")
-  expect tab.texts(css("dialog p")).size == 3
+  expect tab.texts(css("dialog p")).size == 5
   tab.click("Back to work")
   for _ in 0..3 {
     throw_and_skip(tab, 30, 40, 20)

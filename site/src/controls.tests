@@ -1,5 +1,5 @@
 import test_tabs { BrowserTab, css }
-import ./playing { aim, choose, open_game, text_of, throw_and_skip }
+import ./playing { aim, choose, lay, open_game, text_of, throw_and_skip }
 
 with test_tabs
 
@@ -76,4 +76,45 @@ test "the warning of a light stone counts every chip of the landing" {
   // The first chip leaves just the 850 kg that's wanted, and the second leaves 829.
   aim(tab, 117, 35, 20)
   expect tab.has_text(css("#forecast"), "That leaves it too light.")
+}
+
+test "a chip from iron is marked, and has the impact that counted" {
+  (customer, row) = each(
+    ("Miller", "1 | 1 | 3 | iron 8.0 m/s | 100° | 218.3 kg"),
+    ("Giant", "1 | 1 | 3 | iron 4.9 m/s | 89° | 7.1 kg"),
+  )
+  tab = open_game()
+  choose(tab, customer)
+  lay(tab, "Iron", [3])
+  throw_and_skip(tab, -20, 35, 20)
+  expect first_rows(tab, 1) == [row]
+}
+
+test "iron can reverse the order of one moment's chips, and marks only its own" {
+  tab = open_game()
+  choose(tab, "Carter")
+  lay(tab, "Iron", [2])
+  throw_and_skip(tab, -115, 35, 20)
+  expect first_rows(tab, 2)
+    == ["1 | 1 | 2 | iron 5.4 m/s | 98° | 61.2 kg", "2 | 1 | 3 | 5.2 m/s | 96° | 33.1 kg"]
+}
+
+test "a row's mark comes from its own descent's dressing" {
+  tab = open_game()
+  tab.click("Straw below the landing")
+  throw_and_skip(tab, -20, 35, 20)
+  lay(tab, "Iron", [3])
+  throw_and_skip(tab, -20, 35, 20)
+  [first, second] = first_rows(tab, 2) else panic("expected two rows")
+  expect first == "1 | 1 | 3 | 5.3 m/s | 100° | 44.0 kg" and second.starts_with("2 | 2 | 3 | iron ")
+}
+
+test "straw on one of two steps that are struck together leaves just the other's chip" {
+  tab = open_game()
+  choose(tab, "Carter")
+  aim(tab, -115, 35, 20)
+  lay(tab, "Straw", [3])
+  expect text_of(tab, "#forecast").starts_with("Step 2 will chip off 11.7 kg")
+  throw_and_skip(tab, -115, 35, 20)
+  expect first_rows(tab, 1) == ["1 | 1 | 2 | 3.6 m/s | 98° | 11.7 kg"]
 }

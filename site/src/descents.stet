@@ -26,7 +26,9 @@ pub view Descents() {
   <section aria-label="The descents">
     <h2>"Descents"</h2>
     if @seen == 0 {
-      <p class="muted">"You get three. The same throws always carve the same stone."</p>
+      <p class="muted">
+        "You get three. The same throws and dressing always carve the same stone."
+      </p>
     } else {
       <ol>
         for at, trip in workshop.history.descents[..@seen] key at {
@@ -34,6 +36,8 @@ pub view Descents() {
             <strong>
               "{trip.throw.tilt}°, {words.speed(trip.throw.speed * 10)}, {trip.throw.spin} rpm"
             </strong>
+            covers = words.covers(trip.throw.dressing)
+            if not covers.is_empty() { <span class="covers">{covers}</span> }
             <small>{outcome(trip)}</small>
           </li>
         }

@@ -132,6 +132,7 @@ test "straw below the landing saves a stone from the other steps, while bales la
   for _ in 0..2 {
     expect text_of(tab, "#likeness, #weight") == "40% | 1,034 kg"
     expect text_of(tab, "#total").starts_with("13 chips,")
+    expect text_of(tab, ".covers") == "straw on 4–24 | straw on 1–24 | straw on 4–6"
     tab.reload()
   }
 

@@ -16,6 +16,7 @@ button { display: inline-flex; align-items: center; gap: 0.5rem; text-decoration
   line-height: 1.6rem;
   text-align: center;
 }
+.iron { padding: 0.1em 0.4em; border-radius: 0.25rem; color: #221a2c; background: #a9bdd1 }
 
 .ledger :global(:is(tr, th, td)) { background: var(--card) }
 

@@ -5,7 +5,16 @@ import ./picture/debris { descent_colors }
 import ./words
 import ./workshop
 
-pub data Entry { number: Int, descent: Int, step: Int, impact: Int, angle: Int, doubled_area: Int }
+pub data Entry {
+  number: Int,
+  descent: Int,
+  step: Int,
+  impact: Int,
+  is_iron: Bool,
+  angle: Int,
+  doubled_area: Int,
+}
+
 pub Entry is fields.Fields
 
 fn entries() -> List<Entry> {
@@ -16,6 +25,7 @@ fn entries() -> List<Entry> {
       descent: workshop.history.descent_number(chip.blow.tick),
       step: chip.blow.step,
       impact: chip.blow.impact,
+      is_iron: workshop.history.dressing_at(chip.blow.tick).on(chip.blow.step) == :iron,
       angle: chip.blow.angle,
       doubled_area: chip.doubled_area,
     })
@@ -64,7 +74,10 @@ pub view Ledger() {
       view cell(entry, field) {
         match field {
           "number" => <ChipButton entry={entry}/>
-          "impact" => "{words.speed(entry.impact)}"
+          "impact" => {
+            if entry.is_iron { <span class="iron">"iron"</span> " " }
+            "{words.speed(entry.impact)}"
+          }
           "angle" => "{entry.angle}°"
           "doubled_area" => "{words.kilos(entry.doubled_area)}"
           else => "{@table.cell_text(entry, field)}"

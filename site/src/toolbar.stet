@@ -60,6 +60,16 @@ view Help() {
         "breaks off is gone for good."
       </p>
       <p>
+        "While you aim, you can dress the steps. Pick straw or iron and press a step's number, or "
+        "reach it with the arrow keys. Straw breaks nothing, and iron hits half as hard again. "
+        "Neither changes how the stone bounces. The forecast follows it over straw, to its first "
+        "landing on a bare or iron step, which is ringed on the small map."
+      </p>
+      <p>
+        "A block has 48 bales and 6 plates for all three descents. Each dressed step takes one, and "
+        "tipping spends it, even if the stone never touches it. Every descent starts bare."
+      </p>
+      <p>
         "After three descents, the customer holds the stone against the chalk line. A likeness of "
         "60% earns one star, 72% two and 82% three, as long as the stone is still heavy enough."
       </p>

@@ -1,4 +1,5 @@
 // What the customers say, and how figures are written.
+import ./rules/dressing { Cover, Dressing }
 import ./rules/orders { Order, Stars, Verdict, weigh }
 import ./rules/stair { StepNumber }
 
@@ -21,6 +22,26 @@ pub fn steps(numbers: [StepNumber]) -> Text {
 
 expect steps([3]) == "Step 3" and steps([3, 3]) == "Step 3"
 expect steps([3, 2, 3]) == "Steps 2 and 3" and steps([10, 8, 9]) == "Steps 8, 9 and 10"
+
+// As in "straw on 1–2, 5–24; iron on 3". It's empty if the stair is bare.
+pub fn covers(dressing: Dressing) -> Text {
+  laid = [Cover.straw, :iron].filter(cover => dressing.count(cover) > 0)
+  laid.map(cover => "{cover.name} on {runs(dressing, cover).join(", ")}").join("; ")
+}
+
+fn runs(dressing: Dressing, cover: Cover) -> List<Text> {
+  var found = List<Text>(), first = 1
+  for same in dressing.covers.chunks_by(laid => laid) {
+    last = first + same.size - 1
+    if same[0] == cover {
+      found.push(if first == last { "{first}" } else { "{first}–{last}" })
+    }
+
+    first = last + 1
+  }
+
+  found
+}
 
 pub table request(order: Order) -> Str {
   :miller  => "My last millstone had corners. The flour had corners."

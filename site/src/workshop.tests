@@ -198,4 +198,5 @@ test "a save from before there was dressing opens with the same stone and stars"
   tab.reload()
   expect text_of(tab, "#likeness, #weight, .stars") == "72% | 828 kg | ★★☆"
   expect text_of(tab, "#total").starts_with("3 chips,")
+  expect tab.count(css("li")) == 3 and tab.count(css(".covers")) == 0
 }

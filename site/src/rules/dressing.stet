@@ -52,7 +52,8 @@ pub fn Dressing.lay(edit self, step: StepNumber, cover: Cover, stock: Stock) -> 
 // Covers each bare step below this one, from the top down, while bales last.
 pub fn Dressing.with_straw_below(self, landing: StepNumber, stock: Stock) -> Dressing {
   claim every step: StepNumber {
-    result.on(step) == @on(step) or (step > landing and @on(step) == :bare and result.on(step) == :straw)
+    result.on(step) == @on(step)
+      or (step > landing and @on(step) == :bare and result.on(step) == :straw)
   }
 
   claim if not stock.less(self).is_overdrawn() { not stock.less(result).is_overdrawn() }
@@ -60,7 +61,8 @@ pub fn Dressing.with_straw_below(self, landing: StepNumber, stock: Stock) -> Dre
   // If it leaves a step bare, the bales have run out, and none has gone to a step further down.
   claim every step in landing + 1..=step_count {
     if result.on(step) == :bare {
-      stock.less(result).bales <= 0 and every lower in step..=step_count { result.on(lower) == @on(lower) }
+      stock.less(result).bales <= 0
+        and every lower in step..=step_count { result.on(lower) == @on(lower) }
     }
   }
 

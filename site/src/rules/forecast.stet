@@ -13,7 +13,9 @@ import ./vector { Vector }
 pub data Landing { path: List<Vector>, pose: Pose, step: StepNumber, chips: List<Chip> }
 
 // A forecast names the steps that chip, or else the one that's touched. This is the lowest of them.
-pub fn Landing.lowest_step(self) -> StepNumber { @chips.map(chip => chip.blow.step).max() else @step }
+pub fn Landing.lowest_step(self) -> StepNumber {
+  @chips.map(chip => chip.blow.step).max() else @step
+}
 
 // This is none if the stone touches nothing but straw on its way to the yard.
 pub fn first_landing(history: Replay, throw: Throw) -> Landing? {
