@@ -34,8 +34,8 @@ fieldset {
 .dresser .cover-iron {
   color: #221a2c;
   background:
-    radial-gradient(circle, #221a2c 1.5px, #0000 2px) top / 50% 25% repeat-x,
-    radial-gradient(circle, #221a2c 1.5px, #0000 2px) bottom / 50% 25% repeat-x,
+    radial-gradient(circle, #221a2c 1.5px, #0000 2px) left top / 50% 25% repeat-x,
+    radial-gradient(circle, #221a2c 1.5px, #0000 2px) left bottom / 50% 25% repeat-x,
     #a9bdd1;
 }
 

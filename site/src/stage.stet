@@ -5,6 +5,7 @@ import ./picture/aiming
 import ./picture/boulder
 import ./picture/camera { Camera }
 import ./picture/comparison
+import ./picture/covers
 import ./picture/debris
 import ./picture/overview
 import ./picture/paint { Pen, prepare }
@@ -41,12 +42,17 @@ fn draw(pen: Pen, clock: F64) {
   screen = prepare(pen)
   pen.save()
   scene.draw_tower(pen, screen, @lens, clock)
+  covers.draw(pen, workshop.dressing)
   draw_onlookers(pen, clock)
   if workshop.is_aiming { draw_aim(pen) } else { draw_descent(pen) }
   debris.draw(pen, workshop.history, workshop.playhead)
   pen.restore()
   if workshop.is_finished { return }
-  overview.draw(pen, screen, workshop.history, workshop.chip_count, workshop.pose.middle)
+  landing = if workshop.is_aiming { workshop.landing } else { none }
+  overview.draw(
+    pen, screen, workshop.history, workshop.chip_count, workshop.pose.middle, workshop.dressing,
+    landing,
+  )
 }
 
 fn subject() -> Camera {

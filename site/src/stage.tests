@@ -1,9 +1,11 @@
 import test_tabs { BrowserTab, TestColor, css, wait }
-import ./playing { aim, choose, open_game, pixel_of, throw_and_skip }
+import ./playing { aim, choose, lay, open_game, pixel_of, throw_and_skip }
 import ./rules/forecast { first_landing }
+import ./rules/helpers { dressed, played, steps, toss }
 import ./rules/orders { Order }
 import ./rules/polygon
 import ./rules/replay { Replay }
+import ./rules/survey { nose_of }
 import ./rules/throw { Throw }
 
 with test_tabs
@@ -120,4 +122,52 @@ test "a chip leaves the stone and gets one tag at its own tick, and not before" 
     shard = color(tab, polygon.center(corners) * 0.7 + corners[0] * 0.3, shot)
     expect if is_broken { shard.b == 224 } else { shard.r > shard.b + 60 }
   }
+}
+
+// What's drawn on each of the first four steps, which has to be the same on its tread and riser.
+fn covers_seen(tab: BrowserTab, shot: Camera) -> List<Text> {
+  wait(400ms)
+  steps(1, 4).map(step => {
+    faces = [Vector(-0.42, -0.01), Vector(-0.04, 0.13)].map(offset => {
+      seen = color(tab, nose_of(step) + offset, shot)
+      if seen.b > 190 { "iron" } else if seen.r > 175 and seen.b < 105 { "straw" } else { "bare" }
+    })
+
+    if faces[0] == faces[1] { faces[0] } else { faces.join(" and ") }
+  })
+}
+
+test "straw and iron are drawn on their steps, and the replay has each descent's own" {
+  set_time_limit(2m)
+  first = dressed(toss(-20, 60, 20), straw: [1, 4], iron: [2])
+  history = played(:miller, [first, dressed(toss(-20, 60, 20), straw: [2], iron: [3])])
+  tab = open_game()
+  tab.set_reduced_motion(true)
+  tab.resize(1280, 1100)
+  aim(tab, -20, 60, 20)
+  lay(tab, "Straw", [1, 4])
+  lay(tab, "Iron", [2])
+  expect covers_seen(tab, camera.on_loft) == ["straw", "iron", "bare", "straw"]
+  throw_and_skip(tab, -20, 60, 20)
+  expect covers_seen(tab, camera.on_loft) == ["bare", "bare", "bare", "bare"]
+  lay(tab, "Straw", [2])
+  lay(tab, "Iron", [3])
+  throw_and_skip(tab, -20, 60, 20)
+  tab.reload()
+  replayed = history.descents.map(trip => {
+    tab.type("Moment in the replay", "{trip.start + 70}")
+    covers_seen(tab, camera.following(history.frames[trip.start + 70].pose.middle))
+  })
+
+  expect replayed == [["straw", "iron", "bare", "straw"], ["bare", "straw", "iron", "bare"]]
+}
+
+test "the red part shows on the hoist, though the landing is far out of sight" {
+  history = played(:miller, [dressed(toss(-20, 35, 20), straw: steps(1, 15))])
+  tab = open_game()
+  lay(tab, "Straw", steps(1, 15))
+  wait(400ms)
+  shard = history.frames[0].pose.place(history.carving.chips[0].shard)
+  seen = color(tab, polygon.center(shard), camera.on_loft)
+  expect seen.r == 255 and seen.g is 69 | 70 and seen.b is 53 | 54
 }

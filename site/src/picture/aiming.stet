@@ -12,7 +12,7 @@ import ./paint { Pen, border, chalk, disc, fill, line }
 // How much longer the arrow gets for each unit of speed.
 pub const arrow_per_speed = 0.045
 
-const doomed = "#ff4636"
+pub const doomed = "#ff4636"
 const timber = "#5a3829"
 const mast = Vector(-1.5, -2.35)
 const pulley = Vector(start.x - 0.11, mast.y)

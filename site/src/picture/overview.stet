@@ -1,18 +1,30 @@
 // A small map in the corner. It shows the tower as it stands, and beside it the flight unwrapped.
 import browser
 import math { tau }
+import ../rules/dressing { Dressing }
+import ../rules/forecast { Landing }
 import ../rules/replay { Replay }
 import ../rules/stair
 import ../rules/vector { Vector }
+import ./aiming { doomed }
+import ./covers
 import ./debris
 import ./flight
-import ./paint { Pen, box, chalk, disc, line }
+import ./paint { Pen, box, chalk, disc, line, stroke }
 
 const axis = -4.6
 const radius = 2.2
 const turn_length = stair.nose(stair.steps_per_turn).x
 
-pub fn draw(pen: Pen, screen: Vector, history: Replay, chip_count: Int, stone: Vector) {
+pub fn draw(
+  pen: Pen,
+  screen: Vector,
+  history: Replay,
+  chip_count: Int,
+  stone: Vector,
+  dressing: Dressing,
+  landing: Landing?,
+) {
   scale = min(screen.x / 100.0, 7.5)
   pen.translate(10.0 * scale, screen.y - 14.5 * scale)
   pen.scale(scale, scale)
@@ -23,6 +35,8 @@ pub fn draw(pen: Pen, screen: Vector, history: Replay, chip_count: Int, stone: V
 
   draw_tower(pen)
   line(pen, flight.profile() + [Vector(25.8, flight.ground)], "#9d8aa5", 0.2)
+  covers.draw_small(pen, dressing)
+  if landing is some(ahead) { draw_ring(pen, ahead.lowest_step()) }
   var chips_on_step = [0; stair.step_count + 1]
   for chip in history.carving.chips[..chip_count] {
     chips_on_step[chip.blow.step] += 1
@@ -35,6 +49,12 @@ pub fn draw(pen: Pen, screen: Vector, history: Replay, chip_count: Int, stone: V
 
   disc(pen, Vector(min(stone.x, 25.6), stone.y - 0.2), 0.65, chalk)
   disc(pen, Vector(wound(min(stone.x, stair.foot)).x, stone.y), 0.55, chalk)
+}
+
+fn draw_ring(pen: Pen, step: Int) {
+  pen.begin_path()
+  pen.arc(stair.nose(step).x - 0.45, stair.nose(step).y, 1.2, 0, tau)
+  stroke(pen, doomed, 0.4)
 }
 
 // Where a point of the flight is when it's wound back round the tower.

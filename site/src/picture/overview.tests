@@ -1,6 +1,6 @@
 import test_tabs { BrowserTab, TestColor, css, wait }
-import ../playing { aim, carve_a_fine_wheel, open_game, throw_and_skip }
-import ../rules/helpers { played, toss }
+import ../playing { aim, carve_a_fine_wheel, lay, open_game, throw_and_skip }
+import ../rules/helpers { played, steps, toss }
 import ../rules/survey { nose_of }
 
 with test_tabs
@@ -87,4 +87,48 @@ test "the map doesn't give away a descent before it has been seen" {
   tab.click("Skip to the bottom")
   expect dots(tab) == dots_owed(history, history.last_tick())
   expect dots(tab).sum(pile => pile.size) == 17
+}
+
+// The steps that have about this color, at this offset from the middle of their tread.
+fn steps_showing(tab: BrowserTab, offset: Vector, r: Int, g: Int, b: Int) -> List<Int> {
+  wait(400ms)
+  height = tab.bounding_box(css("#tower")).height
+  steps(1, 24).filter(step => {
+    seen = color_on_map(tab, height, nose_of(step) + Vector(-0.45, 0.0) + offset)
+    (Int(seen.r) - r).abs() + (Int(seen.g) - g).abs() + (Int(seen.b) - b).abs() < 40
+  })
+}
+
+fn tufts(tab: BrowserTab) -> List<Int> { steps_showing(tab, Vector(0.13, -0.7), 0xe8, 0xc0, 0x62) }
+fn plates(tab: BrowserTab) -> List<Int> { steps_showing(tab, Vector(0.0, 0.2), 0xa9, 0xbd, 0xd1) }
+
+// A ring also passes under the step before its own, so this looks for its top and its bottom.
+fn rings(tab: BrowserTab) -> List<Int> {
+  tops = steps_showing(tab, Vector(0.0, -1.2), 0xff, 0x46, 0x36)
+  steps_showing(tab, Vector(0.0, 1.2), 0xff, 0x46, 0x36).filter(step => tops.has(step))
+}
+
+test "the map has a tuft over each step of straw and a block on each of iron, in the replay too" {
+  set_time_limit(2m)
+  tab = open_game()
+  lay(tab, "Straw", [8, 9, 24])
+  lay(tab, "Iron", [10, 17])
+  expect tufts(tab) == [8, 9, 24] and plates(tab) == [10, 17]
+  throw_and_skip(tab, -20, 35, 20)
+  expect tufts(tab) == [] and plates(tab) == []
+  tab.type("Moment in the replay", "0")
+  expect tufts(tab) == [8, 9, 24] and plates(tab) == [10, 17]
+}
+
+test "the map rings the landing, if there is one, and only while aiming" {
+  set_time_limit(2m)
+  tab = open_game()
+  expect rings(tab) == [3]
+  lay(tab, "Straw", steps(1, 15))
+  expect rings(tab) == [16]
+  lay(tab, "Straw", steps(16, 24))
+  expect rings(tab) == []
+  tab.click("Clear the stair")
+  tab.click("Tip it down")
+  expect rings(tab) == []
 }
