@@ -1,5 +1,5 @@
 import test_tabs { BrowserTab, TestColor, css, wait }
-import ./playing { aim, choose, lay, open_game, pixel_of, throw_and_skip }
+import ./playing { aim, carve_a_fine_wheel, choose, lay, open_game, pixel_of, throw_and_skip }
 import ./rules/forecast { first_landing }
 import ./rules/helpers { dressed, played, steps, toss }
 import ./rules/orders { Order }
@@ -170,4 +170,16 @@ test "the red part shows on the hoist, though the landing is far out of sight" {
   shard = history.frames[0].pose.place(history.carving.chips[0].shard)
   seen = color(tab, polygon.center(shard), camera.on_loft)
   expect seen.r == 255 and seen.g is 69 | 70 and seen.b is 53 | 54
+}
+
+test "a customer stands on the yard, even when they're pleased" {
+  set_time_limit(2m)
+  tab = open_game()
+  carve_a_fine_wheel(tab)
+  wait(3s)
+  toe = Vector(stair.straw + 3.26, stair.level_at(stair.straw) + 0.03)
+  for _ in 0..4 {
+    wait(200ms)
+    expect color(tab, toe, camera.on_yard) == TestColor { r: 0x4a, g: 0x2c, b: 0x20, a: 255 }
+  }
 }

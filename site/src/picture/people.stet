@@ -8,6 +8,7 @@ import ./flight
 import ./paint { Pen, box, chalk, disc, fill, gold, ink, line, write }
 
 const skin = "#b8734e"
+const boots = "#4a2c20"
 
 fn path(pairs: [(F64, F64)]) -> List<Vector> { pairs.map(((x, y)) => Vector(x, y)) }
 
@@ -83,16 +84,17 @@ table hat(order: Order) -> (Str, List<(F64, F64)>) {
   :admiral => (ink, [(-0.36, 0.02), (-0.1, -0.24), (0.1, -0.24), (0.36, 0.02)])
 }
 
-// `joy` is how high they're hopping, from 0 to 1.
+// `joy` is how high they're waving, from 0 to 1. Their boots stay planted in the straw.
 pub fn draw_customer(pen: Pen, order: Order, joy: F64) {
   (coat, height) = build(order)
   (hat_color, hat_corners) = hat(order)
   pen.save()
-  pen.translate(stair.straw + 3.4, flight.ground - 0.15 * joy)
+  pen.translate(stair.straw + 3.4, flight.ground + 0.06)
   pen.scale(height, height)
+  line(pen, path([(-0.34, 0.0), (0.34, 0.0)]), "#00000040", 0.06)
   fill(pen, path([(-0.3, -0.06), (-0.15, -1.05), (0.15, -1.05), (0.3, -0.06)]), coat)
   box(pen, -0.22, -0.66, 0.44, 0.06, "#00000050")
-  box(pen, -0.24, -0.06, 0.42, 0.06, ink)
+  for heel in [-0.08, 0.16] { line(pen, path([(heel, -0.03), (heel - 0.12, -0.03)]), boots, 0.08) }
   hand = Vector(-0.42, -0.72 - 0.6 * joy)
   line(pen, [Vector(-0.1, -0.98), hand], coat, 0.1)
   disc(pen, hand, 0.055, skin)
