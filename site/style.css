@@ -78,3 +78,17 @@ aside > section { display: flex; flex-direction: column; gap: 0.6rem; padding: 1
   main > header h1 { font-size: 1.35rem }
   main > header > p { display: none }
 }
+
+/* On a phone, each customer's tab is stacked, so that all six fit. */
+@media (width < 50rem) {
+  [role="tablist"] { display: grid; grid-auto-columns: 1fr; grid-auto-flow: column; gap: 0 }
+  [role="tab"] {
+    flex-direction: column;
+    gap: 0.1rem;
+    height: auto;
+    margin: 0;
+    padding: 0.3rem 0;
+    font-size: 0.75rem;
+    line-height: 1.2;
+  }
+}

@@ -1,5 +1,5 @@
 import test_tabs { becomes_true, css, wait }
-import ./playing { aim, open_game, text_of, throw_and_skip }
+import ./playing { aim, choose, open_game, text_of, throw_and_skip }
 
 with test_tabs
 
@@ -66,4 +66,17 @@ test "the page fits a phone" {
 test "random play doesn't break the page" {
   set_time_limit(3m)
   open_game().run_random_steps(40)
+}
+
+test "a phone shows all six customers, and has the order by the sliders" {
+  tab = open_game()
+  expect not tab.is_visible(css("#wanted"))
+  tab.resize(each(320, 390), 740)
+  width = tab.bounding_box(css("html")).width
+  names = tab.bounding_boxes(css(".customer"))
+  expect names.size == 6 and names.all(name => name.x >= 0.0 and name.x + name.width <= width)
+  for at in 1..6 { expect not names[at].overlaps(names[at - 1]) }
+  choose(tab, "Abbot")
+  expect text_of(tab, "#wanted") == "Wanted: an egg of at least 850 kg"
+  expect 0.0 < tab.bounding_box("Spin").y - tab.bounding_box(css("#wanted")).y < 200.0
 }

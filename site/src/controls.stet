@@ -9,6 +9,10 @@ pub view Controls() {
   live aim = workshop.aim
 
   <section class="controls" aria-label="The throw">
+    <p id="wanted">
+      <span class="token token-{workshop.order.shape.name}"></span>
+      "Wanted: {workshop.order.shape.with_article} of at least {workshop.order.least_kilos} kg"
+    </p>
     <p class="advice">{words.advice(workshop.order)}</p>
     <fieldset disabled={not workshop.is_aiming}>
       <Slider
