@@ -94,7 +94,10 @@ pub fn draw_customer(pen: Pen, order: Order, joy: F64) {
   line(pen, path([(-0.34, 0.0), (0.34, 0.0)]), "#00000040", 0.06)
   fill(pen, path([(-0.3, -0.06), (-0.15, -1.05), (0.15, -1.05), (0.3, -0.06)]), coat)
   box(pen, -0.22, -0.66, 0.44, 0.06, "#00000050")
-  for heel in [-0.08, 0.16] { line(pen, path([(heel, -0.03), (heel - 0.12, -0.03)]), boots, 0.08) }
+  for heel in [-0.08, 0.16] {
+    line(pen, path([(heel, -0.03), (heel - 0.12, -0.03)]), boots, 0.08)
+  }
+
   hand = Vector(-0.42, -0.72 - 0.6 * joy)
   line(pen, [Vector(-0.1, -0.98), hand], coat, 0.1)
   disc(pen, hand, 0.055, skin)

@@ -40,7 +40,9 @@ pub fn OrderBook.history(self, order: Order) -> Replay {
   if @jobs.get(order.name) is some(job) {
     for done, throw in job.throws {
       invariant history.descents.size == min(done, 3)
+      invariant history.throws() == job.throws[..min(done, 3)]
 
+      prove not stock_after(job.throws[..done + 1]).is_overdrawn()
       history.tip(throw)
     }
   }
@@ -58,6 +60,12 @@ pub fn OrderBook.set_throws(edit self, order: Order, seen: [Throw], throws: [Thr
   spec before = (old self).throws(order)
   claim result == (before[..min(before.size, 3)] == seen and not stock_after(throws).is_overdrawn())
   claim if result { @throws(order) == throws } else { identical(self, old self) }
+
+  // Whatever a tab sends, no saved block has used more than its stock.
+  claim every any_order: Order {
+    @throws(any_order).sum(throw => throw.dressing.count(:straw)) <= 48
+      and @throws(any_order).sum(throw => throw.dressing.count(:iron)) <= 6
+  }
 
   if not @has_block(order, seen) or stock_after(throws).is_overdrawn() { return false }
   @jobs.get_or_insert(order.name, Job {}).throws = throws

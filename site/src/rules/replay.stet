@@ -61,7 +61,9 @@ pub fn Replay.throws(self) -> List<Throw> { @descents.map(trip => trip.throw) }
 pub fn Replay.stock(self) -> Stock { stock_after(@throws()) }
 
 pub fn Replay.tip(edit self, throw: Throw) {
-  spec is_in_stock = not (old self).stock().less(throw.dressing).is_overdrawn()
+  spec left = (old self).stock()
+  spec is_in_stock =
+    throw.dressing.count(:straw) <= left.bales and throw.dressing.count(:iron) <= left.plates
   claim if old @descents.size == 3 or not is_in_stock { identical(self, old self) }
   claim if old @descents.size < 3 and is_in_stock {
     @descents.size == old @descents.size + 1 and @descents[@descents.size - 1].throw == throw
@@ -97,6 +99,10 @@ pub fn Replay.descent_number(self, tick: Int) -> Int {
 }
 
 pub fn Replay.dressing_at(self, tick: Int) -> Dressing {
+  claim every trip in @descents {
+    if trip.start <= tick <= trip.end { result == trip.throw.dressing }
+  }
+
   @descents[@descent_number(tick) - 1].throw.dressing
 }
 
