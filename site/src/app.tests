@@ -56,6 +56,7 @@ test "the page fits a phone" {
   tab.resize(360, 740)
   tab.click("How to play")
   expect tab.texts(css("dialog p")).size == 5
+  expect tab.bounding_box(css("dialog h2")).y > 0.0
   tab.click("Back to work")
   for _ in 0..3 {
     throw_and_skip(tab, 30, 40, 20)

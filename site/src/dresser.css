@@ -21,6 +21,7 @@ fieldset {
   font-weight: 700;
   text-align: center;
 }
+.steps button:focus-visible { position: relative; outline-color: white }
 .steps button:disabled { opacity: 0.7 }
 
 /* Straw has stalks and iron has rivets, so they can be told apart without their colors. */

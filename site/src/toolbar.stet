@@ -50,7 +50,8 @@ pub view Toolbar() {
 view Help() {
   <dialog.Dialog aria-label="Help" on.close={@shows_help = false}>
     <div class="stack">
-      <h2>"Let the stairs do the carving"</h2>
+      // Otherwise the button gets the focus, and a small screen opens at the end of the help.
+      <h2 tabindex="-1" autofocus style.outline="none">"Let the stairs do the carving"</h2>
       <p>
         "Set the block's angle, speed and spin, and tip it down. You can also drag the stone to "
         "turn it, and drag the arrow for its speed. The red part is what the first landing will take."
@@ -67,7 +68,8 @@ view Help() {
       </p>
       <p>
         "A block has 48 bales and 6 plates for all three descents. Each dressed step takes one, and "
-        "tipping spends it, even if the stone never touches it. Every descent starts bare."
+        "tipping spends it, even if the stone never touches it. Every descent starts bare. "
+        "“Straw below the landing” protects the stone from there down, while bales last."
       </p>
       <p>
         "After three descents, the customer holds the stone against the chalk line. A likeness of "
