@@ -14,11 +14,12 @@ It's written in Stet, whose pages are experimental. It has been tried only in Ch
 - Set the block's angle, speed and spin, and **Tip it down**. You can also drag the stone to turn
   it, and the arrow for its speed. The red part is what the first landing will take. That can be
   several chips, and the forecast's weight, likeness and warning count them all.
-- **Dress the steps** while you aim. Pick straw, iron or bare, and press a step's number. Straw breaks
-  nothing, and iron hits half as hard again. A block has 48 bales and 6 plates for all three
-  descents, and tipping spends what's laid. Every descent starts bare.
+- **Dress the steps** while you aim. Pick straw, iron or bare, and press a step's number, which the
+  arrow keys also reach. Straw breaks nothing, and iron hits half as hard again. A block has 48
+  bales and 6 plates for all three descents, and tipping spends what's laid. Every descent starts
+  bare.
 - The forecast follows the stone over straw, to its first landing on a bare or iron step, which the
-  small map marks. **Straw below the landing** covers the bare steps below it, while bales last.
+  small map rings. **Straw below the landing** covers the bare steps below it, while bales last.
 - A slab thuds to a stop, and the apprentice has to shove it. A rounded stone rolls by itself.
 - Each chip stays on its step, with a numbered tag. **Replay** goes over every descent so far, and
   a row in the table jumps to that chip's break.
@@ -59,12 +60,21 @@ and the angles on carved stones.
 the stone before it, and is gone afterward. Each crack is checked for that as it's made. That it's
 the corner which met the step, and that it's in the piece that's drawn, are only tested.
 
-**Straw breaks nothing, and iron hits harder.** No chip comes from a step that has straw in that
-descent. A blow from iron counts as one and a half times its impact in whole cm/s, rounded down, and
-that figure decides the break, its depth and its place among one moment's chips. Neither changes how
-a stone bounces or grips, and on bare steps a throw carves what it did before there was dressing.
+**Straw breaks nothing, and iron hits harder.** It's proved that no chip names a step that has straw
+in that descent. Where a blow is measured, it's proved that iron makes it one and a half times its
+impact in whole cm/s, rounded down, and that a bare step leaves it as it is. That figure is the
+impact in all the rules here, so it decides the break, its depth and its place among one moment's
+chips. It's only tested that the chips get that figure, that neither cover changes how a stone
+bounces or grips, and that on bare steps a throw carves what it did before there was dressing.
 
-**A block never uses more than 48 bales or 6 plates,** whatever is reloaded or done in another tab.
+**A block never uses more than 48 bales or 6 plates.** That's proved of the block in hand, and of
+each one that's saved, whatever a tab tries to save. A save that's over the limit can't be read, so
+it gives a fresh game. It's proved too that:
+
+- A throw is tipped if the block has the stock and a descent left for it.
+- Dressing a step changes no other, and is refused only when none of that cover is left.
+- Straw below a step goes on just the bare steps below it, from the top down, while bales last.
+  Finding the landing is only tested.
 
 **Each chip appears once in the replay, tied to its step.** It's proved that the chips and the stone
 add up to the block, that each chip weighs what the stone lost by it, falls in one descent and names
@@ -84,7 +94,8 @@ It's also proved that:
 
 Only tested: the physics, that no frame shows the stone 10 cm into a step, that throws reach the
 yard, that the forecast comes true, that every order can earn three stars, and the controls. No test
-listens to the sound, or reads the words and numbers that are painted on the canvas.
+listens to the sound, reads the words and numbers that are painted on the canvas, or sees the color
+of a highlighted row.
 
 ## Where the brief was silent
 
@@ -101,14 +112,17 @@ listens to the sound, or reads the words and numbers that are painted on the can
   earlier chip has carried off makes none.
 - Equal blows go in a fixed order: those from treads and risers clockwise round the outline, and
   then those from the steps' noses, from the top down.
-- A landing lasts a tenth of a second from its first touch. The forecast looks no further.
+- A landing lasts a tenth of a second from its first touch of a bare or iron step. The forecast
+  looks no further. If it names two steps, the map rings the lower.
 - Only numbered steps chip. The loft is wood, and the yard is straw.
 - A descent counts once it starts, even if you reload or go to another customer.
 - Only throws and their dressing are saved, so a change to the physics changes saved stones, though
-  not best stars. Saves from before there was dressing open as bare descents.
+  not best stars. Saves from before there was dressing open as bare descents. A tab that's
+  still running that older page drops all dressing when it saves, so reload it first.
 - A step's riser is the one below its nose.
-- Dressing that hasn't been tipped outlasts a look at the replay. It's forgotten on a reload, a change
-  of customer or a new block, and when another tab tips or scraps this block.
+- Pressing a step that already has the chosen cover bares it.
+- Dressing that hasn't been tipped outlasts a look at the replay. It's forgotten on a reload, a
+  change of customer or a new block, and when another tab tips or scraps this block.
 - Tabs that are open on the same order share its block. One that has slept through a descent shows
   the newer block when you next tip or scrap, in place of doing so.
 
@@ -118,6 +132,5 @@ site/src/rules/ has the rules and the physics, with no state or views. site/src/
 the canvas. workshop.stet has the state, and the files beside it are the views, input and sound. The
 longer proofs are in the files that end in _lemmas.stet.
 
-The page uses Stet's look, icons, tabs, dialog, shortcuts and data table. It leaves out toasts,
-since a chip is announced where it breaks, and tooltips, since nearly every control has its words on
-it.
+The page uses Stet's look, icons, tabs, dialog, shortcuts, list keys, toasts and data table. It
+leaves out tooltips, since nearly every control has its words on it.
