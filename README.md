@@ -18,6 +18,10 @@ It's written in Stet, whose pages are experimental. It has been tried only in Ch
   arrow keys also reach. Straw breaks nothing, and iron hits half as hard again. A block has 48
   bales and 6 plates for all three descents, and tipping spends what's laid. Every descent starts
   bare.
+- **Set up again**, in the list of descents, brings back that descent's angle, speed, spin and
+  dressing in place of what's laid, and brings the hanging stone into view. It doesn't tip, and you
+  can still change any of it. It's disabled during a descent or the replay, and a finished block
+  doesn't have it.
 - The forecast follows the stone over straw, to its first landing on a bare or iron step, which the
   small map rings. **Straw below the landing** covers the bare steps below it, while bales last.
 - A slab thuds to a stop, and the apprentice has to shove it. A rounded stone rolls by itself.
@@ -123,6 +127,9 @@ of a highlighted row.
 - Pressing a step that already has the chosen cover bares it.
 - Dressing that hasn't been tipped outlasts a look at the replay. It's forgotten on a reload, a
   change of customer or a new block, and when another tab tips or scraps this block.
+- **Set up again** can't go over the block's stock. If too little is left for that descent's
+  dressing, it still sets the throw, lays each cover from the top down while it lasts, and says
+  which steps it has left bare.
 - Tabs that are open on the same order share its block. One that has slept through a descent shows
   the newer block when you next tip or scrap, in place of doing so.
 
