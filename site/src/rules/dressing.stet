@@ -74,3 +74,43 @@ pub fn Dressing.with_straw_below(self, landing: StepNumber, stock: Stock) -> Dre
 
   padded
 }
+
+// As much of this dressing as there's stock for. Each cover is laid from the top down.
+pub fn Dressing.within(self, stock: Stock) -> Dressing {
+  require not stock.is_overdrawn()
+  claim if not stock.less(self).is_overdrawn() { result == self }
+  claim result.count(:straw) == min(@count(:straw), stock.bales)
+  claim result.count(:iron) == min(@count(:iron), stock.plates)
+  claim every step: StepNumber { result.on(step) == @on(step) or result.on(step) == :bare }
+
+  // If a step goes without its cover, none of that has gone to a step further down.
+  claim every step: StepNumber {
+    result.on(step) == @on(step)
+      or every lower in step..=step_count { result.on(lower) != @on(step) }
+  }
+
+  var laid = Dressing {}
+  for at, cover in @covers {
+    invariant every later in at..step_count { laid.covers[later] == :bare }
+    invariant laid.count(:straw) == min(@covers[..at].count(it => it == :straw), stock.bales)
+    invariant laid.count(:iron) == min(@covers[..at].count(it => it == :iron), stock.plates)
+    invariant if not stock.less(self).is_overdrawn() {
+      every done in 0..at { laid.covers[done] == @covers[done] }
+    }
+
+    invariant every done in 0..at {
+      laid.covers[done] == @covers[done]
+        or (laid.covers[done] == :bare
+          and (if @covers[done] == :straw {
+            laid.count(:straw) == stock.bales
+          } else {
+            laid.count(:iron) == stock.plates
+          })
+          and every lower in done..at { laid.covers[lower] != @covers[done] })
+    }
+
+    _ = laid.lay(at + 1, cover, stock)
+  }
+
+  laid
+}

@@ -16,3 +16,17 @@ test "straw below a landing skips the steps that are dressed, and stops when the
   expect padded.covers[2..7] == [:bare, :straw, :iron, :straw, :bare] and padded.count(:straw) == 3
   expect dressing.with_straw_below(24, stock) == dressing
 }
+
+test "a dressing that's over the stock keeps the top steps of each cover" (
+  wanted: Dressing,
+  bales: u8,
+  plates: u8,
+) {
+  stock = Stock { bales: bales % 25, plates: plates % 7 }
+  laid = wanted.within(stock)
+  for at, cover in wanted.covers {
+    above = wanted.covers[..at].count(other => other == cover)
+    lasts = above < (if cover == :straw { stock.bales } else { stock.plates })
+    expect laid.covers[at] == (if lasts { cover } else { :bare })
+  }
+}

@@ -88,6 +88,22 @@ pub fn Replay.tip(edit self, throw: Throw) {
   @descents.push(Descent { throw, start, end: @frames.size - 1 })
 }
 
+// An earlier descent's throw, with as much of its dressing as the block still has the stock for.
+pub fn Replay.throw_again(self, at: Int) -> Throw {
+  require 0 <= at < @descents.size
+  spec earlier = @descents[at].throw
+  claim result == Throw { ..earlier, dressing: earlier.dressing.within(@stock()) }
+  claim if not @stock().less(earlier.dressing).is_overdrawn() { result == earlier }
+
+  // The player is never handed a setup that the block can't pay for.
+  claim @descents.sum(trip => trip.throw.dressing.count(:straw)) + result.dressing.count(:straw)
+    <= 48
+  claim @descents.sum(trip => trip.throw.dressing.count(:iron)) + result.dressing.count(:iron) <= 6
+
+  throw = @descents[at].throw
+  Throw { ..throw, dressing: throw.dressing.within(@stock()) }
+}
+
 // Which descent a tick is in, counting from 1.
 pub fn Replay.descent_number(self, tick: Int) -> Int {
   claim if 0 <= tick < @frames.size {

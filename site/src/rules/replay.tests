@@ -1,4 +1,4 @@
-import ./helpers { bare_then_dressed, dressed, played, steps }
+import ./helpers { bare_then_dressed, dressed, played, steps, toss }
 import ./orders { Order }
 import ./stair
 
@@ -36,5 +36,16 @@ test "tipping spends the dressing, touched or not, and no more than is left" {
   replay.tip(dressed(Throw {}, iron: steps(1, 3)))
   expect replay.descents.size == 2
   replay.tip(dressed(Throw {}, straw: steps(1, 4), iron: [5, 6]))
+  expect replay.is_complete() and replay.stock() == Stock { bales: 0, plates: 0 }
+}
+
+test "a throw comes back whole while the stock lasts, and can be tipped when it doesn't" {
+  first = dressed(toss(40, 60, -60), straw: steps(4, 24), iron: [1, 2, 3])
+  var replay = played(:miller, [first])
+  expect replay.throw_again(0) == first
+  replay.tip(dressed(toss(-90, 50, 75), straw: steps(1, 24)))
+  expect replay.throw_again(0) == dressed(toss(40, 60, -60), straw: [4, 5, 6], iron: [1, 2, 3])
+  expect replay.throw_again(1) == dressed(toss(-90, 50, 75), straw: [1, 2, 3])
+  replay.tip(replay.throw_again(0))
   expect replay.is_complete() and replay.stock() == Stock { bales: 0, plates: 0 }
 }
