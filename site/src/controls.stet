@@ -53,6 +53,12 @@ pub view Controls() {
         "You're watching the replay."
       }
     </p>
+    left_off = words.covers(workshop.left_off)
+    if not left_off.is_empty() {
+      <p id="left-off" class="warning" role="alert">
+        "This block has too little left, so it goes without {left_off}."
+      </p>
+    }
     <button class="primary" disabled={not workshop.is_aiming} on.click={workshop.tip()}>
       "Tip it down"
     </button>

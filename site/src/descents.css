@@ -12,3 +12,4 @@ ol { display: grid; gap: 0.75rem; margin: 0; padding: 0 }
 li { display: grid; margin: 0; padding-left: 0.75rem; border-left: 4px solid }
 small { color: var(--muted-foreground) }
 .covers { font-size: 0.88rem }
+li button { justify-self: start; margin-top: 0.4rem }

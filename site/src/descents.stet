@@ -2,7 +2,7 @@
 import widgets/dialog
 import ./picture/debris { descent_colors }
 import ./rules/descent { tick_seconds }
-import ./rules/replay { Descent }
+import ./rules/replay { Descent, descents_per_block }
 import ./words
 import ./workshop
 
@@ -11,6 +11,11 @@ fn outcome(trip: Descent) -> Text {
   chips = workshop.history.chips_by(trip.end) - workshop.history.chips_by(trip.start)
   shoves = workshop.history.frames[trip.end].apprentice.shoves
   "{seconds.to_fixed(1)} s, {chips.with_noun("chip", "chips")}, {shoves.with_noun("shove", "shoves")}"
+}
+
+fn set_up_again(at: Int) {
+  workshop.set_up_again(at)
+  Window.scroll_into_view("tower")
 }
 
 fn scrap_block() {
@@ -39,6 +44,15 @@ pub view Descents() {
             covers = words.covers(trip.throw.dressing)
             if not covers.is_empty() { <span class="covers">{covers}</span> }
             <small>{outcome(trip)}</small>
+            if @seen < descents_per_block {
+              <button
+                aria-label="Set up again: descent {at + 1}"
+                disabled={not workshop.is_aiming}
+                on.click={set_up_again(at)}
+              >
+                "Set up again"
+              </button>
+            }
           </li>
         }
       </ol>

@@ -31,6 +31,9 @@ pub var mode = Mode.between
 pub var playhead = F64(@history.last_tick() + lingering_ticks)
 pub var is_slow = false
 
+// The dressing that was last set up again. The block may not have had the stock for all of it.
+var recalled = Dressing {}
+
 pub live tick = @playhead.to_int_clamped(0, @history.last_tick())
 live end = F64(@history.last_tick() + lingering_ticks)
 pub live is_aiming = @mode == :between and not @history.is_complete()
@@ -65,11 +68,19 @@ live padded_dressing = if @landing is some(landing) {
 
 pub live can_lay_straw_below = @is_aiming and @padded_dressing != @aim.dressing
 
+// What the stock didn't stretch to, until the player dresses the stair differently.
+pub live left_off = if @is_aiming and @aim.dressing == @recalled.within(@history.stock()) {
+  @recalled.without(@aim.dressing)
+} else {
+  Dressing {}
+}
+
 pub fn open(chosen: Order) {
   if chosen == @order { return }
   @order = chosen
   @history = @book.history(chosen)
   @aim = opening_aim
+  clear_stair()
   @saved.change(it => it.open = chosen.name)
   catch_up()
 }
@@ -97,7 +108,16 @@ pub fn lay_straw_below() {
   if @is_aiming { @aim.dressing = @padded_dressing }
 }
 
-pub fn clear_stair() { @aim.dressing = Dressing {} }
+pub fn clear_stair() {
+  @aim.dressing = Dressing {}
+  @recalled = Dressing {}
+}
+
+pub fn set_up_again(at: Int) {
+  if not @is_aiming { return }
+  @aim = @history.throw_again(at)
+  @recalled = @history.descents[at].throw.dressing
+}
 
 pub fn tip() {
   if not @is_aiming or not save_throws(@history.throws() + [@aim]) { return }

@@ -13,6 +13,16 @@ pub fn Dressing.on(self, step: StepNumber) -> Cover { @covers[step - 1] }
 
 pub fn Dressing.count(self, cover: Cover) -> Int { @covers.count(laid => laid == cover) }
 
+// The part of this dressing that `laid` doesn't have.
+pub fn Dressing.without(self, laid: Dressing) -> Dressing {
+  var rest = self
+  for at, cover in laid.covers {
+    if rest.covers[at] == cover { rest.covers[at] = :bare }
+  }
+
+  rest
+}
+
 // A step of straw takes a bale, and a step of iron takes a plate.
 pub data Stock { bales: Int, plates: Int }
 
