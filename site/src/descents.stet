@@ -3,19 +3,17 @@ import widgets/dialog
 import ./picture/debris { descent_colors }
 import ./rules/descent { tick_seconds }
 import ./rules/replay { Descent, descents_per_block }
+import ./rules/vector { Vector }
 import ./words
 import ./workshop
+
+const double_press_time = 500ms
 
 fn outcome(trip: Descent) -> Text {
   seconds = F64(trip.end - trip.start) * tick_seconds
   chips = workshop.history.chips_by(trip.end) - workshop.history.chips_by(trip.start)
   shoves = workshop.history.frames[trip.end].apprentice.shoves
   "{seconds.to_fixed(1)} s, {chips.with_noun("chip", "chips")}, {shoves.with_noun("shove", "shoves")}"
-}
-
-fn set_up_again(at: Int) {
-  workshop.set_up_again(at)
-  Window.scroll_into_view("tower")
 }
 
 fn scrap_block() {
@@ -44,15 +42,7 @@ pub view Descents() {
             covers = words.covers(trip.throw.dressing)
             if not covers.is_empty() { <span class="covers">{covers}</span> }
             <small>{outcome(trip)}</small>
-            if @seen < descents_per_block {
-              <button
-                aria-label="Set up again: descent {at + 1}"
-                disabled={not workshop.is_aiming}
-                on.click={set_up_again(at)}
-              >
-                "Set up again"
-              </button>
-            }
+            if @seen < descents_per_block { <SetUpButton at={at}/> }
           </li>
         }
       </ol>
@@ -61,4 +51,38 @@ pub view Descents() {
       }
     }
   </section>
+}
+
+view SetUpButton(at: Int) {
+  // A press scrolls the page, which can bring a slider under the pointer. Stet keeps the rest of a
+  // double press off other buttons, but not off sliders. So a patch of this button stays at that
+  // spot on the screen, to take it.
+  var patch: Vector? = none
+
+  action leave_patch(spot: Vector) {
+    restart if running
+
+    @patch = spot
+    await sleep(double_press_time)
+    @patch = none
+  }
+
+  fn press(event: PointerEvent) {
+    workshop.set_up_again(at)
+    Window.scroll_into_view("tower")
+
+    // A click that comes from the keyboard has no count.
+    if event.click_count > 0 { leave_patch(Vector(event.client_x, event.client_y)) }
+  }
+
+  <button
+    aria-label="Set up again: descent {at + 1}"
+    disabled={not workshop.is_aiming}
+    on.click={press(event)}
+  >
+    "Set up again"
+    if @patch is some(spot) {
+      <span class="patch" style.left="{spot.x}px" style.top="{spot.y}px"></span>
+    }
+  </button>
 }

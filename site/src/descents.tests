@@ -1,4 +1,4 @@
-import test_tabs { BrowserTab, css, open_blank_tab, role, wait }
+import test_tabs { BoundingBox, BrowserTab, css, open_blank_tab, role, wait }
 import ./playing { aim, choose, lay, open_game, pixel_of, steps_with, text_of, throw_and_skip }
 import ./rules/carving { Carving }
 import ./rules/helpers { steps }
@@ -216,4 +216,51 @@ test "the word on what was left off goes when the stair changes, and outlasts a 
   }
 
   expect text_of(tab, "#left-off") == ""
+}
+
+// Presses whatever is at this spot on the screen.
+fn press_at(tab: BrowserTab, spot: Vector, is_touch: Bool) {
+  page = tab.bounding_box(css("main"))
+  place = spot - Vector(page.x, page.y)
+  if is_touch {
+    tab.finger_down(css("main"), place.x, place.y)
+    tab.finger_up()
+  } else {
+    tab.point_at(css("main"), place.x, place.y)
+    tab.pointer_down()
+    tab.pointer_up()
+  }
+}
+
+test "a double press changes nothing more, though the page has scrolled a control under it" {
+  set_time_limit(2m)
+  is_touch = each(true, false)
+  (button, down, control) = each((first_button, 28.0, "Spin"), (second_button, 8.0, "Tip it down"))
+  tab = open_phone()
+  for _ in 0..2 { tip_dressed(tab) }
+  tab.scroll_by(css("#total"), 0.0, 3000.0)
+  box = tab.bounding_box(button)
+  spot = Vector(box.x + 60.0, box.y + down)
+  press_at(tab, spot, is_touch)
+  finger = BoundingBox { x: spot.x, y: spot.y, width: 1.0, height: 1.0 }
+  expect tab.bounding_box(control).overlaps(finger)
+  wait(200ms)
+  press_at(tab, spot + Vector(6.0, -4.0), is_touch)
+  expect tab.is_enabled("Tip it down") and has_first_setup(tab)
+
+  // A later press there is meant.
+  wait(600ms)
+  press_at(tab, spot, is_touch)
+  expect if control == "Spin" { tab.value("Spin") != "20" } else { tab.is_disabled("Tip it down") }
+}
+
+test "the patch stays under the pointer while the second press is held" {
+  set_time_limit(2m)
+  tab = open_game()
+  tip_dressed(tab)
+  tab.click(first_button)
+  before = tab.bounding_box(css(".patch"))
+  tab.pointer_down()
+  wait(200ms)
+  expect tab.bounding_box(css(".patch")) == before
 }
