@@ -55,7 +55,7 @@ test "the page fits a phone" {
   tab = open_game()
   tab.resize(360, 740)
   tab.click("How to play")
-  expect tab.texts(css("dialog p")).size == 5
+  expect tab.texts(css("dialog p")).size == 6 and tab.has_text(css("dialog"), "“Set up again”")
   expect tab.bounding_box(css("dialog h2")).y > 0.0
   tab.click("Back to work")
   for _ in 0..3 {

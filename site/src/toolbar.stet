@@ -72,6 +72,11 @@ view Help() {
         "“Straw below the landing” protects the stone from there down, while bales last."
       </p>
       <p>
+        "“Set up again”, in the list of descents, brings back that descent's angle, speed, spin and "
+        "dressing, without tipping the stone. It takes new straw and iron, so if the block is short, "
+        "it lays what's left from the top down."
+      </p>
+      <p>
         "After three descents, the customer holds the stone against the chalk line. A likeness of "
         "60% earns one star, 72% two and 82% three, as long as the stone is still heavy enough."
       </p>
