@@ -172,6 +172,27 @@ test "the red part shows on the hoist, though the landing is far out of sight" {
   expect seen.r == 255 and seen.g is 69 | 70 and seen.b is 53 | 54
 }
 
+test "a descent that's set up again is drawn with its covers and its red part" {
+  set_time_limit(2m)
+  throw = dressed(toss(-20, 35, 20), straw: [1, 4], iron: [3])
+  history = played(:miller, [throw, throw])
+  start = history.descents[1].start
+  chip = history.carving.chips[history.chips_by(start)]
+  red_spot = polygon.center(history.frames[start].pose.place(chip.shard))
+  tab = open_game()
+  tab.set_reduced_motion(true)
+  lay(tab, "Straw", [1, 4])
+  lay(tab, "Iron", [3])
+  throw_and_skip(tab, -20, 35, 20)
+  aim(tab, 90, 10, -100)
+  wait(400ms)
+  expect color(tab, red_spot, camera.on_loft).g > 70
+  tab.click("Set up again: descent 1")
+  expect covers_seen(tab, camera.on_loft) == ["straw", "bare", "iron", "straw"]
+  seen = color(tab, red_spot, camera.on_loft)
+  expect seen.r == 255 and seen.g is 69 | 70 and seen.b is 53 | 54
+}
+
 test "a customer stands on the yard, even when they're pleased" {
   set_time_limit(2m)
   tab = open_game()

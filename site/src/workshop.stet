@@ -114,6 +114,9 @@ pub fn clear_stair() {
 }
 
 pub fn set_up_again(at: Int) {
+  claim identical(@history, old @history)
+  claim never uses Storage
+
   if not @is_aiming { return }
   @aim = @history.throw_again(at)
   @recalled = @history.descents[at].throw.dressing

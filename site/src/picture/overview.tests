@@ -132,3 +132,15 @@ test "the map rings the landing, if there is one, and only while aiming" {
   tab.click("Tip it down")
   expect rings(tab) == []
 }
+
+test "the map shows a descent that's set up again" {
+  set_time_limit(2m)
+  tab = open_game()
+  lay(tab, "Straw", [8, 9, 24])
+  lay(tab, "Iron", [10, 17])
+  throw_and_skip(tab, -20, 35, 20)
+  lay(tab, "Straw", steps(1, 12))
+  expect rings(tab) != [3]
+  tab.click("Set up again: descent 1")
+  expect tufts(tab) == [8, 9, 24] and plates(tab) == [10, 17] and rings(tab) == [3]
+}

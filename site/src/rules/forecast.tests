@@ -1,6 +1,6 @@
 import ./carving { Carving }
 import ./dressing { Dressing }
-import ./helpers { bare_then_dressed, dressed, steps, toss }
+import ./helpers { bare_then_dressed, dressed, played, steps, toss }
 import ./orders { Order }
 import ./outline { Point }
 import ./polygon
@@ -64,6 +64,15 @@ test "the forecast follows the stone over straw, however far down that goes" (
   for padded in bare_then_dressed([dressed(throw, straw: steps(1, last_straw)); 2]) {
     comes_true(edit history, padded)
   }
+}
+
+test "the forecast comes true for a descent that's set up again, whatever stock is left" (
+  order: Order,
+  throw: Throw,
+) {
+  set_time_limit(2m)
+  var history = played(order, bare_then_dressed([throw]))
+  for _ in 0..2 { comes_true(edit history, history.throw_again(0)) }
 }
 
 test "there's no landing if every step has straw, or if the stone flies over those that don't" {
