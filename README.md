@@ -17,7 +17,7 @@ It's written in Stet, whose pages are experimental. It has been tried only in Ch
 - **Dress the steps** while you aim. Pick straw, iron or bare, and press a step's number, which the
   arrow keys also reach. Straw breaks nothing, and iron hits half as hard again. A block has 48
   bales and 6 plates for all three descents, and tipping spends what's laid. Every descent starts
-  bare.
+  bare, unless you set one up again.
 - **Set up again**, in the list of descents, brings back that descent's angle, speed, spin and
   dressing in place of what's laid, and brings the hanging stone into view. It doesn't tip, and you
   can still change any of it. It's disabled during a descent or the replay, and a finished block
@@ -79,6 +79,13 @@ it gives a fresh game. It's proved too that:
 - Dressing a step changes no other, and is refused only when none of that cover is left.
 - Straw below a step goes on just the bare steps below it, from the top down, while bales last.
   Finding the landing is only tested.
+
+**Setting up a descent again changes nothing that's been done.** It's proved that it leaves the
+stone, its chips and the descents as they were, and saves nothing. It's proved too that the setup
+has that descent's angle, speed and spin, and its whole dressing if the block has the stock.
+Otherwise each cover goes on just its old steps, from the top down, until it runs out. It's only
+tested that each button hands the controls its own descent's setup, that this carves what it would
+if set by hand, and that the page names the steps that went without.
 
 **Each chip appears once in the replay, tied to its step.** It's proved that the chips and the stone
 add up to the block, that each chip weighs what the stone lost by it, falls in one descent and names
@@ -142,4 +149,5 @@ the canvas. workshop.stet has the state, and the files beside it are the views, 
 longer proofs are in the files that end in _lemmas.stet.
 
 The page uses Stet's look, icons, tabs, dialog, shortcuts, list keys, toasts and data table. It
-leaves out tooltips, since nearly every control has its words on it.
+leaves out tooltips, since nearly every control has its words on it. What **Set up again** had to
+leave off is a line under the forecast, since a toast would cover the stone on a phone.
