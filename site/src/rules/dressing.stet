@@ -102,11 +102,10 @@ pub fn Dressing.within(self, stock: Stock) -> Dressing {
   var laid = Dressing {}
   for at, cover in @covers {
     invariant every later in at..step_count { laid.covers[later] == :bare }
+
+    // Each cover has been laid as often as it was wanted so far, or until it ran out.
     invariant laid.count(:straw) == min(@covers[..at].count(it => it == :straw), stock.bales)
     invariant laid.count(:iron) == min(@covers[..at].count(it => it == :iron), stock.plates)
-    invariant if not stock.less(self).is_overdrawn() {
-      every done in 0..at { laid.covers[done] == @covers[done] }
-    }
 
     invariant every done in 0..at {
       laid.covers[done] == @covers[done]
