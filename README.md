@@ -34,79 +34,84 @@ It's written in Stet, whose pages are experimental. It has been tried only in Ch
 
 ## The rules
 
-The proofs cover calls that return. They say nothing about what's drawn, or about the page passing
-the right values to the rules, which is only tested. A moment is one tick of the physics, which is
-1/240 of a second.
+The proofs are about the rules, and don't rule out a crash or a hang. Three things are only tested,
+for every rule below: that the page hands the rules the right values, that it shows and draws their
+answers, and the browser's storage. A moment is one tick of the physics, or 1/240 of a second.
 
-**A chip only removes stone, and what's left is one piece.** Every outline is a single convex loop
-with some area. Each is smaller than the one before, and a point that has lost its stone never gets
-it back, in that descent or a later one. A descent keeps the block and every earlier chip and frame,
-and the stone that moves always has the shape that's left. That's proved, on the grid of whole
-millimeters that outlines use. It holds for a crack because each is checked as it's made, and would
-be refused if it broke the rule.
+**A chip only removes stone, and what's left is one piece.** It's proved that:
+
+- The stone is always one convex piece, with its corners on a grid of whole millimeters.
+- Each chip makes it smaller, and lost stone never comes back, in that descent or a later one.
+- A descent changes nothing about the earlier ones or their chips.
+- The stone that tumbles on has the shape that's left.
+- The corner that a chip records was on the stone before it, and is gone afterward.
+
+Each crack is checked as it's made, and is refused if it would break these rules. If every crack is
+refused, a plain cut takes the corner. It's only tested that real games never need that cut, that
+the recorded corner is the one that met the step, and that it's in the piece that falls.
 
 **Impact and sharpness decide a break.** A blow is enough if it's faster than 0.5 m/s, and its speed
-times the corner's sharpness, which is 180° less its angle, reaches the rock's limit. It's proved
-that:
+times the corner's sharpness reaches the rock's limit. Sharpness is 180° less the corner's angle.
+That angle is taken about 20 cm along each side, or less on a small stone, so a tip that has lost
+only a crumb still counts as sharp. It's proved that:
 
 - Each chip comes from a blow that was enough, and anything harder or sharper would be enough too.
   A gentle touch or a flat face never is.
 - A chip's angle is the one measured at its own corner, just before the moment of its blow.
-- Every corner that gets such a blow is gone by the end of that moment, whatever else was struck,
+- When such a blow is found, its corner is gone by the end of that moment, whatever else was struck,
   unless the stone is down to 8 kg or less.
 
-That last proof relies on a plain cut that's made if every crack is refused. That real games never
-need it, and how deep a crack goes, are only tested. So are finding the blows, and measuring their
-impacts and angles. Tests work out the blows and impacts afresh at every tick of generated games,
-and the angles on carved stones.
-
-**A chip takes the corner that was struck.** It's proved that the corner which a chip records was on
-the stone before it, and is gone afterward. Each crack is checked for that as it's made. That it's
-the corner which met the step, and that it's in the piece that's drawn, are only tested.
+Finding the blows, measuring their speeds and angles, and how deep a crack goes are only tested.
 
 **Straw breaks nothing, and iron hits harder.** It's proved that no chip names a step that has straw
-in that descent. Where a blow is measured, it's proved that iron makes it one and a half times its
-impact in whole cm/s, rounded down, and that a bare step leaves it as it is. That figure is the
-impact in all the rules here, so it decides the break, its depth and its place among one moment's
-chips. It's only tested that the chips get that figure, that neither cover changes how a stone
-bounces or grips, and that on bare steps a throw carves what it did before there was dressing.
+in that descent. It's proved too that a blow on iron counts as one and a half times its speed,
+rounded down to whole cm/s, and a blow on a bare step as just its speed. It's only tested that this
+figure is the one that goes on to make the chip, that neither cover changes how a stone bounces or
+grips, and that on bare steps a throw carves what it did before there was dressing.
 
-**A block never uses more than 48 bales or 6 plates.** That's proved of the block in hand, and of
-each one that's saved, whatever a tab tries to save. A save that's over the limit can't be read, so
-it gives a fresh game. It's proved too that:
+**A block gets at most three descents, 48 bales and 6 plates.** That's proved, and so is that no tab
+can save a block that has used more straw or iron. It's proved too that:
 
 - A throw is tipped if the block has the stock and a descent left for it.
 - Dressing a step changes no other, and is refused only when none of that cover is left.
-- Straw below a step goes on just the bare steps below it, from the top down, while bales last.
-  Finding the landing is only tested.
+- **Straw below the landing** goes on just the bare steps below it, from the top down, while bales
+  last. Finding the landing is only tested.
 
 **Setting up a descent again changes nothing that's been done.** It's proved that it leaves the
 stone, its chips and the descents as they were, and saves nothing. It's proved too that the setup
-has that descent's angle, speed and spin, and its whole dressing if the block has the stock.
-Otherwise each cover goes on just its old steps, from the top down, until it runs out. It's only
-tested that each button hands the controls its own descent's setup, that this carves what it would
-if set by hand, and that the page names the steps that went without.
+worked out for a descent has its angle, speed and spin, and its whole dressing if the block has the
+stock. Otherwise each cover goes on just its old steps, from the top down, until it runs out. It's
+only tested that a button puts its own descent's setup on the controls, that this carves what it
+would if set by hand, and that the right steps are named as going without.
 
-**Each chip appears once in the replay, tied to its step.** It's proved that the chips and the stone
-add up to the block, that each chip weighs what the stone lost by it, falls in one descent and names
-a step from 1 to 24, that those of one moment are numbered hardest blow first, and that playing the
-timeline through brings in each chip exactly once, at any frame rate. It's only tested that the
-named step is the one that the corner hit, with the corner within 12 cm of it and no other step
-nearer. That the table, the tags and the small map show it is only tested too.
+**Each chip appears once in the replay, tied to its step.** It's proved that:
 
-It's also proved that:
+- Playing the replay through brings in each chip exactly once, at any frame rate.
+- Each chip falls in one descent, and names a step from 1 to 24.
+- Each chip weighs what the stone lost by it, so the chips and the stone add up to the block, before
+  the weights are rounded.
+- Chips are numbered in the order that they break, and those of one moment hardest blow first.
 
-- A block gets no more than three descents.
-- A sale takes 60% and the ordered weight, more stars take 72% and 82%, and a closer or heavier
-  stone never earns fewer. Working out the likeness and the weight is only tested.
-- Booking a result never lowers your best, and booking stars or throws changes no other order's.
-- A saved block is rebuilt from its order's own block and throws, and is replaced only from a tab
-  that has all of its descents. The browser's storage is only tested.
+It's only tested that the named step is the one that the corner hit.
 
-Only tested: the physics, that no frame shows the stone 10 cm into a step, that throws reach the
-yard, that the forecast comes true, that every order can earn three stars, and the controls. No test
-listens to the sound, reads the words and numbers that are painted on the canvas, or sees the color
-of a highlighted row.
+**A sale takes a likeness of 60% and the ordered weight.** That's proved, and so is that more stars
+take 72% and 82%, and that a closer or heavier stone never earns fewer. Working out the likeness and
+the weight is only tested.
+
+**Your blocks and best stars are kept.** It's proved that:
+
+- Saving a result never lowers your best stars, and saving stars or throws changes no other order's.
+- A saved block opens with its order's own stone and its saved throws. That they carve the same
+  chips as before is only tested.
+- A tab can replace a saved block only if it has all of that block's descents.
+
+Saves can still be lost. If two tabs save within a few milliseconds, one may undo the other. A save
+that can't be read, such as one that's over the stock, gives a fresh game with no stars.
+
+Also only tested: the physics, that no frame shows the stone 10 cm into a step, that throws reach
+the yard, that the forecast comes true, and that every order can earn three stars. No test listens
+to the sound, reads the words and numbers that are painted on the canvas, or sees the color of a
+highlighted row.
 
 ## Where the brief was silent
 
