@@ -52,3 +52,57 @@ Throws are angle, speed and spin.
   drag that ends off the picture, sorting the table, reloads, two tabs and full storage. Double
   presses on "Show", "Tip it down", "Next customer" and "Scrap it" did no harm.
 - Not tried: a real phone, a screen reader, the sound, or another browser.
+
+## 2027-01-08, a second look, at 625cd94
+
+I found two more bugs. Neither changes a chip, a score or a save. The code is the same as in the
+review above, so its two bugs are still open.
+
+### Bugs
+
+1. **A stone can stop in midair over the yard, and be sold there.**
+   - Input: on a fresh block for the Duchess, tip (103°, 5.6 m/s, -30 rpm), (-18°, 1.3 m/s, 9 rpm)
+     and (-130°, 5.8 m/s, 106 rpm) on bare steps. For a single throw, tip the Miller's at (164°,
+     5.5 m/s, 87 rpm), and look at the last moment of the replay.
+   - Right answer: the stone comes to rest on the yard. It weighs 915 kg, and nothing holds it up.
+     The owner has already had the customers stood on the yard, since they floated.
+   - What it did: the Duchess's stone hung still, 71 cm above the ground, for as long as "Sold!" was
+     shown. The Miller's descent ends 66 cm up. Of 72,000 random descents on bare steps, 270 ended
+     more than 10 cm up, and 77 of those were a block's last. With iron, the highest was 98 cm.
+2. **Touching the picture just after a descent or a replay can drop the speed to nothing.**
+   - Input: tip the Miller's opening throw, wait 4 s, and double-click "Skip to the bottom", letting
+     the mouse slip one pixel during the second click. Or let the descent end, and 0.3 s later drag
+     20 pixels to the right on the picture.
+   - Right answer: the speed stays at 3.5 m/s after the slip, and goes up a little after the drag,
+     as when the picture is still.
+   - What it did: the speed fell to between 0.0 and 0.4 m/s after the slip, and to 0.0 m/s after the
+     drag. A double tap on a 390 by 800 touch screen does it too, and so does a double click on
+     "Leave the replay". Half a second after leaving, a click that slipped still took off 1.4 m/s.
+
+### For the owner to decide
+
+- **On a phone, a scroll that starts on a slider changes the throw.** At 390 by 800, a swipe up from
+  the left of the Angle slider scrolled the page, and changed -20° to -137°. That's how Chromium's
+  sliders work, but they lie between the picture and the steps. A swipe on the picture does no harm.
+- **Dragging the curved spin arrow changes the speed,** from 3.5 to 5.2 m/s in my try, and leaves the
+  spin. The help says to drag "the arrow", and the picture has two.
+- **In the replay, the sliders don't show the throw that's being replayed,** though the steps show
+  its dressing. After a reload they read -20°, 3.5 m/s and 20 rpm for every descent.
+- **In a window 900 to 1,100 pixels wide, the chips' weights need a sideways scroll.** At 1024 by
+  768, the table is cut off in the middle of "Corner".
+- **With forced high-contrast colors, the steps' buttons don't show straw or iron.** The picture and
+  the small map still do.
+
+### What I tried
+
+- A search of 144,000 games that bred the worst ones, with iron, where the last review drew at
+  random. It looked for the lightest stone (7.7 kg), the longest descent (28 s), the most chips (70,
+  and 11 on one step), the deepest corner in a step (3 cm), a stone that jumps or goes back over the
+  loft, and a drawn chip that differs from its weight (by 1.4 kg at most). Nothing panicked or
+  stuck, and no chip's corner was 10 cm to the side of its step. The games with the lightest stone
+  and the most chips open and list properly in Chromium.
+- In Chromium: blocked and full storage with a change of customer, the Back button, playing by
+  keyboard, Ctrl and Alt with a shortcut, a right click during a drag, a double press on "Scrap this
+  block", and widths from 320 to 2,560. Aiming over 23 steps of straw took at most 32 ms a move.
+  Tones start in a descent and a replay, and stop when muted.
+- Not tried: a real phone, a screen reader, listening to the sound, or another browser.
