@@ -11,6 +11,27 @@ pub fn open_game() -> BrowserTab {
   tab
 }
 
+pub fn open_screen(width: Int, height: Int, is_touch: Bool = false) -> BrowserTab {
+  tab = open_blank_tab()
+  if is_touch { tab.add_touch_screen() }
+  tab.set_frame_rate(5)
+  tab.resize(width, height)
+  tab.visit("/")
+  tab
+}
+
+// Where the middle of an element is on the screen.
+pub fn middle_of(tab: BrowserTab, target: Str) -> Vector {
+  box = tab.bounding_box(target)
+  Vector(box.x + box.width / 2.0, box.y + box.height / 2.0)
+}
+
+// Moves the mouse to a spot on the screen, whatever is there.
+pub fn point_at_spot(tab: BrowserTab, spot: Vector) {
+  page = tab.bounding_box(css("main"))
+  tab.point_at(css("main"), spot.x - page.x, spot.y - page.y)
+}
+
 pub fn aim(tab: BrowserTab, tilt: Int, speed: Int, spin: Int) {
   tab.type("Angle", "{tilt}")
   tab.type("Speed", "{speed}")
