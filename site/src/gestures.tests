@@ -1,5 +1,8 @@
-import test_tabs { BrowserTab, css, wait }
-import ./playing { middle_of, open_game, open_screen, pixel_of, point_at_spot, steps_with, text_of }
+import test_tabs { BrowserTab, becomes_true, css, wait }
+import ./playing {
+  aim, carve_a_fine_wheel, choose, middle_of, open_game, open_screen, pixel_of, point_at_spot,
+  steps_with, text_of,
+}
 
 with test_tabs
 
@@ -84,4 +87,68 @@ test "a drag just after a descent sets the speed that it would later" {
   picture = tab.bounding_box(css("#tower"))
   drag(tab, Vector(picture.x + 700.0, picture.y + 300.0), 200ms, Vector(20.0, 0.0))
   expect text_of(tab, ".reading") == "-20° | 4.1 m/s | 20 rpm"
+}
+
+// Each of these sends the picture sweeping back to the loft.
+type Return = skip | leave_replay | descent_ends | new_block | other_customer
+
+fn return_to_loft(tab: BrowserTab, way: Return) {
+  if way == :new_block { carve_a_fine_wheel(tab) } else { tab.press("t") }
+  wait(2s)
+  match way {
+    :skip => tab.press("s")
+    :leave_replay => {
+      tab.press("s")
+      tab.type("Moment in the replay", "1500")
+      wait(1s)
+      tab.press("s")
+    }
+    :descent_ends => expect becomes_true(20s, () => tab.is_enabled("Angle"))
+    :new_block => tab.click("Try a new block")
+    :other_customer => choose(tab, "Giant")
+  }
+}
+
+// The stone hangs at about (3, 2) on this grid, so some drags turn it and some set its speed.
+type Cell = Int where 0 <= it <= 7
+type Travel = Int where -60 <= it <= 60
+
+test "any drag does what it would once the picture is still" (
+  way: Return,
+  cell: (Cell, Cell),
+  travel: (Travel, Travel),
+) {
+  set_time_limit(2m)
+  tab = open_game()
+  return_to_loft(tab, way)
+  picture = tab.bounding_box(css("#tower"))
+  spot = Vector(picture.x + 300.0 + 30.0 * F64(cell.0), picture.y + 70.0 + 30.0 * F64(cell.1))
+  [moving, still] = [0s, 3s].map(pause => {
+    aim(tab, -20, 35, 20)
+    wait(pause)
+    drag(tab, spot, 200ms, Vector(F64(travel.0), F64(travel.1)))
+    text_of(tab, ".reading")
+  }) else panic("expected two drags")
+
+  expect moving == still
+}
+
+test "a pointer that's held still leaves the throw, however the picture moves under it" {
+  set_time_limit(2m)
+  tab = open_screen(1280, 600)
+  picture = tab.bounding_box(css("#tower"))
+  spot = Vector(picture.x, picture.y) + pixel_of(tab, start + Vector(each(0.5, 2.0), 0.0))
+  point_at_spot(tab, spot)
+  tab.pointer_down()
+  match each("scroll", "resize") {
+    "scroll" => tab.press("pagedown")
+    else => tab.resize(1100, 800)
+  }
+
+  wait(1s)
+  expect tab.bounding_box(css("#tower")) != picture
+  point_at_spot(tab, spot + Vector(0.0, 9.0))
+  point_at_spot(tab, spot)
+  tab.pointer_up()
+  expect text_of(tab, ".reading") == "-20° | 3.5 m/s | 20 rpm"
 }
