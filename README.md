@@ -135,6 +135,8 @@ highlighted row.
 - Only throws and their dressing are saved, so a change to the physics changes saved stones, though
   not best stars. Saves from before there was dressing open as bare descents. A tab that's
   still running that older page drops all dressing when it saves, so reload it first.
+- A drag is measured on the picture as it looks once it's still, and where it lay at the press. So
+  neither the camera's sweep nor a scroll changes the throw.
 - A step's riser is the one below its nose.
 - Pressing a step that already has the chosen cover bares it.
 - Dressing that hasn't been tipped outlasts a look at the replay. It's forgotten on a reload, a

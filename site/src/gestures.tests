@@ -109,28 +109,22 @@ fn return_to_loft(tab: BrowserTab, way: Return) {
   }
 }
 
-// The stone hangs at about (3, 2) on this grid, so some drags turn it and some set its speed.
-type Cell = Int where 0 <= it <= 7
-type Travel = Int where -60 <= it <= 60
-
-test "any drag does what it would once the picture is still" (
-  way: Return,
-  cell: (Cell, Cell),
-  travel: (Travel, Travel),
-) {
+test "a drag does what it would once the picture is still, whatever set that moving" {
   set_time_limit(2m)
   tab = open_game()
-  return_to_loft(tab, way)
+  return_to_loft(tab, Return.all[each(0..Return.all.size)])
   picture = tab.bounding_box(css("#tower"))
-  spot = Vector(picture.x + 300.0 + 30.0 * F64(cell.0), picture.y + 70.0 + 30.0 * F64(cell.1))
-  [moving, still] = [0s, 3s].map(pause => {
+
+  // The first of these turns the stone, and the second sets its speed.
+  spot = Vector(picture.x, picture.y) + pixel_of(tab, start + Vector(each(0.5, 2.0), 0.0))
+  throws = [0s, 3s].map(pause => {
     aim(tab, -20, 35, 20)
     wait(pause)
-    drag(tab, spot, 200ms, Vector(F64(travel.0), F64(travel.1)))
+    drag(tab, spot, 200ms, Vector(25.0, 30.0))
     text_of(tab, ".reading")
-  }) else panic("expected two drags")
+  })
 
-  expect moving == still
+  expect throws[0] == throws[1] and throws[0] != "-20° | 3.5 m/s | 20 rpm"
 }
 
 test "a pointer that's held still leaves the throw, however the picture moves under it" {

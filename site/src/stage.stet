@@ -14,34 +14,31 @@ import ./picture/scene
 import ./rules/apprentice { Apprentice }
 import ./rules/replay { descents_per_block }
 import ./rules/stair
-import ./rules/vector { Vector }
 import ./workshop
-
-var lens = camera.on_loft
 
 fn animate(canvas: HTMLCanvasElement) {
   pen = canvas.get_context("2d") else return
-  var last_clock = 0.0
+  var lens = camera.on_loft, last_clock = 0.0
   loop {
     clock = (await Window.next_frame()) / 1000.0
 
     // With reduced motion, the camera cuts where it would sweep, and the scenery keeps still.
     if Window.matches_media("(prefers-reduced-motion: reduce)") {
-      @lens = subject()
-      draw(pen, 0.0)
+      lens = subject()
+      draw(pen, lens, 0.0)
     } else {
-      @lens.ease_toward(subject(), clock - last_clock)
-      draw(pen, clock)
+      lens.ease_toward(subject(), clock - last_clock)
+      draw(pen, lens, clock)
     }
 
     last_clock = clock
   }
 }
 
-fn draw(pen: Pen, clock: F64) {
+fn draw(pen: Pen, lens: Camera, clock: F64) {
   screen = prepare(pen)
   pen.save()
-  scene.draw_tower(pen, screen, @lens, clock)
+  scene.draw_tower(pen, screen, lens, clock)
   covers.draw(pen, workshop.dressing)
   draw_onlookers(pen, clock)
   if workshop.is_aiming { draw_aim(pen) } else { draw_descent(pen) }
@@ -95,10 +92,6 @@ fn draw_descent(pen: Pen) {
   }
 }
 
-fn place_of(event: PointerEvent) -> Vector {
-  @lens.to_world(Vector(event.x, event.y), Vector(event.width, event.height))
-}
-
 pub view Stage() {
   <div class="stage">
     <canvas
@@ -106,8 +99,8 @@ pub view Stage() {
       role="img"
       aria-label="The stone, and the tower's {stair.step_count} numbered steps"
       class.aiming={workshop.is_aiming}
-      on.pointerdown={gestures.press(event, place_of(event))}
-      on.pointermove={gestures.move(event, place_of(event))}
+      on.pointerdown={gestures.press(event)}
+      on.pointermove={gestures.move(event)}
       on.pointerup={gestures.release(event)}
       on.pointercancel={gestures.cancel(event)}
       on.mount={await animate(element)}

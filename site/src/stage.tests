@@ -7,6 +7,7 @@ import ./rules/polygon
 import ./rules/replay { Replay }
 import ./rules/survey { nose_of }
 import ./rules/throw { Throw }
+import ./rules/vector { Vector }
 
 with test_tabs
 
