@@ -1,6 +1,10 @@
 import ./helpers { bare_then_dressed, dressed, played, steps, toss }
-import ./orders { Order }
+import ./likeness
+import ./orders { Order, whole_kilos }
+import ./polygon
 import ./stair
+import ./survey { yard_level }
+import ./vector { Vector }
 
 test "a block goes down three times, and no more" {
   var replay = Replay(:marble, Order.duchess.block())
@@ -48,4 +52,28 @@ test "a throw comes back whole while the stock lasts, and can be tipped when it 
   expect replay.throw_again(1) == dressed(toss(-90, 50, 75), straw: [1, 2, 3])
   replay.tip(replay.throw_again(0))
   expect replay.is_complete() and replay.stock() == Stock { bales: 0, plates: 0 }
+}
+
+fn corners_at(replay: Replay, tick: Int) -> List<Vector> {
+  stone = replay.carving.stone_after(replay.chips_by(tick))
+  replay.frames[tick].pose.place(polygon.of(stone))
+}
+
+// How far the stone's lowest point is above the yard.
+fn height_at(replay: Replay, tick: Int) -> F64 {
+  corners_at(replay, tick).map(corner => yard_level - corner.y).min() else panic("no corners")
+}
+
+test "a stone that's slow at the top of a bounce comes down, with the chips that it had" {
+  games: List<(Order, List<Throw>, Int, Int, Int)> = [
+    (:duchess, [toss(103, 56, -30), toss(-18, 13, 9), toss(-130, 58, 106)], 12, 915, 70),
+    (:miller, [toss(164, 55, 87)], 4, 1119, 31),
+    (:giant, [toss(-60, 59, 38)], 1, 870, 38),
+  ]
+  (order, throws, chips, kilos, percent) = games[each(0..games.size)]
+  replay = played(order, throws)
+  stone = replay.carving.stone()
+  expect replay.carving.chips.size == chips and whole_kilos(stone) == kilos
+  expect likeness.fit(stone, order.shape).likeness == percent
+  expect height_at(replay, replay.last_tick()).is_near(0.0, 0.02)
 }

@@ -8,6 +8,8 @@ pub fn nose_of(step: Int) -> Vector {
   Vector(x, 0.3 * F64(step) + 0.12 * x)
 }
 
+pub const yard_level = nose_of(24).y + 0.3
+
 pub const out_of_tread = Vector(0.12, -1.0).unit()
 pub const out_of_riser = Vector(1.0, 0.0)
 
