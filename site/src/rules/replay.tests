@@ -3,7 +3,7 @@ import ./likeness
 import ./orders { Order, whole_kilos }
 import ./polygon
 import ./stair
-import ./survey { yard_level }
+import ./survey { is_sunk, nose_of, yard_level }
 import ./vector { Vector }
 
 test "a block goes down three times, and no more" {
@@ -76,4 +76,31 @@ test "a stone that's slow at the top of a bounce comes down, with the chips that
   expect replay.carving.chips.size == chips and whole_kilos(stone) == kilos
   expect likeness.fit(stone, order.shape).likeness == percent
   expect height_at(replay, replay.last_tick()).is_near(0.0, 0.02)
+}
+
+// How far the stone's middle is out beyond all that holds it up, which is the yard, and perhaps the
+// last step if it has rocked back against that.
+fn overhang_at(replay: Replay, tick: Int) -> F64 {
+  corners = corners_at(replay, tick)
+  feet = corners.filter(corner => corner.y > yard_level - 0.02).map(corner => corner.x)
+  is_leaning = is_sunk(corners, -0.02)
+  back = if is_leaning { nose_of(24).x } else { feet.min() else F64.infinity() }
+  front = feet.max() else -F64.infinity()
+  middle = polygon.center(corners).x
+  max(back - middle, middle - front)
+}
+
+test "every descent ends with the stone at rest on the yard" (order: Order, throws: [Throw; 3]) {
+  set_time_limit(2m)
+  replay = played(order, bare_then_dressed(throws))
+  for trip in replay.descents {
+    expect height_at(replay, trip.end).is_near(0.0, 0.02)
+    expect overhang_at(replay, trip.end) <= 0.03
+
+    // No corner is going faster than half a meter a second.
+    before = corners_at(replay, trip.end - 1)
+    for at, corner in corners_at(replay, trip.end) {
+      expect (corner - before[at]).length() * 240.0 < 0.5
+    }
+  }
 }
