@@ -36,7 +36,7 @@ test "every order can be filled for three stars" {
   expect order.verdict(fit.likeness, whole_kilos(work.stone())) == :sold(3)
 }
 
-// Any change to a chip, or to how long a descent takes, changes this.
+// Any change to a chip, or to when in its descent it breaks, changes this.
 fn fingerprint(order: Order) -> Int {
   var digest = 0
   for game in 0..12 {
@@ -45,8 +45,11 @@ fn fingerprint(order: Order) -> Int {
       toss(seed * 67 % 361 - 180, seed * 23 % 61, seed * 101 % 241 - 120)
     })
 
-    for chip in played(order, throws).carving.chips {
-      for figure in [chip.blow.tick, chip.blow.step, chip.blow.impact, chip.doubled_area] {
+    history = played(order, throws)
+    for chip in history.carving.chips {
+      turn = history.descent_number(chip.blow.tick)
+      tick = chip.blow.tick - history.descents[turn - 1].start
+      for figure in [turn, tick, chip.blow.step, chip.blow.impact, chip.doubled_area] {
         digest = (digest * 31 + figure) % 1_000_000_007
       }
     }
@@ -59,5 +62,5 @@ fn fingerprint(order: Order) -> Int {
 test "on bare steps, throws carve what they always have" {
   set_time_limit(2m)
   expect Order.all.map(fingerprint)
-    == [142135381, 765403093, 62902281, 924335509, 223886592, 739189079]
+    == [896432754, 433250232, 819959089, 368732485, 685705008, 686906727]
 }
