@@ -108,8 +108,8 @@ the weight is only tested.
 Saves can still be lost. If two tabs save within a few milliseconds, one may undo the other. A save
 that can't be read, such as one that's over the stock, gives a fresh game with no stars.
 
-Also only tested: the physics, that no frame shows the stone 10 cm into a step, that throws reach
-the yard, that the forecast comes true, and that every order can earn three stars. No test listens
+Also only tested: the physics, that no frame shows the stone 10 cm into a step, that throws come to
+rest on the yard, that the forecast comes true, and that every order can earn three stars. No test listens
 to the sound, reads the words and numbers that are painted on the canvas, or sees the color of a
 highlighted row.
 
@@ -131,6 +131,9 @@ highlighted row.
 - A landing lasts a tenth of a second from its first touch of a bare or iron step. The forecast
   looks no further. If it names two steps, the map rings the lower.
 - Only numbered steps chip. The loft is wood, and the yard is straw.
+- A descent ends with the stone at rest on the yard. Once the straw has stopped it, it drops or
+  rocks until it lies still, and nothing chips or shoves it, even if it leans back on the last step.
+  The straw holds up a stone that's within 3 cm of balancing on a corner.
 - A descent counts once it starts, even if you reload or go to another customer.
 - Only throws and their dressing are saved, so a change to the physics changes saved stones, though
   not best stars. Saves from before there was dressing open as bare descents. A tab that's

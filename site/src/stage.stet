@@ -83,8 +83,9 @@ fn draw_descent(pen: Pen) {
   frame = workshop.history.frames[workshop.tick]
   aiming.draw_hoist(pen, is_loaded: false)
 
-  // By the time of the verdict, the apprentice has caught up.
-  helper = if workshop.is_finished { Apprentice { x: stair.straw - 0.9 } } else { frame.apprentice }
+  // By the time of the verdict, the apprentice has caught up, or made way if the stone rocked back.
+  beside = Apprentice { x: min(frame.pose.middle.x, stair.straw) - 0.9 }
+  helper = if workshop.is_finished { beside } else { frame.apprentice }
   people.draw_apprentice(pen, helper)
   boulder.draw(pen, workshop.history.carving, workshop.chip_count, frame.pose)
   if workshop.is_finished {

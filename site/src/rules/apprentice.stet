@@ -13,14 +13,19 @@ pub data Apprentice {
   shoving_to: F64? = none,
 }
 
-pub fn Apprentice.follow(edit self, edit stone: Body, seconds: F64) {
-  goal = min(stone.middle.x, stair.straw) - reach
-  @x += (goal - @x).clamp(0.0, running_speed * seconds)
+// Where the apprentice stands to shove.
+fn goal(stone: Body) -> F64 { min(stone.middle.x, stair.straw) - reach }
 
+pub fn Apprentice.run_after(edit self, stone: Body, seconds: F64) {
+  @x += (goal(stone) - @x).clamp(0.0, running_speed * seconds)
+}
+
+pub fn Apprentice.follow(edit self, edit stone: Body, seconds: F64) {
+  @run_after(stone, seconds)
   if @shoving_to is some(end) {
     if stone.velocity.x < @shove_speed() { stone.velocity.x += shove_strength * seconds }
     if stone.middle.x > end { @shoving_to = none }
-  } else if stone.middle.x < stair.straw and @x > goal - 0.05 and has_stalled(stone) {
+  } else if stone.middle.x < stair.straw and @x > goal(stone) - 0.05 and has_stalled(stone) {
     @shoves += 1
     @shoving_to = brink(stone.middle.x)
   }

@@ -20,6 +20,10 @@ pub const landing_ticks = ticks_per_second / 10
 pub const most_ticks = 90 * ticks_per_second
 
 const straw_drag = 5.0
+const resting_speed = 0.08
+
+// The straw holds up a stone that's within this much of balancing.
+const straw_hold = 0.03
 
 // `jolt` is how much the stone's velocity changed in this tick.
 pub data Frame { pose: Pose, apprentice: Apprentice, jolt: F64 = 0.0 }
@@ -40,6 +44,14 @@ pub fn descend(edit carving: Carving, throw: Throw, start: Size) -> List<Frame> 
   while frames.size < most_ticks and not has_arrived(stone) {
     velocity = stone.velocity
     _ = advance(edit stone, edit helper, edit carving, throw.dressing, start + frames.size)
+    jolt = (stone.velocity - velocity).length()
+    frames.push(Frame { pose: stone.pose(), apprentice: helper, jolt })
+  }
+
+  while frames.size < most_ticks and not (is_at_rest(stone) and ends_still(frames)) {
+    velocity = stone.velocity
+    settle(edit stone)
+    helper.run_after(stone, tick_seconds)
     jolt = (stone.velocity - velocity).length()
     frames.push(Frame { pose: stone.pose(), apprentice: helper, jolt })
   }
@@ -74,7 +86,7 @@ pub fn advance(
   stone.bounce(contacts)
   strike_all(edit stone, edit carving, blows, tick)
   helper.follow(edit stone, tick_seconds)
-  slow_in_straw(edit stone)
+  if stone.middle.x >= stair.straw { slow_in_straw(edit stone) }
   contacts
     .filter_map(touch => StepNumber.of(touch.floor))
     .first_where(step => dressing.on(step) != :straw)
@@ -179,11 +191,34 @@ fn impact_of(touch: Contact, stone: Body) -> Int {
 }
 
 fn slow_in_straw(edit stone: Body) {
-  if stone.middle.x < stair.straw { return }
   stone.velocity.x *= 1.0 - straw_drag * tick_seconds
   stone.spin *= 1.0 - straw_drag * tick_seconds
 }
 
+// The straw has stopped it, so the carving is over. It may still be at the top of a bounce, or
+// rocked up on a corner.
 pub fn has_arrived(stone: Body) -> Bool {
-  stone.middle.x >= stair.straw and stone.is_slower_than(0.08)
+  stone.middle.x >= stair.straw and stone.is_slower_than(resting_speed)
+}
+
+// One tick of a stone that has arrived. Nothing chips or shoves it, even if it rocks back.
+fn settle(edit stone: Body) {
+  stone.fly(tick_seconds)
+  stone.bounce(stone.contacts())
+  slow_in_straw(edit stone)
+}
+
+// It's slow, it's on the yard, and something holds it up on each side of its middle.
+fn is_at_rest(stone: Body) -> Bool {
+  supports = stone.supports()
+  stone.is_slower_than(resting_speed)
+    and supports.any(touch => touch.floor == stair.yard)
+    and supports.any(touch => touch.point.x <= stone.middle.x + straw_hold)
+    and supports.any(touch => touch.point.x >= stone.middle.x - straw_hold)
+}
+
+// A stone that lands dead has no speed, but it takes a few ticks to be pushed out of the ground.
+fn ends_still(frames: [Frame]) -> Bool {
+  [.., before, last] = frames else return false
+  (last.pose.middle - before.pose.middle).length() < resting_speed * tick_seconds
 }

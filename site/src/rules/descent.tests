@@ -14,7 +14,8 @@ test "every throw reaches the yard, and each chip breaks at its step" (rock: Roc
   for again in bare_then_dressed([throw; 3]) {
     trip = descend(edit carving, again, frames.size)
     expect trip.size < 40 * ticks_per_second
-    expect trip[trip.size - 1].pose.middle.x >= stair.straw
+    expect trip.any(frame => frame.pose.middle.x >= stair.straw)
+    expect trip[trip.size - 1].pose.middle.x > stair.foot
     frames.append(trip)
   }
 

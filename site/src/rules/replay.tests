@@ -21,7 +21,8 @@ test "any game ends in the yard, with each chip at the tick of its blow" (
 ) {
   replay = played(order, bare_then_dressed(throws))
   for trip in replay.descents {
-    expect replay.frames[trip.end].pose.middle.x >= stair.straw
+    expect replay.frames[trip.start..trip.end].any(frame => frame.pose.middle.x >= stair.straw)
+    expect replay.frames[trip.end].pose.middle.x > stair.foot
     expect trip.end - trip.start < 40 * descent.ticks_per_second
   }
 
@@ -103,4 +104,11 @@ test "every descent ends with the stone at rest on the yard" (order: Order, thro
       expect (corner - before[at]).length() * 240.0 < 0.5
     }
   }
+}
+
+test "a stone that rocks back against the last step rests there, and the descent doesn't drag on" {
+  replay = played(:carter, [toss(-133, 10, 21)])
+  end = replay.last_tick()
+  expect is_sunk(corners_at(replay, end), -0.02) and not is_sunk(corners_at(replay, end), 0.02)
+  expect height_at(replay, end).is_near(0.0, 0.02) and end < 20 * 240
 }
