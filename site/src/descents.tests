@@ -1,5 +1,5 @@
-import test_tabs { BoundingBox, BrowserTab, css, open_blank_tab, role, wait }
-import ./playing { aim, choose, lay, open_game, pixel_of, steps_with, text_of, throw_and_skip }
+import test_tabs { BoundingBox, BrowserTab, css, role, wait }
+import ./playing { aim, choose, lay, open_game, open_screen, pixel_of, press_at, steps_with, text_of, throw_and_skip }
 import ./rules/carving { Carving }
 import ./rules/helpers { steps }
 import ./rules/orders { Order }
@@ -147,15 +147,6 @@ test "a setup outlasts the replay, which disables the button, but not a reload" 
   expect steps_with(tab, "bare").size == 24 and tab.count(css("li")) == 1
 }
 
-fn open_phone() -> BrowserTab {
-  tab = open_blank_tab()
-  tab.add_touch_screen()
-  tab.set_frame_rate(5)
-  tab.resize(390, 800)
-  tab.visit("/")
-  tab
-}
-
 // Whether all that's within a meter of the hoist's hook is in a window that's 800 pixels high.
 fn shows_stone(tab: BrowserTab) -> Bool {
   top = tab.bounding_box(css("#tower")).y
@@ -164,7 +155,7 @@ fn shows_stone(tab: BrowserTab) -> Bool {
 
 test "a tap on a phone brings the hanging stone into view" {
   set_time_limit(2m)
-  tab = open_phone()
+  tab = open_screen(390, 800, is_touch: true)
   tip_dressed(tab)
   tab.scroll_by(css("#total"), 0.0, 3000.0)
   expect not shows_stone(tab)
@@ -218,25 +209,11 @@ test "the word on what was left off goes when the stair changes, and outlasts a 
   expect text_of(tab, "#left-off") == ""
 }
 
-// Presses whatever is at this spot on the screen.
-fn press_at(tab: BrowserTab, spot: Vector, is_touch: Bool) {
-  page = tab.bounding_box(css("main"))
-  place = spot - Vector(page.x, page.y)
-  if is_touch {
-    tab.finger_down(css("main"), place.x, place.y)
-    tab.finger_up()
-  } else {
-    tab.point_at(css("main"), place.x, place.y)
-    tab.pointer_down()
-    tab.pointer_up()
-  }
-}
-
 test "a double press changes nothing more, though the page has scrolled a control under it" {
   set_time_limit(2m)
   is_touch = each(true, false)
   (button, down, control) = each((first_button, 28.0, "Spin"), (second_button, 8.0, "Tip it down"))
-  tab = open_phone()
+  tab = open_screen(390, 800, is_touch: true)
   for _ in 0..2 { tip_dressed(tab) }
   tab.scroll_by(css("#total"), 0.0, 3000.0)
   box = tab.bounding_box(button)

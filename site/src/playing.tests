@@ -32,6 +32,19 @@ pub fn point_at_spot(tab: BrowserTab, spot: Vector) {
   tab.point_at(css("main"), spot.x - page.x, spot.y - page.y)
 }
 
+// Presses whatever is at this spot on the screen.
+pub fn press_at(tab: BrowserTab, spot: Vector, is_touch: Bool) {
+  if is_touch {
+    page = tab.bounding_box(css("main"))
+    tab.finger_down(css("main"), spot.x - page.x, spot.y - page.y)
+    tab.finger_up()
+  } else {
+    point_at_spot(tab, spot)
+    tab.pointer_down()
+    tab.pointer_up()
+  }
+}
+
 pub fn aim(tab: BrowserTab, tilt: Int, speed: Int, spin: Int) {
   tab.type("Angle", "{tilt}")
   tab.type("Speed", "{speed}")
