@@ -1,0 +1,64 @@
+import json
+import test_tabs { BrowserTab, css, wait }
+import ./playing { middle_of, open_screen, point_at_spot, press_at }
+import ./rules/helpers { toss }
+import ./rules/order_book { OrderBook }
+import ./rules/vector { Vector }
+
+with test_tabs
+
+// Each button that moves or replaces what's under the finger, and what's pressed to get to it.
+table Button    | label: Str                | after: Str {
+  tip           | "Tip it down"             | ""
+  skip          | "Skip to the bottom"      | "Tip it down"
+  show          | "Show chip 9"             | ""
+  leave         | "Leave the replay"        | "Show chip 9"
+  set_up        | "Set up again: descent 1" | ""
+  scrap         | "Scrap this block"        | ""
+  scrap_it      | "Scrap it"                | "Scrap this block"
+  keep_it       | "Keep it"                 | "Scrap this block"
+  help          | "How to play"             | ""
+  back_to_work  | "Back to work"            | "How to play"
+  new_block     | "Try a new block"         | ""
+  next_customer | "Next customer"           | ""
+}
+
+// The Miller's block is under way, unless the button needs it finished. The Duchess's is finished,
+// so her "Next customer" comes up where his was.
+fn open_at(button: Button, width: Int, height: Int, is_touch: Bool) -> BrowserTab {
+  descents = if button is :new_block | :next_customer { 3 } else { 1 }
+  var book = OrderBook {}
+  _ = book.set_throws(:miller, [], List.filled(descents, toss(-20, 35, 20)))
+  _ = book.set_throws(:duchess, [], [toss(-20, 35, 20); 3])
+  tab = open_screen(width, height, is_touch: is_touch)
+  tab.store(:local, "order-book", json.encode(book))
+  if not button.after.is_empty() { tab.click(button.after) }
+  wait(600ms)
+  tab.hover(button.label)
+  tab
+}
+
+// All that the page shows, with its sliders' values and how far it has scrolled.
+fn state(tab: BrowserTab) -> (Text, F64) { (tab.screen(), tab.bounding_box(css("main")).y) }
+
+test "the second half of a double press does nothing, whatever the first has put under it" {
+  set_time_limit(2m)
+  button = Button.all[each(0..Button.all.size)]
+  (width, height, is_touch) = each((390, 800, true), (844, 390, true), (1000, 600, false))
+  tab = open_at(button, width, height, is_touch)
+  spot = middle_of(tab, button.label)
+  before = state(tab)
+  press_at(tab, spot, is_touch)
+  wait(200ms)
+  once = state(tab)
+  expect once != before
+  if is_touch {
+    press_at(tab, spot + Vector(4.0, -3.0), is_touch)
+  } else {
+    tab.pointer_down()
+    point_at_spot(tab, spot + Vector(-5.0, 2.0))
+    tab.pointer_up()
+  }
+
+  expect state(tab) == once
+}
