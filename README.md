@@ -147,8 +147,9 @@ highlighted row.
 - **Set up again** can't go over the block's stock. If too little is left for that descent's
   dressing, it still sets the throw, lays each cover from the top down while it lasts, and says
   which steps it has left bare, until you change the dressing.
-- For half a second after **Set up again** is pressed, another press at that spot on the screen goes
-  to it too, and not to whatever has scrolled there.
+- If a button scrolls away or is replaced or covered when it's pressed, another press within half a
+  second and 32 pixels does nothing. Quick presses all count on one that stays put, such as a step,
+  **Slow**, or **Replay** and its **Pause**.
 - Tabs that are open on the same order share its block. One that has slept through a descent shows
   the newer block when you next tip or scrap, in place of doing so.
 

@@ -4,6 +4,7 @@ import widgets/tabs
 import widgets/toasts
 import ./controls { Controls }
 import ./descents { Descents }
+import ./double_press
 import ./dresser { Dresser }
 import ./ledger { Ledger }
 import ./order_card { OrderCard, VerdictCard }
@@ -15,7 +16,7 @@ import ./words
 import ./workshop
 
 view Page() {
-  <main class="dark" on.keydown={toolbar.press(event)}>
+  <main class="dark" on.mount={double_press.guard()} on.keydown={toolbar.press(event)}>
     <header>
       <h1>"Boulder Down the Tower"</h1>
       <p>"Why lift a chisel, when you have stairs?"</p>
@@ -27,7 +28,8 @@ view Page() {
       <Dresser/>
       <aside>
         <OrderCard/>
-        if workshop.is_finished { <VerdictCard/> } else { <Controls/> }
+        // With the key, a double press on "Next customer" doesn't pass over one who's finished.
+        if workshop.is_finished { <VerdictCard key={workshop.order}/> } else { <Controls/> }
       </aside>
       <Ledger/>
       <Descents/>

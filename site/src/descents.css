@@ -13,7 +13,3 @@ li { display: grid; margin: 0; padding-left: 0.75rem; border-left: 4px solid }
 small { color: var(--muted-foreground) }
 .covers { font-size: 0.88rem }
 li button { justify-self: start; margin-top: 0.4rem }
-
-/* The look shrinks a button as it's pressed, which would carry its patch off. */
-li button:active { transform: none; scale: none }
-.patch { position: fixed; z-index: 1; width: 4rem; height: 4rem; margin: -2rem }

@@ -3,11 +3,8 @@ import widgets/dialog
 import ./picture/debris { descent_colors }
 import ./rules/descent { tick_seconds }
 import ./rules/replay { Descent, descents_per_block }
-import ./rules/vector { Vector }
 import ./words
 import ./workshop
-
-const double_press_time = 500ms
 
 fn outcome(trip: Descent) -> Text {
   seconds = F64(trip.end - trip.start) * tick_seconds
@@ -54,35 +51,16 @@ pub view Descents() {
 }
 
 view SetUpButton(at: Int) {
-  // A press scrolls the page, which can bring a slider under the pointer. Stet keeps the rest of a
-  // double press off other buttons, but not off sliders. So a patch of this button stays at that
-  // spot on the screen, to take it.
-  var patch: Vector? = none
-
-  action leave_patch(spot: Vector) {
-    restart if running
-
-    @patch = spot
-    await sleep(double_press_time)
-    @patch = none
-  }
-
-  fn press(event: PointerEvent) {
+  fn press() {
     workshop.set_up_again(at)
     Window.scroll_into_view("tower")
-
-    // A click that comes from the keyboard has no count.
-    if event.click_count > 0 { leave_patch(Vector(event.client_x, event.client_y)) }
   }
 
   <button
     aria-label="Set up again: descent {at + 1}"
     disabled={not workshop.is_aiming}
-    on.click={press(event)}
+    on.click={press()}
   >
     "Set up again"
-    if @patch is some(spot) {
-      <span class="patch" style.left="{spot.x}px" style.top="{spot.y}px"></span>
-    }
   </button>
 }

@@ -1,5 +1,7 @@
 import test_tabs { BoundingBox, BrowserTab, css, role, wait }
-import ./playing { aim, choose, lay, open_game, open_screen, pixel_of, press_at, steps_with, text_of, throw_and_skip }
+import ./playing {
+  aim, choose, lay, open_game, open_screen, pixel_of, press_at, steps_with, text_of, throw_and_skip,
+}
 import ./rules/carving { Carving }
 import ./rules/helpers { steps }
 import ./rules/orders { Order }
@@ -107,6 +109,9 @@ test "each button has its own descent's setup, and a finished block has no butto
   expect tab.texts(css("li button")) == ["Set up again", "Set up again"]
   tab.click(role(:button, second_button))
   expect has_forecast(tab, "Step 5 will chip off 6.5 kg, for a likeness of 58%.")
+
+  // The page is scrolled back for this, to where it would be the second half of a double click.
+  wait(600ms)
   tab.click(role(:button, first_button))
   expect has_forecast(tab, "Step 2 will chip off 4.2 kg, for a likeness of 58%.")
   expect setup(tab) == ("40° | 2.0 m/s | -60 rpm", steps(10, 20), [])
@@ -229,15 +234,4 @@ test "a double press changes nothing more, though the page has scrolled a contro
   wait(600ms)
   press_at(tab, spot, is_touch)
   expect if control == "Spin" { tab.value("Spin") != "20" } else { tab.is_disabled("Tip it down") }
-}
-
-test "the patch stays under the pointer while the second press is held" {
-  set_time_limit(2m)
-  tab = open_game()
-  tip_dressed(tab)
-  tab.click(first_button)
-  before = tab.bounding_box(css(".patch"))
-  tab.pointer_down()
-  wait(200ms)
-  expect tab.bounding_box(css(".patch")) == before
 }

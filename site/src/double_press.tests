@@ -1,9 +1,8 @@
 import json
 import test_tabs { BrowserTab, css, wait }
-import ./playing { middle_of, open_screen, point_at_spot, press_at }
+import ./playing { middle_of, open_screen, point_at_spot, press_at, steps_with }
 import ./rules/helpers { toss }
 import ./rules/order_book { OrderBook }
-import ./rules/vector { Vector }
 
 with test_tabs
 
@@ -61,4 +60,55 @@ test "the second half of a double press does nothing, whatever the first has put
   }
 
   expect state(tab) == once
+}
+
+test "a second press does nothing, though it's held past the half second" {
+  set_time_limit(2m)
+  is_touch = each(true, false)
+  tab = open_at(:new_block, 390, 800, is_touch)
+  spot = middle_of(tab, "Try a new block")
+  press_at(tab, spot, is_touch)
+  wait(400ms)
+  slider = tab.bounding_box("Spin")
+  if is_touch {
+    tab.finger_down("Spin", spot.x - slider.x, spot.y - slider.y)
+  } else {
+    tab.pointer_down()
+  }
+
+  wait(200ms)
+  if is_touch { tab.finger_up() } else { tab.pointer_up() }
+  expect tab.value("Spin") == "20"
+}
+
+test "quick presses all count on a button that stays put, and on its neighbor" {
+  is_touch = each(true, false)
+  tab = open_screen(1280, 800, is_touch: is_touch)
+  spot = middle_of(tab, css("#step-20"))
+  for (across, dressed) in [(0.0, 1), (0.0, 0), (0.0, 1), (25.0, 2)] {
+    press_at(tab, spot + Vector(across, 0.0), is_touch)
+    expect steps_with(tab, "straw").size == dressed
+    wait(100ms)
+  }
+}
+
+test "the keyboard still works after a press has been dropped" {
+  set_time_limit(2m)
+  tab = open_at(:new_block, 390, 800, is_touch: false)
+  spot = middle_of(tab, "Try a new block")
+  for _ in 0..2 { press_at(tab, spot, is_touch: false) }
+  tab.press_in("Tip it down", "enter")
+  expect tab.is_visible("Skip to the bottom") and tab.value("Spin") == "20"
+}
+
+test "a double tap outside the help shuts it, and leaves the slider that was behind" {
+  tab = open_screen(1280, 800, is_touch: true)
+  spot = middle_of(tab, "Spin") + Vector(50.0, 0.0)
+  tab.click("How to play")
+  for _ in 0..2 {
+    wait(200ms)
+    press_at(tab, spot, is_touch: true)
+  }
+
+  expect tab.count(css("dialog[open]")) == 0 and tab.value("Spin") == "20"
 }

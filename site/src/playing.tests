@@ -26,17 +26,25 @@ pub fn middle_of(tab: BrowserTab, target: Str) -> Vector {
   Vector(box.x + box.width / 2.0, box.y + box.height / 2.0)
 }
 
+// A step has to name an element, so this gives the one in front, and where a spot on the screen is
+// from its corner.
+fn target_for(tab: BrowserTab, spot: Vector) -> (Text, Vector) {
+  front = css(if tab.count(css("dialog[open]")) > 0 { "dialog[open]" } else { "main" })
+  box = tab.bounding_box(front)
+  (front, spot - Vector(box.x, box.y))
+}
+
 // Moves the mouse to a spot on the screen, whatever is there.
 pub fn point_at_spot(tab: BrowserTab, spot: Vector) {
-  page = tab.bounding_box(css("main"))
-  tab.point_at(css("main"), spot.x - page.x, spot.y - page.y)
+  (target, place) = target_for(tab, spot)
+  tab.point_at(target, place.x, place.y)
 }
 
 // Presses whatever is at this spot on the screen.
 pub fn press_at(tab: BrowserTab, spot: Vector, is_touch: Bool) {
   if is_touch {
-    page = tab.bounding_box(css("main"))
-    tab.finger_down(css("main"), spot.x - page.x, spot.y - page.y)
+    (target, place) = target_for(tab, spot)
+    tab.finger_down(target, place.x, place.y)
     tab.finger_up()
   } else {
     point_at_spot(tab, spot)
