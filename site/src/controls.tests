@@ -1,5 +1,7 @@
-import test_tabs { BrowserTab, css }
-import ./playing { aim, choose, lay, open_game, text_of, throw_and_skip }
+import test_tabs { BrowserTab, css, wait }
+import ./playing {
+  aim, choose, lay, middle_of, open_game, open_screen, press_at, text_of, throw_and_skip,
+}
 
 with test_tabs
 
@@ -117,4 +119,33 @@ test "straw on one of two steps that are struck together leaves just the other's
   expect text_of(tab, "#forecast").starts_with("Step 2 will chip off 11.7 kg")
   throw_and_skip(tab, -115, 35, 20)
   expect first_rows(tab, 1) == ["1 | 1 | 2 | 3.6 m/s | 98° | 11.7 kg"]
+}
+
+// Browsers scroll by whole pixels, so a sliver of one may be left out.
+fn shows_whole_picture(tab: BrowserTab, height: Int) -> Bool {
+  picture = tab.bounding_box(css("#tower"))
+  picture.y > -0.5 and picture.y + picture.height < F64(height) + 0.5
+}
+
+test "a double tap on a phone that's held sideways tips once, and shows the descent" {
+  tab = open_screen(844, 390, is_touch: true)
+  tab.hover("Tip it down")
+  expect not shows_whole_picture(tab, 390)
+  spot = middle_of(tab, "Tip it down")
+  for _ in 0..2 {
+    press_at(tab, spot, is_touch: true)
+    wait(200ms)
+  }
+
+  expect shows_whole_picture(tab, 390)
+  expect text_of(tab, ".caption, .corner") == "Descent 1 of 3 | Skip to the bottom"
+  expect tab.attribute("Slow", "aria-pressed") == "false"
+  expect text_of(tab, ".reading") == "-20° | 3.5 m/s | 20 rpm"
+}
+
+test "tipping doesn't scroll a page that shows the whole picture" {
+  tab = open_screen(1366, 768)
+  tab.click("Tip it down")
+  wait(400ms)
+  expect tab.bounding_box(css("main")).y == 0.0
 }
