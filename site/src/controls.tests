@@ -149,3 +149,23 @@ test "tipping doesn't scroll a page that shows the whole picture" {
   wait(400ms)
   expect tab.bounding_box(css("main")).y == 0.0
 }
+
+test "tipping shows the whole picture on any screen, and scrolls only if it has to" {
+  set_time_limit(2m)
+  (width, height) = each((320, 568), (390, 800), (844, 390), (915, 300), (1000, 600), (1366, 768))
+  tab = open_screen(width, height)
+
+  // The key works from anywhere on the page, and the button from wherever it can be seen.
+  scroll = each(0.0, 60.0, 3000.0, none)
+  if scroll is some(pixels) {
+    tab.scroll_by(css("h1"), 0.0, pixels)
+  } else {
+    tab.hover("Tip it down")
+  }
+
+  (was_whole, top) = (shows_whole_picture(tab, height), tab.bounding_box(css("main")).y)
+  if scroll is none { tab.click("Tip it down") } else { tab.press("t") }
+  wait(400ms)
+  expect tab.is_visible("Skip to the bottom") and shows_whole_picture(tab, height)
+  expect (tab.bounding_box(css("main")).y == top) == was_whole
+}
