@@ -11,9 +11,10 @@ It's written in Stet, whose pages are experimental. It has been tried only in Ch
 
 ## Playing
 
-- Set the block's angle, speed and spin, and **Tip it down**. You can also drag the stone to turn
-  it, and the arrow for its speed. The red part is what the first landing will take. That can be
-  several chips, and the forecast's weight, likeness and warning count them all.
+- Set the block's angle, speed and spin, and **Tip it down**, which scrolls the whole picture into
+  view if it has to. You can also drag the stone to turn it, and the arrow for its speed. The red
+  part is what the first landing will take. That can be several chips, and the forecast's weight,
+  likeness and warning count them all.
 - **Dress the steps** while you aim. Pick straw, iron or bare, and press a step's number, which the
   arrow keys also reach. Straw breaks nothing, and iron hits half as hard again. A block has 48
   bales and 6 plates for all three descents, and tipping spends what's laid. Every descent starts

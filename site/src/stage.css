@@ -1,4 +1,10 @@
-.stage { position: relative; flex: 1; min-height: clamp(20rem, 100dvh - 19rem, 46rem) }
+/* It's never taller than the window, so that a whole descent can be watched. */
+.stage {
+  position: relative;
+  flex: 1;
+  min-height: min(clamp(20rem, 100dvh - 19rem, 46rem), 100dvh);
+  max-height: 100dvh;
+}
 canvas { position: absolute; inset: 0; width: 100%; height: 100% }
 canvas.aiming { cursor: grab; touch-action: pan-y }
 

@@ -129,6 +129,7 @@ pub fn tip() {
   clear_stair()
   @mode = :descending
   sound.wake()
+  Window.scroll_into_view("tower")
 }
 
 // Returns false if this tab has slept through a change to the block, which it hears of only now.
