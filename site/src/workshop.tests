@@ -178,11 +178,55 @@ test "a verdict that takes another's place has its stars booked" {
   expect tab.texts(css(".earned"))[0] == "★★★"
 }
 
-test "a save that makes no sense gives a fresh game" {
+test "a save that makes no sense gives a fresh game, and the page says so" {
+  (save, notice) = each(
+    (
+      `{"jobs":{"miller":{"throws":[{"speed":9000}]}}}`,
+      "The Miller's saved block couldn't be read",
+    ),
+    (`{"jobs":{"miller":{"thr`, "Your saved game couldn't be read"),
+  )
   tab = open_game()
-  tab.store(:local, "order-book", `{"jobs":{"miller":{"throws":[{"speed":9000}]}}}`)
+  expect text_of(tab, "#damage") == ""
+  tab.store(:local, "order-book", save)
   tab.reload()
   expect text_of(tab, ".caption, #weight") == "Descent 1 of 3 | 1,166 kg"
+  expect text_of(tab, "#damage").starts_with(notice)
+}
+
+// The Miller has a finished wheel, and the Giant has two stars and this throw.
+fn save_with(giants_throw: Str) -> Text {
+  wheel = json.encode([toss(120, 49, -35), toss(55, 1, -105), toss(-50, 7, 115)])
+  miller = `"miller":{"throws":WHEEL,"best_stars":3}`.replace("WHEEL", wheel)
+  giant = `"giant":{"throws":[THROW],"best_stars":2}`.replace("THROW", giants_throw)
+  `{"open":"miller","jobs":{JOBS}}`.replace("JOBS", "{miller},{giant}")
+}
+
+const too_fast = `{"tilt":0,"speed":61,"spin":0}`
+
+fn has_wheel_and_stars(tab: BrowserTab) -> Bool {
+  text_of(tab, "#likeness, #weight, .stars") == "85% | 739 kg | ★★★"
+    and text_of(tab, "#total").starts_with("37 chips,")
+    and tab.texts(css(".earned"))[..3] == ["★★★", "☆☆☆", "★★☆"]
+}
+
+test "a throw that can't be read costs only its own block, and the page says whose" {
+  set_time_limit(2m)
+  over_stock = json.encode(dressed(toss(0, 60, 0), iron: steps(1, 7)))
+  tab = open_game()
+  tab.store(:local, "order-book", save_with(each(too_fast, over_stock)))
+  tab.reload()
+  expect has_wheel_and_stars(tab)
+  expect text_of(tab, "#damage")
+    == "The Giant's saved block couldn't be read, so it was replaced with a fresh one."
+  choose(tab, "Giant")
+  expect text_of(tab, ".caption, #total") == "Descent 1 of 3 | 0 chips, 0.0 kg"
+
+  tab.click("Tip it down")
+  tab.reload()
+  expect text_of(tab, "hgroup h2, li strong") == "The Giant wants a wedge | -20°, 3.5 m/s, 20 rpm"
+  choose(tab, "Miller")
+  expect has_wheel_and_stars(tab) and text_of(tab, "#damage") == ""
 }
 
 test "a save from before there was dressing opens with the same stone and stars" {
