@@ -21,7 +21,7 @@ const lingering_ticks = 240
 // Someone who tips the first block without touching a slider sees a good corner come off.
 const opening_aim = Throw { tilt: -20, speed: 35, spin: 20 }
 
-live saved = storage.slot("order-book", OrderBook {}, on.outside_change: follow_saved_block())
+live saved = storage.slot("order-book", OrderBook {}, from_text: order_book.read_save, on.outside_change: follow_saved_block())
 pub live book = @saved.value
 
 pub var order = @book.open_order()

@@ -14,6 +14,8 @@ pub Job is Json
 pub data OrderBook { open: Text = "", jobs: Map<Text, Job> = Map() }
 pub OrderBook is Json
 
+pub fn read_save(text: Str) -> OrderBook? { json.try_decode<OrderBook>(text) }
+
 pub fn OrderBook.open_order(self) -> Order { Order.from_name(@open) else :miller }
 
 pub fn OrderBook.best_stars(self, order: Order) -> Stars {

@@ -27,3 +27,84 @@ test "a save that's over the stock can't be read" {
   expect json.try_decode<OrderBook>(save.replace("THROWS", throw)) is not none
   expect json.try_decode<OrderBook>(save.replace("THROWS", "{throw},{throw}")) is none
 }
+
+// What can be wrong with one customer's part of a save.
+type Fault = sound | throw(u8) | throws(u8) | stars(u8) | throws_and_stars(u8) | job(u8)
+
+// None of these is a throw, a list of throws, a number of stars or a customer's whole part.
+const nonsense: List<Text> = [
+  `-1`,
+  `4`,
+  `1.5`,
+  `1e999`,
+  `"two"`,
+  `"\ud800"`,
+  `true`,
+  `[[]]`,
+  `[null]`,
+]
+
+fn bad_throws() -> List<Text> {
+  nonsense + [
+    `{"tilt":181}`,
+    `{"speed":61}`,
+    `{"spin":-121}`,
+    `{"speed":"fast"}`,
+    `{"speed":99999999999999999999}`,
+    `{"speed":1,"speed":2}`,
+    `{"dressing":{"covers":["straw"]}}`,
+    `null`,
+    "[".repeat(300) + "]".repeat(300),
+    json.encode(ironclad).replace("straw", "glass"),
+    json.encode(dressed(Throw {}, iron: steps(1, 7))),
+    [json.encode(dressed(Throw {}, straw: steps(1, 17))); 3].join(","),
+  ]
+}
+
+fn pick(texts: [Text], which: u8) -> Text { texts[Int(which) % texts.size] }
+
+fn written(throws: [Throw], stars: Stars, fault: Fault) -> Text {
+  var listed = throws.map(throw => json.encode(throw))
+  if fault is :throw(which) {
+    listed.insert(Int(which) % (listed.size + 1), pick(bad_throws(), which))
+  }
+
+  var block = "[{listed.join(",")}]", best = "{stars}"
+  if fault is :throws(which) | :throws_and_stars(which) { block = pick(nonsense, which) }
+  if fault is :stars(which) | :throws_and_stars(which) { best = pick(nonsense, which) }
+  if fault is :job(which) { return pick(nonsense, which) }
+  "\{\"throws\":{block},\"best_stars\":{best}}"
+}
+
+fn in_stock(throws: [Throw]) -> List<Throw> {
+  var kept = List<Throw>()
+  for throw in throws {
+    kept.push(Throw { ..throw, dressing: throw.dressing.within(stock_after(kept)) })
+  }
+
+  kept
+}
+
+type Block = List<Throw> where it.size <= 3
+
+test "damage to a save costs just what's damaged" (
+  open: Order?,
+  parts: [(Block, Stars, Fault); 6],
+) {
+  blocks = parts.map(part => in_stock(part.0))
+  jobs = Order.all.map(order => {
+    (_, stars, fault) = parts[Int(order)]
+    "\"{order.name}\":{written(blocks[Int(order)], stars, fault)}"
+  })
+
+  name = if open is some(order) { json.quote(order.name) } else { "7" }
+  book = read_save("\{\"open\":{name},\"jobs\":\{{jobs.join(",")}}}") else panic("all was lost")
+  expect book.open_order() == (open else :miller)
+  for order in Order.all {
+    (_, stars, fault) = parts[Int(order)]
+    keeps_block = fault is :sound | :stars(_)
+    keeps_stars = fault is :sound | :throw(_) | :throws(_)
+    expect book.has_block(order, if keeps_block { blocks[Int(order)][..] } else { [] })
+    expect book.best_stars(order) == (if keeps_stars { stars } else { 0 })
+  }
+}
