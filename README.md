@@ -105,9 +105,15 @@ the weight is only tested.
 - A saved block opens with its order's own stone and its saved throws. That they carve the same
   chips as before is only tested.
 - A tab can replace a saved block only if it has all of that block's descents.
+- A save with no damage is read just as it's written.
 
-Saves can still be lost. If two tabs save within a few milliseconds, one may undo the other. A save
-that can't be read, such as one that's over the stock, gives a fresh game with no stars.
+It's only tested that damage costs just what's damaged. A block with a throw that's out of range,
+malformed or over the stock is replaced with a fresh one. Its customer keeps their best stars if
+those can be read, and keeps the block if only the stars can't. A save that can't be read at all,
+such as one that's cut short, gives a fresh game. A notice at the top says what was lost, until it's
+dismissed or the page is reloaded.
+
+If two tabs save within a few milliseconds, one may still undo the other.
 
 Also only tested: the physics, that no frame shows the stone 10 cm into a step, that throws come to
 rest on the yard, that the forecast comes true, and that every order can earn three stars. No test listens
@@ -162,4 +168,5 @@ longer proofs are in the files that end in _lemmas.stet.
 
 The page uses Stet's look, icons, tabs, dialog, shortcuts, list keys, toasts and data table. It
 leaves out tooltips, since nearly every control has its words on it. What **Set up again** had to
-leave off is a line under the forecast, since a toast would cover the stone on a phone.
+leave off is a line under the forecast, since a toast would cover the stone on a phone. The notice of
+a damaged save is part of the page for the same reason.

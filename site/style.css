@@ -58,6 +58,20 @@ main > header {
   }
 }
 
+.losses {
+  display: flex;
+  align-items: center;
+  justify-content: space-between;
+  gap: 0.75rem;
+  padding: 0.4rem 0.75rem;
+  border: 1px solid var(--gold);
+  border-radius: 0.8rem;
+  color: #ffe9c4;
+  background: var(--card);
+
+  button { flex: none }
+}
+
 input[type="range"] { width: 100%; min-width: 0; accent-color: var(--gold) }
 
 /* In their usual corner, they'd cover the main button. */

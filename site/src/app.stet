@@ -22,6 +22,7 @@ view Page() {
       <p>"Why lift a chisel, when you have stairs?"</p>
       <Toolbar/>
     </header>
+    if not workshop.losses.is_empty() { <Losses/> }
     <Customers/>
     <tabs.Panel id="orders" class="workshop">
       <div class="theater"><Stage/><ReplayBar/></div>
@@ -37,6 +38,13 @@ view Page() {
     <dialog.ConfirmDialog/>
     <toasts.ToastList/>
   </main>
+}
+
+view Losses() {
+  <div class="losses">
+    <p id="damage" role="alert">{workshop.losses.map(words.loss).join(" ")}</p>
+    <button on.click={workshop.dismiss_losses()}>"Dismiss"</button>
+  </div>
 }
 
 view Customers() {

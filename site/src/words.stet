@@ -1,5 +1,6 @@
 // What the customers say, and how figures are written.
 import ./rules/dressing { Cover, Dressing }
+import ./rules/order_book { Loss }
 import ./rules/orders { Order, Stars, Verdict, weigh }
 import ./rules/stair { StepNumber }
 
@@ -41,6 +42,14 @@ fn runs(dressing: Dressing, cover: Cover) -> List<Text> {
   }
 
   found
+}
+
+pub fn loss(lost: Loss) -> Text {
+  match lost {
+    :game => "Your saved game couldn't be read, so it was replaced with a fresh one."
+    :block(order) => "The {order.customer}'s saved block couldn't be read, so it was replaced with a fresh one."
+    :stars(order) => "The {order.customer}'s best stars couldn't be read, so they were lost."
+  }
 }
 
 pub table request(order: Order) -> Str {

@@ -5,7 +5,7 @@ import ./rules/descent { ticks_per_second }
 import ./rules/dressing { Cover, Dressing }
 import ./rules/forecast { first_landing }
 import ./rules/likeness
-import ./rules/order_book { OrderBook }
+import ./rules/order_book { Loss, OrderBook }
 import ./rules/orders { Order, whole_kilos }
 import ./rules/replay { Replay }
 import ./rules/stair { StepNumber }
@@ -21,8 +21,17 @@ const lingering_ticks = 240
 // Someone who tips the first block without touching a slider sees a good corner come off.
 const opening_aim = Throw { tilt: -20, speed: 35, spin: 20 }
 
-live saved = storage.slot("order-book", OrderBook {}, from_text: order_book.read_save, on.outside_change: follow_saved_block())
+live saved = storage.slot(
+  "order-book",
+  OrderBook {},
+  from_text: order_book.read_save,
+  on.outside_change: follow_save(),
+)
+
 pub live book = @saved.value
+
+// What couldn't be read. The next save mends the damage, so this remembers it for the player.
+pub var losses: List<Loss> = if @saved.is_unreadable { [:game] } else { @book.losses }
 
 pub var order = @book.open_order()
 pub var history = @book.history(@order)
@@ -138,8 +147,14 @@ fn save_throws(throws: [Throw]) -> Bool {
   @saved.change(it => it.set_throws(job, seen, throws))
 }
 
+pub fn dismiss_losses() { @losses = [] }
+
 // Another tab may be working on the same order.
-fn follow_saved_block() {
+fn follow_save() {
+  for loss in @book.losses {
+    if not @losses.has(loss) { @losses.push(loss) }
+  }
+
   if @book.has_block(@order, @history.throws()) { return }
   @history = @book.history(@order)
   clear_stair()

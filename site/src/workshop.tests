@@ -229,6 +229,39 @@ test "a throw that can't be read costs only its own block, and the page says who
   expect has_wheel_and_stars(tab) and text_of(tab, "#damage") == ""
 }
 
+test "damage that's done while the page is open is told too, until it's dismissed" {
+  set_time_limit(2m)
+  tab = open_game()
+  tab.store(:local, "order-book", save_with(too_fast), is_heard: each(true, false))
+  choose(tab, "Abbot")
+  expect text_of(tab, "#damage").starts_with("The Giant's saved block")
+  tab.click("Dismiss")
+  choose(open_game(), "Carter")
+  choose(tab, "Giant")
+  expect text_of(tab, "#damage") == ""
+}
+
+test "a tab that's open when the whole save is spoiled loses nothing, and saves it again" {
+  set_time_limit(2m)
+  tab = open_game()
+  throw_and_skip(tab, 120, 49, -35)
+  tab.store(:local, "order-book", "[", is_heard: each(true, false))
+  tab.click("Tip it down")
+  expect text_of(tab, "#damage") == ""
+  tab.reload()
+  expect text_of(tab, "#damage, .caption") == "Descent 3 of 3"
+}
+
+test "stars that can't be read don't cost the block" {
+  set_time_limit(2m)
+  tab = open_game()
+  tab.store(:local, "order-book", save_with(`{"speed":60}`).replace(`stars":2`, `stars":9`))
+  tab.reload()
+  expect text_of(tab, "#damage") == "The Giant's best stars couldn't be read, so they were lost."
+  choose(tab, "Giant")
+  expect text_of(tab, "li strong") == "0°, 6.0 m/s, 0 rpm"
+}
+
 test "a save from before there was dressing opens with the same stone and stars" {
   set_time_limit(2m)
   tab = open_game()

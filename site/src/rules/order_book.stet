@@ -5,16 +5,45 @@ import ./orders { Order, Stars }
 import ./replay { Replay, descents_per_block }
 import ./throw { Throw, stock_after }
 
-// A save that has used more than a block's stock can't be read.
+// A block that has used more than its stock can't be read.
 type Throws = List<Throw> where not stock_after(it).is_overdrawn()
 
 pub data Job { throws: Throws = [], best_stars: Stars = 0 }
 pub Job is Json
 
-pub data OrderBook { open: Text = "", jobs: Map<Text, Job> = Map() }
-pub OrderBook is Json
+pub type Loss = game | block(Order) | stars(Order)
 
-pub fn read_save(text: Str) -> OrderBook? { json.try_decode<OrderBook>(text) }
+// `losses` has what couldn't be read when this book was, and isn't saved.
+pub data OrderBook { open: Text = "", jobs: Map<Text, Job> = Map(), losses: List<Loss> = [] }
+pub OrderBook is Json { skip losses }
+
+// Each of these reads one half of a Job, and passes over the other.
+data ThrowsPart is Json { throws: Throws = [] }
+data StarsPart is Json { best_stars: Stars = 0 }
+
+// Keeps all that can be read. It's none if the customers' parts can't be told apart.
+pub fn read_save(text: Str) -> OrderBook? {
+  claim if json.try_decode<OrderBook>(text) is some(whole) { identical(result, some(whole)) }
+
+  json.try_decode<OrderBook>(text) else salvage(text)
+}
+
+fn salvage(text: Str) -> OrderBook? {
+  lenient = json.Options { allow_duplicates: true, keep_deeper_raw: true }
+  save = json.parse_with(text, lenient) catch _ { return none }
+  var book = OrderBook { open: save.at("open").as_text() else "" }
+  for job in try save.at("jobs").as_object() {
+    (name, part) = (job.name, job.value.json())
+    throws = json.try_decode<ThrowsPart>(part)?.throws
+    stars = json.try_decode<StarsPart>(part)?.best_stars
+    book.jobs[name] = Job { throws: throws else [], best_stars: stars else 0 }
+    order = Order.from_name(name) else continue
+    if throws is none { book.losses.push(:block(order)) }
+    if stars is none { book.losses.push(:stars(order)) }
+  }
+
+  book
+}
 
 pub fn OrderBook.open_order(self) -> Order { Order.from_name(@open) else :miller }
 

@@ -100,11 +100,28 @@ test "damage to a save costs just what's damaged" (
   name = if open is some(order) { json.quote(order.name) } else { "7" }
   book = read_save("\{\"open\":{name},\"jobs\":\{{jobs.join(",")}}}") else panic("all was lost")
   expect book.open_order() == (open else :miller)
+  var losses = List<Loss>()
   for order in Order.all {
     (_, stars, fault) = parts[Int(order)]
     keeps_block = fault is :sound | :stars(_)
     keeps_stars = fault is :sound | :throw(_) | :throws(_)
     expect book.has_block(order, if keeps_block { blocks[Int(order)][..] } else { [] })
     expect book.best_stars(order) == (if keeps_stars { stars } else { 0 })
+    if not keeps_block { losses.push(:block(order)) }
+    if not keeps_stars { losses.push(:stars(order)) }
   }
+
+  expect book.losses == losses
+
+  // Once it has been saved again, it's sound.
+  expect read_save(json.encode(book)) == OrderBook { ..book, losses: [] }
+}
+
+test "a customer who's saved twice costs nobody else their stars" {
+  book = read_save(`{"jobs":{"miller":{"best_stars":2},"giant":{"throws":7},"giant":{}}}`)
+  expect book?.best_stars(:miller) == 2
+}
+
+test "a save that has no customers' parts can't be read at all" {
+  expect read_save(each("", "[]", "7", `{"jobs":[1]}`, `{"jobs":{"miller":{"thr`)) is none
 }
