@@ -18,7 +18,11 @@ html, body { background: #181322 }
 }
 
 h2, p { margin: 0 }
-button:not(.primary, .ghost, .link, .plain, [role], table *) { background-color: var(--accent) }
+
+/* Stet's own notices are outside <main>, and have their own colors. */
+:where(main) button:not(.primary, .ghost, .link, .plain, [role], table *) {
+  background-color: var(--accent);
+}
 
 main {
   display: grid;
