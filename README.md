@@ -105,7 +105,7 @@ the weight is only tested.
 - A saved block opens with its order's own stone and its saved throws. That they carve the same
   chips as before is only tested.
 - A tab can replace a saved block only if it has all of that block's descents.
-- A save with no damage is read just as it's written.
+- If a save can be read whole, that's what opens, and nothing in it is repaired.
 
 It's only tested that damage costs just what's damaged. A block with a throw that's out of range,
 malformed or over the stock is replaced with a fresh one. Its customer keeps their best stars if
@@ -115,10 +115,11 @@ dismissed or the page is reloaded.
 
 If two tabs save within a few milliseconds, one may still undo the other.
 
-Also only tested: the physics, that no frame shows the stone 10 cm into a step, that throws come to
-rest on the yard, that the forecast comes true, and that every order can earn three stars. No test listens
-to the sound, reads the words and numbers that are painted on the canvas, or sees the color of a
-highlighted row.
+Also only tested: the physics, that no frame shows the stone 10 cm into a step, that every descent
+ends at rest within 2 cm of the yard, that the forecast comes true, and that every order can earn
+three stars. So is that tipping shows the whole picture, and that neither the picture's movement nor
+the second half of a double press changes the throw. No test listens to the sound, reads the words
+and numbers that are painted on the canvas, or sees the colors of a highlighted row or a notice.
 
 ## Where the brief was silent
 
