@@ -169,5 +169,5 @@ longer proofs are in the files that end in _lemmas.stet.
 
 The page uses Stet's look, icons, tabs, dialog, shortcuts, list keys, toasts and data table. It
 leaves out tooltips, since nearly every control has its words on it. What **Set up again** had to
-leave off is a line under the forecast, since a toast would cover the stone on a phone. The notice of
-a damaged save is part of the page for the same reason.
+leave off is a line under the forecast, since a toast would cover the stone on a phone. The notice
+of a damaged save is part of the page for the same reason.
