@@ -47,7 +47,8 @@ fn runs(dressing: Dressing, cover: Cover) -> List<Text> {
 pub fn loss(lost: Loss) -> Text {
   match lost {
     :game => "Your saved game couldn't be read, so it was replaced with a fresh one."
-    :block(order) => "The {order.customer}'s saved block couldn't be read, so it was replaced with a fresh one."
+    :block(order) =>
+      "The {order.customer}'s saved block couldn't be read, so it was replaced with a fresh one."
     :stars(order) => "The {order.customer}'s best stars couldn't be read, so they were lost."
   }
 }
