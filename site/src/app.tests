@@ -1,5 +1,5 @@
 import test_tabs { becomes_true, css, wait }
-import ./playing { aim, choose, open_game, text_of, throw_and_skip }
+import ./playing { aim, choose, open_game, open_screen, text_of, throw_and_skip }
 
 with test_tabs
 
@@ -80,4 +80,16 @@ test "a phone shows all six customers, and has the order by the sliders" {
   choose(tab, "Abbot")
   expect text_of(tab, "#wanted") == "Wanted: an egg of at least 850 kg"
   expect 0.0 < tab.bounding_box("Spin").y - tab.bounding_box(css("#wanted")).y < 200.0
+}
+
+test "the key M mutes and unmutes, and the key ? opens the help" {
+  tab = open_screen(1366, 768)
+  for is_muted in ["true", "false"] {
+    tab.press("m")
+    expect tab.attribute("Mute", "aria-pressed") == is_muted
+  }
+
+  expect not tab.is_visible("Let the stairs do the carving")
+  tab.press("?")
+  expect tab.is_visible("Let the stairs do the carving")
 }

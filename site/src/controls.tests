@@ -169,3 +169,15 @@ test "tipping shows the whole picture on any screen, and scrolls only if it has 
   expect tab.is_visible("Skip to the bottom") and shows_whole_picture(tab, height)
   expect (tab.bounding_box(css("main")).y == top) == was_whole
 }
+
+test "a tap on a chip's row brings the whole picture into view, at that chip's break" {
+  set_time_limit(2m)
+  tab = open_screen(390, 800, is_touch: true)
+  throw_and_skip(tab, -20, 35, 20)
+  tab.scroll_by(css("#total"), 0.0, 3000.0)
+  picture = tab.bounding_box(css("#tower"))
+  expect picture.y + picture.height < 0.0
+  tab.tap("Show chip 1")
+  expect shows_whole_picture(tab, 800)
+  expect text_of(tab, ".caption, #weight") == "Replay: Descent 1 of 3 | 1,122 kg"
+}

@@ -146,3 +146,14 @@ test "a pointer that's held still leaves the throw, however the picture moves un
   tab.pointer_up()
   expect text_of(tab, ".reading") == "-20° | 3.5 m/s | 20 rpm"
 }
+
+test "a drag stops at the top speed, and is still measured from the press when it comes back" {
+  tab = open_screen(1366, 768)
+  tab.point_at(css("#tower"), 600.0, 300.0)
+  tab.pointer_down()
+  tab.point_at(css("#tower"), 900.0, 300.0)
+  expect text_of(tab, ".reading") == "-20° | 6.0 m/s | 20 rpm"
+  tab.point_at(css("#tower"), 620.0, 300.0)
+  tab.pointer_up()
+  expect text_of(tab, ".reading") == "-20° | 4.1 m/s | 20 rpm"
+}

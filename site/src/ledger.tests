@@ -1,5 +1,5 @@
-import test_tabs { TestColor, becomes_true, css, wait }
-import ./playing { aim, carve_a_fine_wheel, open_game, text_of, throw_and_skip }
+import test_tabs { BrowserTab, TestColor, becomes_true, css, wait }
+import ./playing { aim, carve_a_fine_wheel, open_game, open_screen, text_of, throw_and_skip }
 import ./rules/orders { Order }
 import ./rules/replay { Replay }
 import ./rules/throw { Throw }
@@ -97,4 +97,20 @@ test "the timeline has a mark for each chip, at the moment that it broke" {
   // The chips and the stone add up to the block's 1,166 kg.
   tab.click("Leave the replay")
   expect text_of(tab, "#weight") == "825 kg"
+}
+
+// The numbers and weights of the first two rows.
+fn top_weights(tab: BrowserTab) -> List<Text> { tab.texts(css("td .tag, td:last-child"))[..4] }
+
+test "the rows sort by weight, either way, and Show still goes to its own chip" {
+  set_time_limit(2m)
+  tab = open_screen(1366, 768)
+  throw_and_skip(tab, 120, 49, -35)
+  heading = css("th button", text: "Weight")
+  tab.click(heading)
+  expect top_weights(tab) == ["16", "1.1 kg", "6", "1.5 kg"]
+  tab.click("Show chip 8")
+  expect text_of(tab, "#likeness, #weight") == "67% | 851 kg"
+  tab.click(heading)
+  expect top_weights(tab) == ["1", "171.4 kg", "3", "120.6 kg"]
 }

@@ -1,6 +1,8 @@
 import json
 import test_tabs { BrowserTab, css, wait }
-import ./playing { carve_a_fine_wheel, choose, lay, open_game, steps_with, text_of, throw_and_skip }
+import ./playing {
+  carve_a_fine_wheel, choose, lay, open_game, open_screen, steps_with, text_of, throw_and_skip,
+}
 import ./rules/helpers { dressed, steps, toss }
 
 with test_tabs
@@ -276,4 +278,51 @@ test "a save from before there was dressing opens with the same stone and stars"
   expect text_of(tab, "#likeness, #weight, .stars") == "72% | 828 kg | ★★☆"
   expect text_of(tab, "#total").starts_with("3 chips,")
   expect tab.count(css("li")) == 3 and tab.count(css(".covers")) == 0
+}
+
+test "the next customer after the last is the first, with the opening throw" {
+  set_time_limit(2m)
+  tab = open_screen(1366, 768)
+  choose(tab, "Admiral")
+  throw_and_skip(tab, 75, 31, 95)
+  throw_and_skip(tab, 150, 4, -90)
+  throw_and_skip(tab, -135, 20, -15)
+  expect text_of(tab, "#total").starts_with("5 chips,")
+  expect text_of(tab, "#likeness, #weight, .stars") == "85% | 640 kg | ★★★"
+  expect text_of(tab, ".verdict q") == "Splendid! The fleet is going nowhere."
+  tab.click("Next customer")
+  expect text_of(tab, ".caption, hgroup h2") == "Descent 1 of 3 | The Miller wants a wheel"
+  expect text_of(tab, ".reading") == "-20° | 3.5 m/s | 20 rpm"
+  expect tab.texts(css(".earned"))[5] == "★★★"
+}
+
+test "a save with four throws opens with the first three, and that block can be replaced" {
+  set_time_limit(2m)
+  tab = open_screen(1366, 768)
+  throws = [toss(120, 49, -35), toss(55, 1, -105), toss(-50, 7, 115), toss(0, 60, 120)]
+  save_elsewhere(tab, :miller, throws, is_heard: false)
+  tab.reload()
+  expect tab.count(css("li")) == 3 and text_of(tab, "#total").starts_with("37 chips,")
+  expect text_of(tab, "#likeness, #weight, .stars") == "85% | 739 kg | ★★★"
+  expect text_of(tab, "#damage") == ""
+  tab.click("Try a new block")
+  expect text_of(tab, ".caption, #weight") == "Descent 1 of 3 | 1,166 kg"
+}
+
+test "a customer who loses both block and stars is told of each, and the others keep theirs" {
+  set_time_limit(2m)
+  abbot = `"abbot":{"throws":"x","best_stars":7}`
+  carter = `"carter":{"throws":[{"tilt":-115,"speed":35,"spin":20}],"best_stars":1}`
+  tab = open_screen(1366, 768)
+  save = "\{\"open\":\"abbot\",\"jobs\":\{{abbot},{carter}}}"
+  tab.store(:local, "order-book", save, is_heard: false)
+  tab.reload()
+  expect text_of(tab, ".caption, hgroup h2, #total")
+    == "Descent 1 of 3 | The Abbot wants an egg | 0 chips, 0.0 kg"
+  expect text_of(tab, "#damage")
+    == "The Abbot's saved block couldn't be read, so it was replaced with a fresh one. "
+      + "The Abbot's best stars couldn't be read, so they were lost."
+  expect tab.texts(css(".earned"))[3..5] == ["☆☆☆", "★☆☆"]
+  choose(tab, "Carter")
+  expect text_of(tab, "li strong") == "-115°, 3.5 m/s, 20 rpm"
 }
