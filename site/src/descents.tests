@@ -1,29 +1,27 @@
 import test_tabs { BoundingBox, BrowserTab, css, role, wait }
 import ./playing {
-  aim, choose, lay, open_game, open_screen, pixel_of, press_at, steps_with, text_of, throw_and_skip,
+  aim, choose, lay, open_game, open_screen, pixel_of, press_at, steps_with, text_of, throw_all,
+  throw_and_skip,
 }
-import ./rules/carving { Carving }
-import ./rules/helpers { steps }
-import ./rules/orders { Order }
-import ./rules/throw { Throw, start }
+import ./rules/helpers { played, steps, toss }
+import ./rules/throw { start }
 import ./rules/vector { Vector }
 
 with test_tabs
 
 test "each descent has its own time, chips and shoves" {
   set_time_limit(2m)
+  history = played(:giant, [toss(125, 13, -120), toss(0, 50, 0)])
+  expected = history.descents.map(trip => {
+    chips = history.carving.chips.count(chip => trip.start <= chip.blow.tick <= trip.end)
+    shoves = history.frames[trip.end].apprentice.shoves.with_noun("shove", "shoves")
+    seconds = (F64(trip.end - trip.start) / 240.0).to_fixed(1)
+    "{seconds} s, {chips.with_noun("chip", "chips")}, {shoves}"
+  })
+
   tab = open_game()
   choose(tab, "Giant")
-  var work = Carving(:slate, Order.giant.block()), ticks = 0, expected = List<Text>()
-  for throw in [Throw { tilt: 125, speed: 13, spin: -120 }, Throw { speed: 50 }] {
-    throw_and_skip(tab, throw.tilt, throw.speed, throw.spin)
-    before = work.chips.size
-    frames = descent.descend(edit work, throw, ticks)
-    ticks += frames.size
-    chips = (work.chips.size - before).with_noun("chip", "chips")
-    shoves = frames[frames.size - 1].apprentice.shoves.with_noun("shove", "shoves")
-    expected.push("{(F64(frames.size - 1) / 240.0).to_fixed(1)} s, {chips}, {shoves}")
-  }
+  throw_all(tab, history.throws())
 
   // The one that's under way isn't listed yet.
   tab.click("Tip it down")

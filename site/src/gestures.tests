@@ -1,8 +1,9 @@
 import test_tabs { BrowserTab, becomes_true, css, wait }
 import ./playing {
-  aim, carve_a_fine_wheel, choose, middle_of, open_game, open_screen, pixel_of, point_at_spot,
-  steps_with, text_of,
+  aim, choose, middle_of, open_game, open_screen, pixel_of, point_at_spot, steps_with, text_of,
+  throw_all,
 }
+import ./rules/helpers { fine_wheel }
 
 with test_tabs
 
@@ -93,7 +94,7 @@ test "a drag just after a descent sets the speed that it would later" {
 type Return = skip | leave_replay | descent_ends | new_block | other_customer
 
 fn return_to_loft(tab: BrowserTab, way: Return) {
-  if way == :new_block { carve_a_fine_wheel(tab) } else { tab.press("t") }
+  if way == :new_block { throw_all(tab, fine_wheel) } else { tab.press("t") }
   wait(2s)
   match way {
     :skip => tab.press("s")

@@ -1,22 +1,18 @@
-import test_tabs { BrowserTab, TestColor, becomes_true, css, wait }
-import ./playing { aim, carve_a_fine_wheel, open_game, open_screen, text_of, throw_and_skip }
-import ./rules/orders { Order }
-import ./rules/replay { Replay }
-import ./rules/throw { Throw }
+import test_tabs { BrowserTab, becomes_true, css, wait }
+import ./playing { aim, open_game, open_screen, text_of, throw_all, throw_and_skip }
+import ./rules/helpers { fine_wheel, played, toss }
 
 with test_tabs
 
 test "every chip has one row, with its own step and figures" {
   set_time_limit(2m)
-  var history = Replay(:sandstone, Order.miller.block())
-  history.tip(Throw { tilt: 120, speed: 49, spin: -35 })
-  in_first = history.carving.chips.size
-  history.tip(Throw { tilt: 0, speed: 60, spin: 90 })
+  throws = [toss(120, 49, -35), toss(0, 60, 90)]
+  history = played(:miller, throws)
+  in_first = played(:miller, throws[..1]).carving.chips.size
 
   tab = open_game()
   expect text_of(tab, "#total") == "0 chips, 0.0 kg"
-  throw_and_skip(tab, 120, 49, -35)
-  throw_and_skip(tab, 0, 60, 90)
+  throw_all(tab, throws)
 
   // The table draws only the rows that are in view.
   tab.resize(1280, 1400)
@@ -69,7 +65,7 @@ test "a replay starts from the block, ends with the same stone, and adds no chip
 test "a replay can be slowed, paused, wound back and left" {
   set_time_limit(2m)
   tab = open_game()
-  carve_a_fine_wheel(tab)
+  throw_all(tab, fine_wheel)
   tab.click("Slow")
   tab.click("Replay")
   wait(4s)

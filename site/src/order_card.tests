@@ -1,7 +1,8 @@
 import test_tabs { TestColor, css, wait }
 import ./playing {
-  aim, carve_a_fine_wheel, middle_of, open_game, open_screen, press_at, text_of, throw_and_skip,
+  aim, middle_of, open_game, open_screen, press_at, text_of, throw_all, throw_and_skip,
 }
+import ./rules/helpers { fine_wheel }
 
 with test_tabs
 
@@ -26,7 +27,7 @@ test "the card doesn't give away a descent before it has been seen" {
 test "a fine wheel earns three stars, and a new block starts afresh" {
   set_time_limit(2m)
   tab = open_game()
-  carve_a_fine_wheel(tab)
+  throw_all(tab, fine_wheel)
   expect text_of(tab, "#likeness, .stars, .verdict h2") == "85% | ★★★ | Sold!"
   expect not tab.is_visible("Tip it down")
   tab.click("Try a new block")
@@ -41,8 +42,7 @@ test "the small picture shows where stone has gone" {
 
   // This is just inside the block's corner at (650, -400).
   expect tab.color_at(css("#comparison"), 133.0, 48.0).r > 120
-  throw_and_skip(tab, 120, 49, -35)
-  throw_and_skip(tab, 55, 1, -105)
+  throw_all(tab, fine_wheel[..2])
   tab.type("Angle", "0")
   wait(400ms)
   expect tab.color_at(css("#comparison"), 133.0, 48.0) == gone
@@ -70,7 +70,7 @@ test "a stone that's still a block is refused" {
 test "a double tap on a phone gives a new block and leaves the spin, which a later tap moves" {
   set_time_limit(2m)
   tab = open_screen(390, 800, is_touch: true)
-  carve_a_fine_wheel(tab)
+  throw_all(tab, fine_wheel)
   spot = middle_of(tab, "Try a new block")
   press_at(tab, spot, is_touch: true)
   wait(200ms)

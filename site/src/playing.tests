@@ -1,6 +1,7 @@
 // Steps that the page tests share.
 import test_tabs { BrowserTab, css, open_blank_tab }
 import ./picture/camera { Camera }
+import ./rules/throw { Throw }
 import ./rules/vector { Vector }
 
 // Every frame has to be drawn, so a low rate keeps a whole game quick.
@@ -65,13 +66,11 @@ pub fn throw_and_skip(tab: BrowserTab, tilt: Int, speed: Int, spin: Int) {
   tab.click("Skip to the bottom")
 }
 
-pub fn text_of(tab: BrowserTab, selector: Str) -> Text { tab.texts(css(selector)).join(" | ") }
-
-pub fn carve_a_fine_wheel(tab: BrowserTab) {
-  throw_and_skip(tab, 120, 49, -35)
-  throw_and_skip(tab, 55, 1, -105)
-  throw_and_skip(tab, -50, 7, 115)
+pub fn throw_all(tab: BrowserTab, throws: [Throw]) {
+  for throw in throws { throw_and_skip(tab, throw.tilt, throw.speed, throw.spin) }
 }
+
+pub fn text_of(tab: BrowserTab, selector: Str) -> Text { tab.texts(css(selector)).join(" | ") }
 
 pub fn choose(tab: BrowserTab, customer: Str) { tab.click(css(".customer", text: customer)) }
 

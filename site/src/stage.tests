@@ -1,23 +1,14 @@
 import test_tabs { BrowserTab, TestColor, css, wait }
-import ./playing { aim, carve_a_fine_wheel, choose, lay, open_game, pixel_of, throw_and_skip }
+import ./playing { aim, choose, lay, open_game, pixel_of, throw_all, throw_and_skip }
 import ./rules/forecast { first_landing }
-import ./rules/helpers { dressed, played, steps, toss }
+import ./rules/helpers { dressed, fine_wheel, played, steps, toss }
 import ./rules/orders { Order }
 import ./rules/polygon
-import ./rules/replay { Replay }
 import ./rules/survey { nose_of }
 import ./rules/throw { Throw }
 import ./rules/vector { Vector }
 
 with test_tabs
-
-const first_throw = Throw { tilt: 120, speed: 49, spin: -35 }
-
-fn expected_history() -> Replay {
-  var history = Replay(:sandstone, Order.miller.block())
-  history.tip(first_throw)
-  history
-}
 
 fn color(tab: BrowserTab, place: Vector, shot: Camera) -> TestColor {
   pixel = pixel_of(tab, place, shot)
@@ -38,17 +29,17 @@ fn red_corners(tab: BrowserTab, order: Order, throw: Throw, corners: [Vector]) -
   choose(tab, order.customer)
   aim(tab, throw.tilt, throw.speed, throw.spin)
   wait(400ms)
-  landing = first_landing(Replay(order.rock, order.block()), throw) else panic("no landing")
+  landing = first_landing(played(order, []), throw) else panic("no landing")
   tips = landing.pose.place(corners.map(corner => corner * 0.97))
   colors = tips.map(tip => color(tab, tip, camera.on_loft))
   colors.map(seen => seen.r == 255 and seen.g is 69 | 70 and seen.b is 53 | 54)
 }
 
 test "the corner that will break is red, both on the hoist and where it lands" {
-  history = expected_history()
+  history = played(:miller, [toss(120, 49, -35)])
   chip = history.carving.chips[0]
   tab = open_game()
-  aim(tab, first_throw.tilt, first_throw.speed, first_throw.spin)
+  aim(tab, 120, 49, -35)
   wait(400ms)
   for pose in [history.frames[0].pose, history.frames[chip.blow.tick].pose] {
     tip = pose.place([polygon.in_meters(chip.blow.corner)])[0]
@@ -78,15 +69,14 @@ test "two corners that land together are both red, and each gets a tag" {
 
 test "two chips that break together, or a tick apart, each get a label" {
   throw = each(Throw { tilt: -115, speed: 35, spin: 20 }, Throw { tilt: -14, speed: 33, spin: 72 })
-  var history = Replay(:granite, Order.carter.block())
-  history.tip(throw)
+  history = played(:carter, [throw])
   (first, second) = (history.carving.chips[0], history.carving.chips[1])
   origin = polygon.center(history.frames[first.blow.tick].pose.place(first.shard))
   shot = camera.following(history.frames[second.blow.tick].pose.middle)
   tab = open_game()
   tab.set_reduced_motion(true)
   choose(tab, "Carter")
-  throw_and_skip(tab, throw.tilt, throw.speed, throw.spin)
+  throw_all(tab, [throw])
   tab.click("Show chip 2")
   wait(400ms)
 
@@ -97,13 +87,13 @@ test "two chips that break together, or a tick apart, each get a label" {
 
 test "a chip leaves the stone and gets one tag at its own tick, and not before" {
   set_time_limit(2m)
-  history = expected_history()
+  history = played(:miller, [toss(120, 49, -35)])
   expect history.carving.chips[..3].map(chip => chip.blow.step) == [4, 5, 8]
   chip = history.carving.chips[2]
   tab = open_game()
   tab.set_reduced_motion(true)
   tab.resize(1200, 1000)
-  throw_and_skip(tab, first_throw.tilt, first_throw.speed, first_throw.spin)
+  throw_and_skip(tab, 120, 49, -35)
   wait(400ms)
   expect [3, 4, 5, 6].map(step => tags_under(tab, step, camera.on_loft)) == [0, 1, 1, 0]
 
@@ -197,7 +187,7 @@ test "a descent that's set up again is drawn with its covers and its red part" {
 test "a customer stands on the yard, even when they're pleased" {
   set_time_limit(2m)
   tab = open_game()
-  carve_a_fine_wheel(tab)
+  throw_all(tab, fine_wheel)
   wait(3s)
   toe = Vector(stair.straw + 3.26, stair.level_at(stair.straw) + 0.03)
   for _ in 0..4 {

@@ -1,9 +1,9 @@
 import json
 import test_tabs { BrowserTab, css, wait }
 import ./playing {
-  carve_a_fine_wheel, choose, lay, open_game, open_screen, steps_with, text_of, throw_and_skip,
+  choose, lay, open_game, open_screen, steps_with, text_of, throw_all, throw_and_skip,
 }
-import ./rules/helpers { dressed, steps, toss }
+import ./rules/helpers { dressed, fine_wheel, steps, toss, winning_throws }
 
 with test_tabs
 
@@ -25,9 +25,9 @@ test "a block outlasts a reload, and a visit to another customer" {
 test "a last descent that's interrupted still counts, and its stars wait for the verdict" {
   set_time_limit(2m)
   tab = open_game()
-  throw_and_skip(tab, 120, 49, -35)
-  throw_and_skip(tab, 55, 1, -105)
-  playing.aim(tab, -50, 7, 115)
+  throw_all(tab, fine_wheel[..2])
+  last = fine_wheel[2]
+  playing.aim(tab, last.tilt, last.speed, last.spin)
   tab.click("Tip it down")
   wait(1s)
   choose(tab, "Giant")
@@ -39,7 +39,7 @@ test "a last descent that's interrupted still counts, and its stars wait for the
 test "a worse block doesn't take stars away" {
   set_time_limit(2m)
   tab = open_game()
-  carve_a_fine_wheel(tab)
+  throw_all(tab, fine_wheel)
   tab.click("Try a new block")
   for _ in 0..3 { throw_and_skip(tab, 0, 60, 120) }
   expect text_of(tab, ".stars") == "☆☆☆"
@@ -78,9 +78,8 @@ test "two tabs that work on different orders keep both" {
 test "a tab that was left open doesn't throw away the descents made in another" {
   set_time_limit(2m)
   (forgotten, tab) = (open_game(), open_game())
-  throw_and_skip(tab, 120, 49, -35)
-  throw_and_skip(tab, 55, 1, -105)
-  throw_and_skip(forgotten, -50, 7, 115)
+  throw_all(tab, fine_wheel[..2])
+  throw_all(forgotten, fine_wheel[2..])
   tab.reload()
   expect text_of(tab, "li strong")
     == "120°, 4.9 m/s, -35 rpm | 55°, 0.1 m/s, -105 rpm | -50°, 0.7 m/s, 115 rpm"
@@ -163,10 +162,9 @@ test "a tab that's replaying follows when another scraps the block" {
 test "a block can be finished though the browser has no room to save it" {
   set_time_limit(2m)
   tab = open_game()
-  throw_and_skip(tab, 120, 49, -35)
+  throw_all(tab, fine_wheel[..1])
   tab.set_storage_full(true)
-  throw_and_skip(tab, 55, 1, -105)
-  throw_and_skip(tab, -50, 7, 115)
+  throw_all(tab, fine_wheel[1..])
   expect text_of(tab, ".stars") == "★★★"
 }
 
@@ -175,7 +173,6 @@ test "a verdict that takes another's place has its stars booked" {
   tab = open_game()
   save_elsewhere(tab, :miller, [toss(0, 60, 120); 3], is_heard: true)
   expect text_of(tab, ".stars") == "☆☆☆"
-  fine_wheel = [toss(120, 49, -35), toss(55, 1, -105), toss(-50, 7, 115)]
   save_elsewhere(tab, :miller, fine_wheel, is_heard: true)
   expect tab.texts(css(".earned"))[0] == "★★★"
 }
@@ -198,7 +195,7 @@ test "a save that makes no sense gives a fresh game, and the page says so" {
 
 // The Miller has a finished wheel, and the Giant has two stars and this throw.
 fn save_with(giants_throw: Str) -> Text {
-  wheel = json.encode([toss(120, 49, -35), toss(55, 1, -105), toss(-50, 7, 115)])
+  wheel = json.encode(fine_wheel)
   miller = `"miller":{"throws":WHEEL,"best_stars":3}`.replace("WHEEL", wheel)
   giant = `"giant":{"throws":[THROW],"best_stars":2}`.replace("THROW", giants_throw)
   `{"open":"miller","jobs":{JOBS}}`.replace("JOBS", "{miller},{giant}")
@@ -284,9 +281,7 @@ test "the next customer after the last is the first, with the opening throw" {
   set_time_limit(2m)
   tab = open_screen(1366, 768)
   choose(tab, "Admiral")
-  throw_and_skip(tab, 75, 31, 95)
-  throw_and_skip(tab, 150, 4, -90)
-  throw_and_skip(tab, -135, 20, -15)
+  throw_all(tab, winning_throws(:admiral))
   expect text_of(tab, "#total").starts_with("5 chips,")
   expect text_of(tab, "#likeness, #weight, .stars") == "85% | 640 kg | ★★★"
   expect text_of(tab, ".verdict q") == "Splendid! The fleet is going nowhere."
@@ -299,7 +294,7 @@ test "the next customer after the last is the first, with the opening throw" {
 test "a save with four throws opens with the first three, and that block can be replaced" {
   set_time_limit(2m)
   tab = open_screen(1366, 768)
-  throws = [toss(120, 49, -35), toss(55, 1, -105), toss(-50, 7, 115), toss(0, 60, 120)]
+  throws = fine_wheel + [toss(0, 60, 120)]
   save_elsewhere(tab, :miller, throws, is_heard: false)
   tab.reload()
   expect tab.count(css("li")) == 3 and text_of(tab, "#total").starts_with("37 chips,")

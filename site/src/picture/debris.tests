@@ -1,4 +1,4 @@
-import ../rules/helpers { bare_then_dressed, played }
+import ../rules/helpers { bare_then_dressed, played, toss }
 import ../rules/orders { Order }
 import ../rules/throw { Throw }
 
@@ -13,8 +13,7 @@ test "each shard settles on the step that caused it" (order: Order, throw: Throw
 }
 
 test "two shards that break together settle apart" {
-  var history = Replay(:limestone, Order.abbot.block())
-  history.tip(Throw { tilt: 14, speed: 35, spin: 20 })
+  history = played(:abbot, [toss(14, 35, 20)])
   places = history.carving.chips[..2].map(chip => polygon.center(place_shard(history, chip, 1.0)))
   expect (places[0].x - places[1].x).abs().is_near(0.2, 1e-6)
 }

@@ -1,6 +1,6 @@
 import test_tabs { BrowserTab, TestColor, css, wait }
-import ../playing { aim, carve_a_fine_wheel, lay, open_game, throw_and_skip }
-import ../rules/helpers { played, steps, toss }
+import ../playing { aim, lay, open_game, throw_all, throw_and_skip }
+import ../rules/helpers { fine_wheel, played, steps, toss }
 import ../rules/survey { nose_of }
 
 with test_tabs
@@ -48,10 +48,10 @@ fn dots_owed(history: Replay, tick: Int) -> List<List<Int>> {
 
 test "the map has one dot for each chip, at its step and in its descent's color" {
   set_time_limit(2m)
-  history = played(:miller, [toss(120, 49, -35), toss(55, 1, -105), toss(-50, 7, 115)])
+  history = played(:miller, fine_wheel)
   tab = open_game()
   expect dots(tab).all(pile => pile.is_empty())
-  carve_a_fine_wheel(tab)
+  throw_all(tab, fine_wheel)
 
   // The stone's own mark is clear of the steps at both ends of a descent.
   for tick in [history.last_tick() - 1, history.descents[0].end, history.descents[1].end, 0] {

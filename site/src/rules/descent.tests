@@ -1,5 +1,7 @@
 import ./carving { Chip }
-import ./helpers { bare_then_dressed, dressed, played, rounded, shape, square, steps, toss }
+import ./helpers {
+  bare_then_dressed, dressed, played, played_with, rounded, shape, square, steps, toss,
+}
 import ./orders { Order, weigh }
 import ./outline { Point }
 import ./polygon
@@ -9,18 +11,16 @@ import ./survey { distance_to_step, is_sunk }
 import ./throw { Speed, Spin, Tilt }
 
 test "every throw reaches the yard, and each chip breaks at its step" (rock: Rock, throw: Throw) {
-  var carving = Carving(rock, square())
-  var frames = List<Frame>()
-  for again in bare_then_dressed([throw; 3]) {
-    trip = descend(edit carving, again, frames.size)
-    expect trip.size < 40 * ticks_per_second
-    expect trip.any(frame => frame.pose.middle.x >= stair.straw)
-    expect trip[trip.size - 1].pose.middle.x > stair.foot
-    frames.append(trip)
+  history = played_with(rock, square(), bare_then_dressed([throw; 3]))
+  for trip in history.descents {
+    frames = history.frames[trip.start..=trip.end]
+    expect frames.size < 40 * ticks_per_second
+    expect frames.any(frame => frame.pose.middle.x >= stair.straw)
+    expect frames[frames.size - 1].pose.middle.x > stair.foot
   }
 
-  for chip in carving.chips {
-    tip = frames[chip.blow.tick].pose.place([polygon.in_meters(chip.blow.corner)])[0]
+  for chip in history.carving.chips {
+    tip = history.frames[chip.blow.tick].pose.place([polygon.in_meters(chip.blow.corner)])[0]
     expect distance_to_step(tip, chip.blow.step) < 0.12
   }
 }
@@ -83,11 +83,10 @@ test "the same throw always goes the same way" {
 }
 
 test "a wheel rolls down by itself, where a slab thuds to a stop and has to be shoved" {
-  var slab = Carving(:slate, shape([(-700, -400), (700, -400), (700, 400), (-700, 400)]))
+  slab = shape([(-700, -400), (700, -400), (700, 400), (-700, 400)])
   rim = List.filled_by(18, at => Vector.toward(F64(at * 20).to_radians()) * 0.5)
-  var wheel = Carving(:slate, rounded(rim))
-  thudding = descend(edit slab, Throw { speed: 10 }, 0)
-  rolling = descend(edit wheel, Throw { speed: 10 }, 0)
+  thudding = played_with(:slate, slab, [Throw { speed: 10 }]).frames
+  rolling = played_with(:slate, rounded(rim), [Throw { speed: 10 }]).frames
   expect thudding[thudding.size - 1].apprentice.shoves >= 2
   expect rolling[rolling.size - 1].apprentice.shoves == 0
   expect rolling.size < thudding.size

@@ -51,7 +51,7 @@ test "the forecast has just the chips of the first touch, and of the next tenth 
   throws: [Throw; 3],
 ) {
   set_time_limit(2m)
-  var history = Replay(order.rock, order.block())
+  var history = played(order, [])
   for throw in bare_then_dressed(throws) { comes_true(edit history, throw) }
 }
 
@@ -61,7 +61,7 @@ test "the forecast follows the stone over straw, however far down that goes" (
   last_straw: StepNumber,
 ) {
   set_time_limit(2m)
-  var history = Replay(order.rock, order.block())
+  var history = played(order, [])
   for padded in bare_then_dressed([dressed(throw, straw: steps(1, last_straw)); 2]) {
     comes_true(edit history, padded)
   }
@@ -77,14 +77,14 @@ test "the forecast comes true for a descent that's set up again, whatever stock 
 }
 
 test "there's no landing if every step has straw, or if the stone flies over those that don't" {
-  var history = Replay(:sandstone, Order.miller.block())
+  var history = played(:miller, [])
   throw = dressed(toss(-20, 35, 20), straw: steps(each(1, 3), 24))
   expect first_landing(history, throw) is none
   comes_true(edit history, throw)
 }
 
 test "a stone that has crossed 15 steps of straw lands on the next" {
-  var history = Replay(:sandstone, Order.miller.block())
+  var history = played(:miller, [])
   throw = dressed(toss(-20, 35, 20), straw: steps(1, 15))
   expect first_landing(history, throw)?.chips.map(chip => Int(chip.blow.step)) == [16]
   comes_true(edit history, throw)
@@ -95,7 +95,7 @@ test "a corner that's struck from behind is in the piece that falls" {
     (Order.admiral, Throw { tilt: 68, speed: 32, spin: 100 }, 3, 91, Point { x: 760, y: 280 }),
     (Order.giant, Throw { tilt: -38, speed: 4, spin: 120 }, 1, 90, Point { x: -720, y: -470 }),
   )
-  landing = first_landing(Replay(order.rock, order.block()), throw) else panic("no landing")
+  landing = first_landing(played(order, []), throw) else panic("no landing")
   [chip] = landing.chips else panic("expected one chip")
   expect chip.blow.step == step and chip.blow.angle == angle
   expect chip.shard.has(polygon.in_meters(tip))

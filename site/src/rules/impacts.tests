@@ -5,7 +5,7 @@ import ./body { Body, Pose }
 import ./carving { Blow, Carving }
 import ./descent { advance }
 import ./dressing { Cover }
-import ./helpers { bare_then_dressed, dressed, played, steps, toss }
+import ./helpers { bare_then_dressed, dressed, fine_wheel, played, steps, toss }
 import ./orders { Order }
 import ./polygon
 import ./rock { Impact, corner_angle }
@@ -156,7 +156,7 @@ test "each impact is the speed at which its corner met its step, and no hard one
 }
 
 test "that holds for treads, risers and noses alike" {
-  (surfaces, faults) = watch(:miller, [toss(120, 49, -35), toss(55, 1, -105), toss(-50, 7, 115)])
+  (surfaces, faults) = watch(:miller, fine_wheel)
   expect faults == []
   expect Surface.all.all(surface => surfaces.has(surface))
 }
@@ -210,7 +210,6 @@ test "a chip that ends a flight has the impact that the replay's own frames show
 }
 
 test "most of a wheel's chips end a flight" {
-  throws = [toss(120, 49, -35), toss(55, 1, -105), toss(-50, 7, 115)]
-  expect impacts_as_shown(:miller, throws).count(is_right => is_right) * 2
-    > played(:miller, throws).carving.chips.size
+  expect impacts_as_shown(:miller, fine_wheel).count(is_right => is_right) * 2
+    > played(:miller, fine_wheel).carving.chips.size
 }

@@ -1,6 +1,6 @@
 import json
 import ./dressing { Stock, full_stock }
-import ./helpers { dressed, steps }
+import ./helpers { dressed, in_stock, steps }
 
 const ironclad = dressed(Throw {}, straw: [24], iron: steps(1, 6))
 
@@ -74,15 +74,6 @@ fn written(throws: [Throw], stars: Stars, fault: Fault) -> Text {
   if fault is :stars(which) | :throws_and_stars(which) { best = pick(nonsense, which) }
   if fault is :job(which) { return pick(nonsense, which) }
   "\{\"throws\":{block},\"best_stars\":{best}}"
-}
-
-fn in_stock(throws: [Throw]) -> List<Throw> {
-  var kept = List<Throw>()
-  for throw in throws {
-    kept.push(Throw { ..throw, dressing: throw.dressing.within(stock_after(kept)) })
-  }
-
-  kept
 }
 
 type Block = List<Throw> where it.size <= 3

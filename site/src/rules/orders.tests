@@ -1,7 +1,4 @@
-import ./carving { Carving }
-import ./descent { descend }
-import ./helpers { played, square, toss }
-import ./throw { Speed, Spin, Throw, Tilt }
+import ./helpers { played, square, toss, winning_throws }
 
 expect whole_kilos(square()) == 1000
 
@@ -15,25 +12,11 @@ test "no block is good enough as it comes from the quarry" (order: Order) {
   expect likeness.fit(order.block(), order.shape).likeness < 50
 }
 
-// These were found by a search.
-table winning_throws(order: Order) -> List<(Tilt, Speed, Spin)> {
-  :miller  => [(120, 49, -35), (55, 1, -105), (-50, 7, 115)]
-  :duchess => [(-175, 49, -65), (150, 41, 70), (85, 6, 110)]
-  :giant   => [(125, 13, -120), (-155, 33, -115), (-5, 14, 35)]
-  :abbot   => [(135, 21, 85), (-160, 56, 5), (-45, 43, -20)]
-  :carter  => [(5, 59, -95), (20, 53, 65), (55, 28, -100)]
-  :admiral => [(75, 31, 95), (150, 4, -90), (-135, 20, -15)]
-}
-
 test "every order can be filled for three stars" {
   order = Order.all[each(0..Order.all.size)]
-  var work = Carving(order.rock, order.block()), ticks = 0
-  for (tilt, speed, spin) in winning_throws(order) {
-    ticks += descend(edit work, Throw { tilt, speed, spin }, ticks).size
-  }
-
-  fit = likeness.fit(work.stone(), order.shape)
-  expect order.verdict(fit.likeness, whole_kilos(work.stone())) == :sold(3)
+  stone = played(order, winning_throws(order)).carving.stone()
+  fit = likeness.fit(stone, order.shape)
+  expect order.verdict(fit.likeness, whole_kilos(stone)) == :sold(3)
 }
 
 // Any change to a chip, or to when in its descent it breaks, changes this.

@@ -7,7 +7,7 @@ import ./survey { is_sunk, nose_of, yard_level }
 import ./vector { Vector }
 
 test "a block goes down three times, and no more" {
-  var replay = Replay(:marble, Order.duchess.block())
+  var replay = played(:duchess, [])
   for _ in 0..4 { replay.tip(Throw {}) }
   [first, second, third] = replay.descents else panic("expected three descents")
   expect second.start == first.end + 1 and third.end == replay.last_tick()
