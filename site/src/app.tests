@@ -1,5 +1,5 @@
 import test_tabs { becomes_true, css, wait }
-import ./playing { aim, choose, open_game, open_screen, text_of, throw_and_skip }
+import ./playing { aim, choose, open_game, text_of, throw_and_skip }
 
 with test_tabs
 
@@ -83,7 +83,7 @@ test "a phone shows all six customers, and has the order by the sliders" {
 }
 
 test "the key M mutes and unmutes, and the key ? opens the help" {
-  tab = open_screen(1366, 768)
+  tab = open_game(1366, 768)
   for is_muted in ["true", "false"] {
     tab.press("m")
     expect tab.attribute("Mute", "aria-pressed") == is_muted

@@ -1,19 +1,14 @@
 import test_tabs { BrowserTab, css, wait }
 import ./playing {
-  aim, choose, lay, middle_of, open_game, open_screen, press_at, text_of, throw_and_skip,
+  aim, chip_rows, choose, has_forecast, lay, middle_of, open_game, press_at, text_of,
+  throw_and_skip,
 }
 
 with test_tabs
 
-fn first_rows(tab: BrowserTab, count: Int) -> List<Text> {
-  cells = tab.texts(css("td .tag, td:not(:first-child)"))
-  List.filled_by(count, row => cells[row * 6..row * 6 + 6].join(" | "))
-}
-
 test "the opening throw takes the one chip that's forecast" {
   tab = open_game()
-  expect text_of(tab, "#forecast")
-    .starts_with("Step 3 will chip off 44.0 kg, for a likeness of 30%.")
+  expect has_forecast(tab, "Step 3 will chip off 44.0 kg, for a likeness of 30%.")
   throw_and_skip(tab, -20, 35, 20)
   expect text_of(tab, "li small") == "8.5 s, 12 chips, 0 shoves"
 }
@@ -24,19 +19,18 @@ test "a chip is forecast and listed, though a blunter corner is struck harder" {
   tab = open_game()
   choose(tab, customer)
   aim(tab, tilt, speed, spin)
-  expect text_of(tab, "#forecast").starts_with("Step {step} will chip off")
+  expect has_forecast(tab, "Step {step} will chip off")
   throw_and_skip(tab, tilt, speed, spin)
-  expect first_rows(tab, 1)[0].starts_with("1 | 1 | {step} | {blow} |")
+  expect chip_rows(tab)[0].starts_with("1 | 1 | {step} | {blow} |")
 }
 
 test "two chips on one step are forecast together, and get a row each" {
   tab = open_game()
   choose(tab, "Abbot")
   aim(tab, 14, 35, 20)
-  expect text_of(tab, "#forecast")
-    .starts_with("Step 3 will chip off 27.4 kg, for a likeness of 35%.")
+  expect has_forecast(tab, "Step 3 will chip off 27.4 kg, for a likeness of 35%.")
   throw_and_skip(tab, 14, 35, 20)
-  expect first_rows(tab, 2)
+  expect chip_rows(tab)[..2]
     == ["1 | 1 | 3 | 5.4 m/s | 157° | 6.5 kg", "2 | 1 | 3 | 4.3 m/s | 102° | 20.9 kg"]
 
   // That's 1,216.6 kg less both chips.
@@ -48,10 +42,9 @@ test "a landing across two steps names both" {
   tab = open_game()
   choose(tab, "Carter")
   aim(tab, -115, 35, 20)
-  expect text_of(tab, "#forecast")
-    .starts_with("Steps 2 and 3 will chip off 46.7 kg, for a likeness of 11%.")
+  expect has_forecast(tab, "Steps 2 and 3 will chip off 46.7 kg, for a likeness of 11%.")
   throw_and_skip(tab, -115, 35, 20)
-  expect first_rows(tab, 2)
+  expect chip_rows(tab)[..2]
     == ["1 | 1 | 3 | 5.2 m/s | 96° | 34.0 kg", "2 | 1 | 2 | 3.6 m/s | 98° | 12.6 kg"]
   tab.click("Show chip 1")
   expect text_of(tab, "#likeness") == "11%"
@@ -61,13 +54,12 @@ test "a chip that comes a blink after the first touch is forecast" {
   tab = open_game()
   choose(tab, "Admiral")
   aim(tab, -163, 58, 81)
-  expect text_of(tab, "#forecast").starts_with("Step 6 will chip off 388.7 kg")
+  expect has_forecast(tab, "Step 6 will chip off 388.7 kg")
 
   // Here the first touch takes 1.8 kg, and another corner loses 49.6 kg in the next tick.
   choose(tab, "Carter")
   aim(tab, -14, 33, 72)
-  expect text_of(tab, "#forecast")
-    .starts_with("Step 3 will chip off 51.4 kg, for a likeness of 13%.")
+  expect has_forecast(tab, "Step 3 will chip off 51.4 kg, for a likeness of 13%.")
 }
 
 test "the warning of a light stone counts every chip of the landing" {
@@ -89,7 +81,7 @@ test "a chip from iron is marked, and has the impact that counted" {
   choose(tab, customer)
   lay(tab, "Iron", [3])
   throw_and_skip(tab, -20, 35, 20)
-  expect first_rows(tab, 1) == [row]
+  expect chip_rows(tab)[0] == row
 }
 
 test "iron can reverse the order of one moment's chips, and marks only its own" {
@@ -97,7 +89,7 @@ test "iron can reverse the order of one moment's chips, and marks only its own" 
   choose(tab, "Carter")
   lay(tab, "Iron", [2])
   throw_and_skip(tab, -115, 35, 20)
-  expect first_rows(tab, 2)
+  expect chip_rows(tab)[..2]
     == ["1 | 1 | 2 | iron 5.4 m/s | 98° | 61.2 kg", "2 | 1 | 3 | 5.2 m/s | 96° | 33.1 kg"]
 }
 
@@ -107,7 +99,7 @@ test "a row's mark comes from its own descent's dressing" {
   throw_and_skip(tab, -20, 35, 20)
   lay(tab, "Iron", [3])
   throw_and_skip(tab, -20, 35, 20)
-  [first, second] = first_rows(tab, 2) else panic("expected two rows")
+  [first, second, ..] = chip_rows(tab) else panic("expected two rows")
   expect first == "1 | 1 | 3 | 5.3 m/s | 100° | 44.0 kg" and second.starts_with("2 | 2 | 3 | iron ")
 }
 
@@ -116,9 +108,9 @@ test "straw on one of two steps that are struck together leaves just the other's
   choose(tab, "Carter")
   aim(tab, -115, 35, 20)
   lay(tab, "Straw", [3])
-  expect text_of(tab, "#forecast").starts_with("Step 2 will chip off 11.7 kg")
+  expect has_forecast(tab, "Step 2 will chip off 11.7 kg")
   throw_and_skip(tab, -115, 35, 20)
-  expect first_rows(tab, 1) == ["1 | 1 | 2 | 3.6 m/s | 98° | 11.7 kg"]
+  expect chip_rows(tab)[0] == "1 | 1 | 2 | 3.6 m/s | 98° | 11.7 kg"
 }
 
 // Browsers scroll by whole pixels, so a sliver of one may be left out.
@@ -128,7 +120,7 @@ fn shows_whole_picture(tab: BrowserTab, height: Int) -> Bool {
 }
 
 test "a double tap on a phone that's held sideways tips once, and shows the descent" {
-  tab = open_screen(844, 390, is_touch: true)
+  tab = open_game(844, 390, is_touch: true)
   tab.hover("Tip it down")
   expect not shows_whole_picture(tab, 390)
   spot = middle_of(tab, "Tip it down")
@@ -144,7 +136,7 @@ test "a double tap on a phone that's held sideways tips once, and shows the desc
 }
 
 test "tipping doesn't scroll a page that shows the whole picture" {
-  tab = open_screen(1366, 768)
+  tab = open_game(1366, 768)
   tab.click("Tip it down")
   wait(400ms)
   expect tab.bounding_box(css("main")).y == 0.0
@@ -153,7 +145,7 @@ test "tipping doesn't scroll a page that shows the whole picture" {
 test "tipping shows the whole picture on any screen, and scrolls only if it has to" {
   set_time_limit(2m)
   (width, height) = each((320, 568), (390, 800), (844, 390), (915, 300), (1000, 600), (1366, 768))
-  tab = open_screen(width, height)
+  tab = open_game(width, height)
 
   // The key works from anywhere on the page, and the button from wherever it can be seen.
   scroll = each(0.0, 60.0, 3000.0, none)
@@ -172,7 +164,7 @@ test "tipping shows the whole picture on any screen, and scrolls only if it has 
 
 test "a tap on a chip's row brings the whole picture into view, at that chip's break" {
   set_time_limit(2m)
-  tab = open_screen(390, 800, is_touch: true)
+  tab = open_game(390, 800, is_touch: true)
   throw_and_skip(tab, -20, 35, 20)
   tab.scroll_by(css("#total"), 0.0, 3000.0)
   picture = tab.bounding_box(css("#tower"))

@@ -1,6 +1,6 @@
 import test_tabs { BoundingBox, BrowserTab, css, role, wait }
 import ./playing {
-  aim, choose, lay, open_game, open_screen, pixel_of, press_at, steps_with, text_of, throw_all,
+  aim, choose, has_forecast, lay, open_game, pixel_of, press_at, steps_with, text_of, throw_all,
   throw_and_skip,
 }
 import ./rules/helpers { played, steps, toss }
@@ -44,10 +44,6 @@ fn tip_dressed(tab: BrowserTab) {
 
 fn has_first_setup(tab: BrowserTab) -> Bool {
   setup(tab) == ("-20° | 3.5 m/s | 20 rpm", [5, 6, 7, 9], [3])
-}
-
-fn has_forecast(tab: BrowserTab, sentence: Str) -> Bool {
-  text_of(tab, "#forecast").starts_with(sentence)
 }
 
 test "one press brings back a descent's throw and dressing, and doesn't tip the stone" {
@@ -158,7 +154,7 @@ fn shows_stone(tab: BrowserTab) -> Bool {
 
 test "a tap on a phone brings the hanging stone into view" {
   set_time_limit(2m)
-  tab = open_screen(390, 800, is_touch: true)
+  tab = open_game(390, 800, is_touch: true)
   tip_dressed(tab)
   tab.scroll_by(css("#total"), 0.0, 3000.0)
   expect not shows_stone(tab)
@@ -216,7 +212,7 @@ test "a double press changes nothing more, though the page has scrolled a contro
   set_time_limit(2m)
   is_touch = each(true, false)
   (button, down, control) = each((first_button, 28.0, "Spin"), (second_button, 8.0, "Tip it down"))
-  tab = open_screen(390, 800, is_touch: true)
+  tab = open_game(390, 800, is_touch: true)
   for _ in 0..2 { tip_dressed(tab) }
   tab.scroll_by(css("#total"), 0.0, 3000.0)
   box = tab.bounding_box(button)

@@ -1,8 +1,8 @@
-import json
 import test_tabs { BrowserTab, css, wait }
-import ./playing { middle_of, open_screen, point_at_spot, press_at, steps_with }
+import ./playing {
+  middle_of, open_game, point_at_spot, press_at, save_elsewhere, save_of, steps_with,
+}
 import ./rules/helpers { toss }
-import ./rules/order_book { OrderBook }
 
 with test_tabs
 
@@ -26,11 +26,9 @@ table Button    | label: Str                | after: Str {
 // so her "Next customer" comes up where his was.
 fn open_at(button: Button, width: Int, height: Int, is_touch: Bool) -> BrowserTab {
   descents = if button is :new_block | :next_customer { 3 } else { 1 }
-  var book = OrderBook {}
-  _ = book.set_throws(:miller, [], List.filled(descents, toss(-20, 35, 20)))
-  _ = book.set_throws(:duchess, [], [toss(-20, 35, 20); 3])
-  tab = open_screen(width, height, is_touch: is_touch)
-  tab.store(:local, "order-book", json.encode(book))
+  throws = List.filled(3, toss(-20, 35, 20))
+  tab = open_game(width, height, is_touch: is_touch)
+  save_elsewhere(tab, save_of([(:miller, throws[..descents], 0), (:duchess, throws, 0)]))
   if not button.after.is_empty() { tab.click(button.after) }
   wait(600ms)
   tab.hover(button.label)
@@ -83,7 +81,7 @@ test "a second press does nothing, though it's held past the half second" {
 
 test "quick presses all count on a button that stays put, and on its neighbor" {
   is_touch = each(true, false)
-  tab = open_screen(1280, 800, is_touch: is_touch)
+  tab = open_game(is_touch: is_touch)
   spot = middle_of(tab, css("#step-20"))
   for (across, dressed) in [(0.0, 1), (0.0, 0), (0.0, 1), (25.0, 2)] {
     press_at(tab, spot + Vector(across, 0.0), is_touch)
@@ -102,7 +100,7 @@ test "the keyboard still works after a press has been dropped" {
 }
 
 test "a double tap outside the help shuts it, and leaves the slider that was behind" {
-  tab = open_screen(1280, 800, is_touch: true)
+  tab = open_game(is_touch: true)
   spot = middle_of(tab, "Spin") + Vector(50.0, 0.0)
   tab.click("How to play")
   for _ in 0..2 {

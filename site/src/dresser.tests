@@ -1,5 +1,5 @@
-import test_tabs { css, open_blank_tab }
-import ./playing { aim, choose, lay, open_game, steps_with, text_of, throw_and_skip }
+import test_tabs { css }
+import ./playing { aim, choose, has_forecast, lay, open_game, steps_with, text_of, throw_and_skip }
 import ./rules/helpers { steps }
 
 with test_tabs
@@ -42,11 +42,7 @@ test "the keyboard reaches every step, and they take just one press of Tab" {
 }
 
 test "a finger can dress a step on a phone" {
-  tab = open_blank_tab()
-  tab.add_touch_screen()
-  tab.set_frame_rate(5)
-  tab.resize(360, 740)
-  tab.visit("/")
+  tab = open_game(360, 740, is_touch: true)
   tab.tap("Step 16, bare")
   expect steps_with(tab, "straw") == [16]
   expect tab.bounding_boxes(css(".steps button")).all(box => min(box.width, box.height) >= 36.0)
@@ -56,18 +52,16 @@ test "the forecast allows for the dressing" {
   set_time_limit(2m)
   tab = open_game()
   lay(tab, "Iron", [3])
-  expect text_of(tab, "#forecast")
-    .starts_with("Step 3 will chip off 218.3 kg, for a likeness of 11%.")
+  expect has_forecast(tab, "Step 3 will chip off 218.3 kg, for a likeness of 11%.")
   expect text_of(tab, "#stock") == "48 bales and 5 plates left"
   lay(tab, "Straw", steps(1, 15))
-  expect text_of(tab, "#forecast")
-    .starts_with("Step 16 will chip off 10.4 kg, for a likeness of 28%.")
+  expect has_forecast(tab, "Step 16 will chip off 10.4 kg, for a likeness of 28%.")
   lay(tab, "Straw", steps(16, 24))
   expect text_of(tab, "#forecast") == "It will reach the yard without a chip."
   choose(tab, "Giant")
-  expect text_of(tab, "#forecast").starts_with("It will land on step 3 without a chip.")
+  expect has_forecast(tab, "It will land on step 3 without a chip.")
   lay(tab, "Iron", [3])
-  expect text_of(tab, "#forecast").starts_with("Step 3 will chip off 7.1 kg")
+  expect has_forecast(tab, "Step 3 will chip off 7.1 kg")
 }
 
 test "only dressing that has been tipped is spent, and every descent starts bare" {
@@ -113,8 +107,7 @@ test "straw below the landing saves a stone from the other steps, while bales la
   tab.click("Straw below the landing")
   expect steps_with(tab, "straw") == steps(4, 24) and tab.is_disabled("Straw below the landing")
   expect text_of(tab, "#stock") == "27 bales and 6 plates left"
-  expect text_of(tab, "#forecast")
-    .starts_with("Step 3 will chip off 44.0 kg, for a likeness of 30%.")
+  expect has_forecast(tab, "Step 3 will chip off 44.0 kg, for a likeness of 30%.")
   throw_and_skip(tab, -20, 35, 20)
   expect text_of(tab, "#weight, #total") == "1,122 kg | 1 chip, 44.0 kg"
 

@@ -1,7 +1,6 @@
 import test_tabs { BrowserTab, becomes_true, css, wait }
 import ./playing {
-  aim, choose, middle_of, open_game, open_screen, pixel_of, point_at_spot, steps_with, text_of,
-  throw_all,
+  aim, choose, middle_of, open_game, pixel_of, point_at_spot, steps_with, text_of, throw_all,
 }
 import ./rules/helpers { fine_wheel }
 
@@ -61,7 +60,7 @@ fn drag(tab: BrowserTab, spot: Vector, hold: Duration, travel: Vector) {
 test "a double click that slips a pixel leaves the throw, as the picture sweeps back to the loft" {
   set_time_limit(2m)
   button = each("Skip to the bottom", "Leave the replay")
-  tab = open_screen(1366, 768)
+  tab = open_game(1366, 768)
   tab.click("Tip it down")
   wait(4s)
   if button == "Leave the replay" {
@@ -80,7 +79,7 @@ test "a double click that slips a pixel leaves the throw, as the picture sweeps 
 
 test "a drag just after a descent sets the speed that it would later" {
   set_time_limit(2m)
-  tab = open_screen(1366, 768)
+  tab = open_game(1366, 768)
   tab.click("Tip it down")
   wait(6s)
   tab.click("Skip to the bottom")
@@ -130,7 +129,7 @@ test "a drag does what it would once the picture is still, whatever set that mov
 
 test "a pointer that's held still leaves the throw, however the picture moves under it" {
   set_time_limit(2m)
-  tab = open_screen(1280, 600)
+  tab = open_game(1280, 600)
   picture = tab.bounding_box(css("#tower"))
   spot = Vector(picture.x, picture.y) + pixel_of(tab, start + Vector(each(0.5, 2.0), 0.0))
   point_at_spot(tab, spot)
@@ -149,7 +148,7 @@ test "a pointer that's held still leaves the throw, however the picture moves un
 }
 
 test "a drag stops at the top speed, and is still measured from the press when it comes back" {
-  tab = open_screen(1366, 768)
+  tab = open_game(1366, 768)
   tab.point_at(css("#tower"), 600.0, 300.0)
   tab.pointer_down()
   tab.point_at(css("#tower"), 900.0, 300.0)

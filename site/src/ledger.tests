@@ -1,5 +1,5 @@
 import test_tabs { BrowserTab, becomes_true, css, wait }
-import ./playing { aim, open_game, open_screen, text_of, throw_all, throw_and_skip }
+import ./playing { aim, chip_rows, open_game, text_of, throw_all, throw_and_skip }
 import ./rules/helpers { fine_wheel, played, toss }
 
 with test_tabs
@@ -18,10 +18,7 @@ test "every chip has one row, with its own step and figures" {
   tab.resize(1280, 1400)
   var rows = Set<Text>()
   for _ in 0..4 {
-    for cells in tab.texts(css("td .tag, td:not(:first-child)")).chunks(6) {
-      rows.add(cells.join(" | "))
-    }
-
+    for row in chip_rows(tab) { rows.add(row) }
     tab.scroll_by(css("table"), 0.0, 250.0)
     wait(400ms)
   }
@@ -100,7 +97,7 @@ fn top_weights(tab: BrowserTab) -> List<Text> { tab.texts(css("td .tag, td:last-
 
 test "the rows sort by weight, either way, and Show still goes to its own chip" {
   set_time_limit(2m)
-  tab = open_screen(1366, 768)
+  tab = open_game(1366, 768)
   throw_and_skip(tab, 120, 49, -35)
   heading = css("th button", text: "Weight")
   tab.click(heading)

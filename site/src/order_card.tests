@@ -1,7 +1,5 @@
 import test_tabs { TestColor, css, wait }
-import ./playing {
-  aim, middle_of, open_game, open_screen, press_at, text_of, throw_all, throw_and_skip,
-}
+import ./playing { aim, middle_of, open_game, press_at, text_of, throw_all, throw_and_skip }
 import ./rules/helpers { fine_wheel }
 
 with test_tabs
@@ -69,7 +67,7 @@ test "a stone that's still a block is refused" {
 
 test "a double tap on a phone gives a new block and leaves the spin, which a later tap moves" {
   set_time_limit(2m)
-  tab = open_screen(390, 800, is_touch: true)
+  tab = open_game(390, 800, is_touch: true)
   throw_all(tab, fine_wheel)
   spot = middle_of(tab, "Try a new block")
   press_at(tab, spot, is_touch: true)

@@ -1,18 +1,14 @@
 // Steps that the page tests share.
+import json
 import test_tabs { BrowserTab, css, open_blank_tab }
 import ./picture/camera { Camera }
+import ./rules/order_book { Job, OrderBook }
+import ./rules/orders { Order, Stars }
 import ./rules/throw { Throw }
 import ./rules/vector { Vector }
 
 // Every frame has to be drawn, so a low rate keeps a whole game quick.
-pub fn open_game() -> BrowserTab {
-  tab = open_blank_tab()
-  tab.set_frame_rate(5)
-  tab.visit("/")
-  tab
-}
-
-pub fn open_screen(width: Int, height: Int, is_touch: Bool = false) -> BrowserTab {
+pub fn open_game(width: Int = 1280, height: Int = 800, is_touch: Bool = false) -> BrowserTab {
   tab = open_blank_tab()
   if is_touch { tab.add_touch_screen() }
   tab.set_frame_rate(5)
@@ -72,6 +68,15 @@ pub fn throw_all(tab: BrowserTab, throws: [Throw]) {
 
 pub fn text_of(tab: BrowserTab, selector: Str) -> Text { tab.texts(css(selector)).join(" | ") }
 
+// The rows of the chips' table. It draws only those that are in view.
+pub fn chip_rows(tab: BrowserTab) -> List<Text> {
+  tab.texts(css("td .tag, td:not(:first-child)")).chunks(6).map(cells => cells.join(" | "))
+}
+
+pub fn has_forecast(tab: BrowserTab, sentence: Str) -> Bool {
+  text_of(tab, "#forecast").starts_with(sentence)
+}
+
 pub fn choose(tab: BrowserTab, customer: Str) { tab.click(css(".customer", text: customer)) }
 
 // Where a place in the tower is on the canvas.
@@ -89,4 +94,16 @@ pub fn lay(tab: BrowserTab, cover: Str, steps: [Int]) {
 // The steps whose buttons show this cover.
 pub fn steps_with(tab: BrowserTab, cover: Str) -> List<Int> {
   tab.texts(css(".steps .cover-{cover}")).filter_map(number => number.to_int())
+}
+
+// A save that has these customers' blocks and best stars.
+pub fn save_of(jobs: [(Order, List<Throw>, Stars)]) -> Text {
+  var book = OrderBook {}
+  for (order, throws, best_stars) in jobs { book.jobs[order.name] = Job { throws, best_stars } }
+  json.encode(book)
+}
+
+// Stores a save as another tab would. A tab that's asleep doesn't hear of it.
+pub fn save_elsewhere(tab: BrowserTab, save: Str, is_heard: Bool = true) {
+  tab.store(:local, "order-book", save, is_heard: is_heard)
 }

@@ -23,16 +23,21 @@ fn tags_under(tab: BrowserTab, step: Int, shot: Camera) -> Int {
   })
 }
 
-// Aims a fresh block, and says which of these corners are red where it lands. Near a tip, the red
-// border is blended over the red fill, and that can round a channel down by one.
+// Near a tip, the red border is blended over the red fill, and that can round a channel down by
+// one.
+fn is_red(tab: BrowserTab, place: Vector) -> Bool {
+  seen = color(tab, place, camera.on_loft)
+  seen.r == 255 and seen.g is 69 | 70 and seen.b is 53 | 54
+}
+
+// Aims a fresh block, and says which of these corners are red where it lands.
 fn red_corners(tab: BrowserTab, order: Order, throw: Throw, corners: [Vector]) -> List<Bool> {
   choose(tab, order.customer)
   aim(tab, throw.tilt, throw.speed, throw.spin)
   wait(400ms)
   landing = first_landing(played(order, []), throw) else panic("no landing")
   tips = landing.pose.place(corners.map(corner => corner * 0.97))
-  colors = tips.map(tip => color(tab, tip, camera.on_loft))
-  colors.map(seen => seen.r == 255 and seen.g is 69 | 70 and seen.b is 53 | 54)
+  tips.map(tip => is_red(tab, tip))
 }
 
 test "the corner that will break is red, both on the hoist and where it lands" {
@@ -159,8 +164,7 @@ test "the red part shows on the hoist, though the landing is far out of sight" {
   lay(tab, "Straw", steps(1, 15))
   wait(400ms)
   shard = history.frames[0].pose.place(history.carving.chips[0].shard)
-  seen = color(tab, polygon.center(shard), camera.on_loft)
-  expect seen.r == 255 and seen.g is 69 | 70 and seen.b is 53 | 54
+  expect is_red(tab, polygon.center(shard))
 }
 
 test "a descent that's set up again is drawn with its covers and its red part" {
@@ -180,8 +184,7 @@ test "a descent that's set up again is drawn with its covers and its red part" {
   expect color(tab, red_spot, camera.on_loft).g > 70
   tab.click("Set up again: descent 1")
   expect covers_seen(tab, camera.on_loft) == ["straw", "bare", "iron", "straw"]
-  seen = color(tab, red_spot, camera.on_loft)
-  expect seen.r == 255 and seen.g is 69 | 70 and seen.b is 53 | 54
+  expect is_red(tab, red_spot)
 }
 
 test "a customer stands on the yard, even when they're pleased" {

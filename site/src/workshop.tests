@@ -1,7 +1,7 @@
 import json
 import test_tabs { BrowserTab, css, wait }
 import ./playing {
-  choose, lay, open_game, open_screen, steps_with, text_of, throw_all, throw_and_skip,
+  choose, lay, open_game, save_elsewhere, save_of, steps_with, text_of, throw_all, throw_and_skip,
 }
 import ./rules/helpers { dressed, fine_wheel, steps, toss, winning_throws }
 
@@ -85,19 +85,12 @@ test "a tab that was left open doesn't throw away the descents made in another" 
     == "120°, 4.9 m/s, -35 rpm | 55°, 0.1 m/s, -105 rpm | -50°, 0.7 m/s, 115 rpm"
 }
 
-// Saves a block as another tab would. A tab that's asleep doesn't hear of it.
-fn save_elsewhere(tab: BrowserTab, order: Order, throws: [Throw], is_heard: Bool) {
-  var theirs = OrderBook {}
-  _ = theirs.set_throws(order, [], throws)
-  tab.store(:local, "order-book", json.encode(theirs), is_heard: is_heard)
-}
-
 test "a tab that slept through another's descent shows it, in place of tipping or scrapping" {
   set_time_limit(2m)
   tab = open_game()
   is_scrapping = each(false, true)
   if is_scrapping { throw_and_skip(tab, 0, 10, 0) }
-  save_elsewhere(tab, :miller, [toss(120, 49, -35)], is_heard: false)
+  save_elsewhere(tab, save_of([(:miller, [toss(120, 49, -35)], 0)]), is_heard: false)
   tab.click(if is_scrapping { "Scrap this block" } else { "Tip it down" })
   if is_scrapping { tab.click("Scrap it") }
   expect text_of(tab, ".caption, li strong") == "Descent 2 of 3 | 120°, 4.9 m/s, -35 rpm"
@@ -122,7 +115,8 @@ test "a tab that slept while the plates were spent can't spend them again" {
   set_time_limit(2m)
   tab = open_game()
   lay(tab, "Iron", [9])
-  save_elsewhere(tab, :miller, [dressed(toss(-20, 35, 20), iron: steps(1, 6))], is_heard: false)
+  throw = dressed(toss(-20, 35, 20), iron: steps(1, 6))
+  save_elsewhere(tab, save_of([(:miller, [throw], 0)]), is_heard: false)
   tab.click("Tip it down")
   expect text_of(tab, ".caption, #stock") == "Descent 2 of 3 | 48 bales and 0 plates left"
   expect steps_with(tab, "iron") == []
@@ -131,7 +125,7 @@ test "a tab that slept while the plates were spent can't spend them again" {
 test "a tab that slept through a descent shows it on going to that customer" {
   set_time_limit(2m)
   tab = open_game()
-  save_elsewhere(tab, :giant, [toss(120, 49, -35)], is_heard: false)
+  save_elsewhere(tab, save_of([(:giant, [toss(120, 49, -35)], 0)]), is_heard: false)
   choose(tab, "Giant")
   expect text_of(tab, "li strong") == "120°, 4.9 m/s, -35 rpm"
 }
@@ -139,7 +133,7 @@ test "a tab that slept through a descent shows it on going to that customer" {
 test "a descent plays on through another tab's work on a different order" {
   set_time_limit(2m)
   tab = open_game()
-  save_elsewhere(tab, :giant, [toss(120, 49, -35)], is_heard: false)
+  save_elsewhere(tab, save_of([(:giant, [toss(120, 49, -35)], 0)]), is_heard: false)
   tab.click("Tip it down")
   choose(open_game(), "Abbot")
   tab.click("Skip to the bottom")
@@ -171,9 +165,9 @@ test "a block can be finished though the browser has no room to save it" {
 test "a verdict that takes another's place has its stars booked" {
   set_time_limit(2m)
   tab = open_game()
-  save_elsewhere(tab, :miller, [toss(0, 60, 120); 3], is_heard: true)
+  save_elsewhere(tab, save_of([(:miller, [toss(0, 60, 120); 3], 0)]))
   expect text_of(tab, ".stars") == "☆☆☆"
-  save_elsewhere(tab, :miller, fine_wheel, is_heard: true)
+  save_elsewhere(tab, save_of([(:miller, fine_wheel, 0)]))
   expect tab.texts(css(".earned"))[0] == "★★★"
 }
 
@@ -187,18 +181,16 @@ test "a save that makes no sense gives a fresh game, and the page says so" {
   )
   tab = open_game()
   expect text_of(tab, "#damage") == ""
-  tab.store(:local, "order-book", save)
+  save_elsewhere(tab, save)
   tab.reload()
   expect text_of(tab, ".caption, #weight") == "Descent 1 of 3 | 1,166 kg"
   expect text_of(tab, "#damage").starts_with(notice)
 }
 
-// The Miller has a finished wheel, and the Giant has two stars and this throw.
-fn save_with(giants_throw: Str) -> Text {
-  wheel = json.encode(fine_wheel)
-  miller = `"miller":{"throws":WHEEL,"best_stars":3}`.replace("WHEEL", wheel)
-  giant = `"giant":{"throws":[THROW],"best_stars":2}`.replace("THROW", giants_throw)
-  `{"open":"miller","jobs":{JOBS}}`.replace("JOBS", "{miller},{giant}")
+// The Miller has a finished wheel, and the Giant has two stars and a throw that's written this way.
+fn with_giants_throw(written: Str) -> Text {
+  save = save_of([(:miller, fine_wheel, 3), (:giant, [toss(0, 0, 0)], 2)])
+  save.replace(json.encode(toss(0, 0, 0)), written)
 }
 
 const too_fast = `{"tilt":0,"speed":61,"spin":0}`
@@ -213,7 +205,7 @@ test "a throw that can't be read costs only its own block, and the page says who
   set_time_limit(2m)
   over_stock = json.encode(dressed(toss(0, 60, 0), iron: steps(1, 7)))
   tab = open_game()
-  tab.store(:local, "order-book", save_with(each(too_fast, over_stock)))
+  save_elsewhere(tab, with_giants_throw(each(too_fast, over_stock)))
   tab.reload()
   expect has_wheel_and_stars(tab)
   expect text_of(tab, "#damage")
@@ -231,7 +223,7 @@ test "a throw that can't be read costs only its own block, and the page says who
 test "damage that's done while the page is open is told too, until it's dismissed" {
   set_time_limit(2m)
   tab = open_game()
-  tab.store(:local, "order-book", save_with(too_fast), is_heard: each(true, false))
+  save_elsewhere(tab, with_giants_throw(too_fast), is_heard: each(true, false))
   choose(tab, "Abbot")
   expect text_of(tab, "#damage").starts_with("The Giant's saved block")
   tab.click("Dismiss")
@@ -244,7 +236,7 @@ test "a tab that's open when the whole save is spoiled loses nothing, and saves 
   set_time_limit(2m)
   tab = open_game()
   throw_and_skip(tab, 120, 49, -35)
-  tab.store(:local, "order-book", "[", is_heard: each(true, false))
+  save_elsewhere(tab, "[", is_heard: each(true, false))
   tab.click("Tip it down")
   expect text_of(tab, "#damage") == ""
   tab.reload()
@@ -254,7 +246,7 @@ test "a tab that's open when the whole save is spoiled loses nothing, and saves 
 test "stars that can't be read don't cost the block" {
   set_time_limit(2m)
   tab = open_game()
-  tab.store(:local, "order-book", save_with(`{"speed":60}`).replace(`stars":2`, `stars":9`))
+  save_elsewhere(tab, with_giants_throw(`{"speed":60}`).replace(`stars":2`, `stars":9`))
   tab.reload()
   expect text_of(tab, "#damage") == "The Giant's best stars couldn't be read, so they were lost."
   choose(tab, "Giant")
@@ -270,7 +262,7 @@ test "a save from before there was dressing opens with the same stone and stars"
     `{"tilt":83,"speed":9,"spin":-102}`,
   ]
   save = `{"open":"giant","jobs":{"giant":{"throws":[THROWS],"best_stars":2}}}`
-  tab.store(:local, "order-book", save.replace("THROWS", throws.join(",")))
+  save_elsewhere(tab, save.replace("THROWS", throws.join(",")))
   tab.reload()
   expect text_of(tab, "#likeness, #weight, .stars") == "72% | 828 kg | ★★☆"
   expect text_of(tab, "#total").starts_with("3 chips,")
@@ -279,7 +271,7 @@ test "a save from before there was dressing opens with the same stone and stars"
 
 test "the next customer after the last is the first, with the opening throw" {
   set_time_limit(2m)
-  tab = open_screen(1366, 768)
+  tab = open_game(1366, 768)
   choose(tab, "Admiral")
   throw_all(tab, winning_throws(:admiral))
   expect text_of(tab, "#total").starts_with("5 chips,")
@@ -293,9 +285,9 @@ test "the next customer after the last is the first, with the opening throw" {
 
 test "a save with four throws opens with the first three, and that block can be replaced" {
   set_time_limit(2m)
-  tab = open_screen(1366, 768)
+  tab = open_game(1366, 768)
   throws = fine_wheel + [toss(0, 60, 120)]
-  save_elsewhere(tab, :miller, throws, is_heard: false)
+  save_elsewhere(tab, save_of([(:miller, throws, 0)]), is_heard: false)
   tab.reload()
   expect tab.count(css("li")) == 3 and text_of(tab, "#total").starts_with("37 chips,")
   expect text_of(tab, "#likeness, #weight, .stars") == "85% | 739 kg | ★★★"
@@ -308,9 +300,9 @@ test "a customer who loses both block and stars is told of each, and the others 
   set_time_limit(2m)
   abbot = `"abbot":{"throws":"x","best_stars":7}`
   carter = `"carter":{"throws":[{"tilt":-115,"speed":35,"spin":20}],"best_stars":1}`
-  tab = open_screen(1366, 768)
+  tab = open_game(1366, 768)
   save = "\{\"open\":\"abbot\",\"jobs\":\{{abbot},{carter}}}"
-  tab.store(:local, "order-book", save, is_heard: false)
+  save_elsewhere(tab, save, is_heard: false)
   tab.reload()
   expect text_of(tab, ".caption, hgroup h2, #total")
     == "Descent 1 of 3 | The Abbot wants an egg | 0 chips, 0.0 kg"
