@@ -84,7 +84,7 @@ fn draw_descent(pen: Pen) {
   aiming.draw_hoist(pen, is_loaded: false)
 
   // By the time of the verdict, the apprentice has caught up, or made way if the stone rocked back.
-  beside = Apprentice { x: min(frame.pose.middle.x, stair.straw) - 0.9 }
+  beside = Apprentice { x: min(frame.pose.middle.x, stair.bedding_edge) - 0.9 }
   helper = if workshop.is_finished { beside } else { frame.apprentice }
   people.draw_apprentice(pen, helper)
   boulder.draw(pen, workshop.history.carving, workshop.chip_count, frame.pose)

@@ -192,7 +192,7 @@ test "a customer stands on the yard, even when they're pleased" {
   tab = open_game()
   throw_all(tab, fine_wheel)
   wait(3s)
-  toe = Vector(stair.straw + 3.26, stair.level_at(stair.straw) + 0.03)
+  toe = Vector(stair.bedding_edge + 3.26, stair.level_at(stair.bedding_edge) + 0.03)
   for _ in 0..4 {
     wait(200ms)
     expect color(tab, toe, camera.on_yard) == TestColor { r: 0x4a, g: 0x2c, b: 0x20, a: 255 }

@@ -8,7 +8,7 @@ pub data Camera { center: Vector, span: Vector }
 pub const on_loft = Camera { center: Vector(1.4, 0.2), span: Vector(9.4, 6.0) }
 
 pub const on_yard = Camera {
-  center: Vector(stair.straw + 1.35, stair.level_at(stair.straw) - 1.25),
+  center: Vector(stair.bedding_edge + 1.35, stair.level_at(stair.bedding_edge) - 1.25),
   span: Vector(5.5, 3.5),
 }
 

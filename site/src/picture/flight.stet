@@ -5,7 +5,7 @@ import ../rules/vector { Vector }
 import ./paint { Pen, box, fill, line, noise, stroke, write }
 import ./wall
 
-pub const ground = stair.level_at(stair.straw)
+pub const ground = stair.level_at(stair.bedding_edge)
 
 pub fn draw(pen: Pen) {
   draw_masonry(pen)
@@ -49,9 +49,9 @@ fn draw_step(pen: Pen, step: Int) {
 fn draw_yard(pen: Pen) {
   box(pen, -30.0, ground, 90.0, 20.0, "#2a2238")
   box(pen, stair.foot, ground, 40.0, 0.16, "#6f7d4a")
-  box(pen, stair.straw - 0.6, ground, 4.4, 0.16, "#b98b3a")
+  box(pen, stair.bedding_edge - 0.6, ground, 4.4, 0.16, "#b98b3a")
   for stalk in 0..170 {
-    root = Vector(stair.straw - 0.6 + 4.4 * noise(stalk, 1), ground + 0.14 * noise(stalk, 2))
+    root = Vector(stair.bedding_edge - 0.6 + 4.4 * noise(stalk, 1), ground + 0.14 * noise(stalk, 2))
     tip = root + Vector(noise(stalk, 3) - 0.5, -0.5 * noise(stalk, 4)) * 0.5
     line(pen, [root, tip], if stalk % 2 == 0 { "#e8c062" } else { "#c99a40" }, 0.02)
   }

@@ -84,12 +84,12 @@ table hat(order: Order) -> (Str, List<(F64, F64)>) {
   :admiral => (ink, [(-0.36, 0.02), (-0.1, -0.24), (0.1, -0.24), (0.36, 0.02)])
 }
 
-// `joy` is how high they're waving, from 0 to 1. Their boots stay planted in the straw.
+// `joy` is how high they're waving, from 0 to 1. Their boots stay planted on the yard.
 pub fn draw_customer(pen: Pen, order: Order, joy: F64) {
   (coat, height) = build(order)
   (hat_color, hat_corners) = hat(order)
   pen.save()
-  pen.translate(stair.straw + 3.4, flight.ground + 0.06)
+  pen.translate(stair.bedding_edge + 3.4, flight.ground + 0.06)
   pen.scale(height, height)
   line(pen, path([(-0.34, 0.0), (0.34, 0.0)]), "#00000040", 0.06)
   fill(pen, path([(-0.3, -0.06), (-0.15, -1.05), (0.15, -1.05), (0.3, -0.06)]), coat)

@@ -14,18 +14,18 @@ pub data Apprentice {
 }
 
 // Where the apprentice stands to shove.
-fn goal(stone: Body) -> F64 { min(stone.middle.x, stair.straw) - reach }
+fn goal(stone: Body) -> F64 { min(stone.middle.x, stair.bedding_edge) - reach }
 
-pub fn Apprentice.run_after(edit self, stone: Body, seconds: F64) {
+pub fn Apprentice.follow(edit self, stone: Body, seconds: F64) {
   @x += (goal(stone) - @x).clamp(0.0, running_speed * seconds)
 }
 
-pub fn Apprentice.follow(edit self, edit stone: Body, seconds: F64) {
-  @run_after(stone, seconds)
+// Carries on with a shove, or starts one if the stone has stalled within reach.
+pub fn Apprentice.shove(edit self, edit stone: Body, seconds: F64) {
   if @shoving_to is some(end) {
     if stone.velocity.x < @shove_speed() { stone.velocity.x += shove_strength * seconds }
     if stone.middle.x > end { @shoving_to = none }
-  } else if stone.middle.x < stair.straw and @x > goal(stone) - 0.05 and has_stalled(stone) {
+  } else if stone.middle.x < stair.bedding_edge and @x > goal(stone) - 0.05 and has_stalled(stone) {
     @shoves += 1
     @shoving_to = brink(stone.middle.x)
   }
@@ -38,5 +38,5 @@ fn has_stalled(stone: Body) -> Bool { stone.velocity.x < 0.4 and not stone.conta
 
 fn brink(x: F64) -> F64 {
   floor = stair.floor_at(x)
-  (if floor == stair.yard { stair.straw } else { stair.nose(floor).x }) + 0.2
+  (if floor == stair.yard { stair.bedding_edge } else { stair.nose(floor).x }) + 0.2
 }

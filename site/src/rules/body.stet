@@ -47,15 +47,8 @@ pub fn Body.pose(self) -> Pose {
   Pose { origin, middle: @middle, angle: @angle }
 }
 
-pub fn Body.contacts(self) -> List<Contact> { contact.all(@pose().place(@shape.corners)) }
-
-// What it would touch if it were a centimeter lower and further back, since a foot that bears
-// weight can be just clear of the floor between ticks.
-pub fn Body.supports(self) -> List<Contact> {
-  nudge = Vector(-0.01, 0.01)
-  touches = contact.all(@pose().place(@shape.corners).map(corner => corner + nudge))
-  touches.map(touch => Contact { ..touch, point: touch.point - nudge })
-}
+pub fn Body.corners(self) -> List<Vector> { @pose().place(@shape.corners) }
+pub fn Body.contacts(self) -> List<Contact> { contact.all(@corners()) }
 
 pub fn Body.fly(edit self, seconds: F64) {
   @velocity.y += gravity * seconds

@@ -9,6 +9,7 @@ import ./rock { corner_angle }
 import ./stair { StepNumber }
 import ./throw { Throw }
 import ./vector { Vector }
+import ./yard { Phase }
 
 pub const ticks_per_second = 240
 pub const tick_seconds = 1.0 / F64(ticks_per_second)
@@ -18,12 +19,6 @@ pub const landing_ticks = ticks_per_second / 10
 
 // No descent should come near this, but it keeps a stone that's stuck from freezing the page.
 pub const most_ticks = 90 * ticks_per_second
-
-const straw_drag = 5.0
-const resting_speed = 0.08
-
-// The straw holds up a stone that's within this much of balancing.
-const straw_hold = 0.03
 
 // `jolt` is how much the stone's velocity changed in this tick.
 pub data Frame { pose: Pose, apprentice: Apprentice, jolt: F64 = 0.0 }
@@ -41,19 +36,14 @@ pub fn descend(edit carving: Carving, throw: Throw, start: Size) -> List<Frame> 
   var stone = throw.launch(carving.stone())
   var helper = Apprentice {}
   var frames: List<Frame> = [Frame { pose: stone.pose(), apprentice: helper }]
-  while frames.size < most_ticks and not has_arrived(stone) {
-    velocity = stone.velocity
-    _ = advance(edit stone, edit helper, edit carving, throw.dressing, start + frames.size)
+  var phase = Phase.tumbling
+  while frames.size < most_ticks and phase != :at_rest {
+    (middle, velocity) = (stone.middle, stone.velocity)
+    tick = start + frames.size
+    _ = advance(edit stone, edit helper, edit carving, throw.dressing, tick, phase: phase)
     jolt = (stone.velocity - velocity).length()
     frames.push(Frame { pose: stone.pose(), apprentice: helper, jolt })
-  }
-
-  while frames.size < most_ticks and not (is_at_rest(stone) and ends_still(frames)) {
-    velocity = stone.velocity
-    settle(edit stone)
-    helper.run_after(stone, tick_seconds)
-    jolt = (stone.velocity - velocity).length()
-    frames.push(Frame { pose: stone.pose(), apprentice: helper, jolt })
+    phase = phase.next(stone, stone.middle - middle, tick_seconds)
   }
 
   frames
@@ -66,6 +56,7 @@ pub fn advance(
   edit carving: Carving,
   dressing: Dressing,
   tick: Int,
+  phase: Phase = :tumbling,
 ) -> StepNumber? {
   proved require tick > 0 and every chip in carving.chips { 0 < chip.blow.tick < tick }
   proved require stone.is_shaped_as(carving.stone())
@@ -82,11 +73,13 @@ pub fn advance(
   contacts = stone.contacts()
 
   // All the blows are measured before any chips the stone.
-  blows = blows_from(contacts, stone, carving.stone(), dressing, tick)
+  striking = if phase == :tumbling { contacts[..] } else { [] }
+  blows = blows_from(striking, stone, carving.stone(), dressing, tick)
   stone.bounce(contacts)
   strike_all(edit stone, edit carving, blows, tick)
-  helper.follow(edit stone, tick_seconds)
-  if stone.middle.x >= stair.straw { slow_in_straw(edit stone) }
+  helper.follow(stone, tick_seconds)
+  if phase == :tumbling { helper.shove(edit stone, tick_seconds) }
+  yard.slow(edit stone, phase, tick_seconds)
   contacts
     .filter_map(touch => StepNumber.of(touch.floor))
     .first_where(step => dressing.on(step) != :straw)
@@ -188,37 +181,4 @@ fn blow_from(
 
 fn impact_of(touch: Contact, stone: Body) -> Int {
   (stone.closing_speed(touch) * 100.0).to_int_clamped(0, 10_000)
-}
-
-fn slow_in_straw(edit stone: Body) {
-  stone.velocity.x *= 1.0 - straw_drag * tick_seconds
-  stone.spin *= 1.0 - straw_drag * tick_seconds
-}
-
-// The straw has stopped it, so the carving is over. It may still be at the top of a bounce, or
-// rocked up on a corner.
-pub fn has_arrived(stone: Body) -> Bool {
-  stone.middle.x >= stair.straw and stone.is_slower_than(resting_speed)
-}
-
-// One tick of a stone that has arrived. Nothing chips or shoves it, even if it rocks back.
-fn settle(edit stone: Body) {
-  stone.fly(tick_seconds)
-  stone.bounce(stone.contacts())
-  slow_in_straw(edit stone)
-}
-
-// It's slow, it's on the yard, and something holds it up on each side of its middle.
-fn is_at_rest(stone: Body) -> Bool {
-  supports = stone.supports()
-  stone.is_slower_than(resting_speed)
-    and supports.any(touch => touch.floor == stair.yard)
-    and supports.any(touch => touch.point.x <= stone.middle.x + straw_hold)
-    and supports.any(touch => touch.point.x >= stone.middle.x - straw_hold)
-}
-
-// A stone that lands dead has no speed, but it takes a few ticks to be pushed out of the ground.
-fn ends_still(frames: [Frame]) -> Bool {
-  [.., before, last] = frames else return false
-  (last.pose.middle - before.pose.middle).length() < resting_speed * tick_seconds
 }

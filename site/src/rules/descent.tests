@@ -9,13 +9,14 @@ import ./replay { Replay }
 import ./rock { Rock }
 import ./survey { distance_to_step, is_sunk }
 import ./throw { Speed, Spin, Tilt }
+import ./yard { has_arrived }
 
 test "every throw reaches the yard, and each chip breaks at its step" (rock: Rock, throw: Throw) {
   history = played_with(rock, square(), bare_then_dressed([throw; 3]))
   for trip in history.descents {
     frames = history.frames[trip.start..=trip.end]
     expect frames.size < 40 * ticks_per_second
-    expect frames.any(frame => frame.pose.middle.x >= stair.straw)
+    expect frames.any(frame => frame.pose.middle.x >= stair.bedding_edge)
     expect frames[frames.size - 1].pose.middle.x > stair.foot
   }
 

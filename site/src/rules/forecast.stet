@@ -3,11 +3,12 @@
 import ./apprentice { Apprentice }
 import ./body { Pose }
 import ./carving { Chip }
-import ./descent { advance, has_arrived, landing_ticks, most_ticks }
+import ./descent { advance, landing_ticks, most_ticks }
 import ./replay { Replay }
 import ./stair { StepNumber }
 import ./throw { Throw }
 import ./vector { Vector }
+import ./yard { has_arrived }
 
 // The path, pose and step are those of the first touch, and the chips are the whole landing's.
 pub data Landing { path: List<Vector>, pose: Pose, step: StepNumber, chips: List<Chip> }

@@ -21,7 +21,7 @@ fn comes_true(edit history: Replay, throw: Throw) {
       == landing.chips
   } else {
     expect history.carving.chips.size == before
-    expect history.frames[start..].any(frame => frame.pose.middle.x >= stair.straw)
+    expect history.frames[start..].any(frame => frame.pose.middle.x >= stair.bedding_edge)
     expect history.frames[history.last_tick()].pose.middle.x > stair.foot
   }
 }

@@ -21,7 +21,9 @@ test "any game ends in the yard, with each chip at the tick of its blow" (
 ) {
   replay = played(order, bare_then_dressed(throws))
   for trip in replay.descents {
-    expect replay.frames[trip.start..trip.end].any(frame => frame.pose.middle.x >= stair.straw)
+    expect replay.frames[trip.start..trip.end].any(
+      frame => frame.pose.middle.x >= stair.bedding_edge
+    )
     expect replay.frames[trip.end].pose.middle.x > stair.foot
     expect trip.end - trip.start < 40 * descent.ticks_per_second
   }

@@ -43,5 +43,5 @@ pub fn upward(floor: Floor) -> Vector {
   Vector(if floor == loft or floor == yard { 0.0 } else { wear }, -1.0).unit()
 }
 
-// From here on the yard is deep in straw, which brings a stone to rest.
-pub const straw = foot + 1.2
+// From here on the yard has deep bedding, which brings a stone to rest.
+pub const bedding_edge = foot + 1.2
