@@ -14,6 +14,7 @@ html, body { background: #181322 }
   --border: #3d3352;
   --muted-foreground: #b9aec9;
   --gold: #ffc247;
+  --cream: #ffe9c4;
   --font-heading: "Iowan Old Style", Palatino, Georgia, serif;
 }
 
@@ -54,7 +55,7 @@ main > header {
   gap: 0.25rem;
 
   .tools { margin-left: auto; flex-wrap: nowrap; gap: 0.1rem }
-  h1 { margin: 0; font-size: 1.7rem; color: #ffe9c4 }
+  h1 { margin: 0; font-size: 1.7rem; color: var(--cream) }
   > p {
     margin: 0.4rem 0.75rem 0;
     color: var(--muted-foreground);
@@ -70,7 +71,7 @@ main > header {
   padding: 0.4rem 0.75rem;
   border: 1px solid var(--gold);
   border-radius: 0.8rem;
-  color: #ffe9c4;
+  color: var(--cream);
   background: var(--card);
 
   button { flex: none }

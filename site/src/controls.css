@@ -6,7 +6,7 @@ fieldset { display: grid; gap: 0.5rem; margin: 0; padding: 0; border: 0 }
 .advice, #left-off { font-size: 0.88rem }
 #forecast { min-height: 2lh; font-size: 0.88rem; color: var(--muted-foreground) }
 .primary { min-height: 2.8rem; font-size: 1.1rem; font-weight: 700 }
-#wanted { display: none; align-items: center; gap: 0.5rem; font-weight: 700; color: #ffe9c4 }
+#wanted { display: none; align-items: center; gap: 0.5rem; font-weight: 700; color: var(--cream) }
 
 /* Here the order's card is out of sight, so the gist of it goes by the sliders. */
 @media (width < 56rem) {

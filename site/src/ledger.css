@@ -5,7 +5,7 @@ header {
   justify-content: space-between;
   margin-bottom: 0.6rem;
 }
-h2 { font-size: 1.1rem; color: #ffe9c4 }
+h2 { font-size: 1.1rem; color: var(--cream) }
 #total { color: var(--muted-foreground) }
 button { display: inline-flex; align-items: center; gap: 0.5rem; text-decoration: none }
 .tag {

@@ -1,4 +1,4 @@
-h2 { font-size: 1.3rem; color: #ffe9c4 }
+h2 { font-size: 1.3rem; color: var(--cream) }
 q { font: italic 1.02rem/1.3 var(--font-heading); color: var(--muted-foreground) }
 
 .comparison { display: flex; align-items: center; gap: 1rem }

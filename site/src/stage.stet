@@ -15,6 +15,7 @@ import ./rules/apprentice { Apprentice }
 import ./rules/replay { descents_per_block }
 import ./rules/stair
 import ./workshop
+import ./rules/vector { Vector }
 
 fn animate(canvas: HTMLCanvasElement) {
   pen = canvas.get_context("2d") else return
@@ -44,12 +45,17 @@ fn draw(pen: Pen, lens: Camera, clock: F64) {
   if workshop.is_aiming { draw_aim(pen) } else { draw_descent(pen) }
   debris.draw(pen, workshop.history, workshop.playhead)
   pen.restore()
-  if workshop.is_finished { return }
-  landing = if workshop.is_aiming { workshop.landing } else { none }
-  overview.draw(
-    pen, screen, workshop.history, workshop.chip_count, workshop.pose.middle, workshop.dressing,
-    landing,
-  )
+  if not workshop.is_finished { draw_overview(pen, screen) }
+}
+
+fn draw_overview(pen: Pen, screen: Vector) {
+  overview.draw_map(pen, screen, workshop.dressing)
+  if workshop.is_aiming and workshop.landing is some(landing) {
+    overview.mark_landing(pen, landing.lowest_step())
+  }
+
+  overview.mark_chips(pen, workshop.history, workshop.chip_count)
+  overview.mark_stone(pen, workshop.pose.middle)
 }
 
 fn subject() -> Camera {

@@ -7,12 +7,11 @@ import ../rules/outline { Outline }
 import ../rules/polygon
 import ../rules/throw { Throw, start }
 import ../rules/vector { Vector }
-import ./paint { Pen, border, chalk, disc, fill, line }
+import ./paint { Pen, border, chalk, disc, fill, line, warning_red }
 
 // How much longer the arrow gets for each unit of speed.
 pub const arrow_per_speed = 0.045
 
-pub const doomed = "#ff4636"
 const timber = "#5a3829"
 const mast = Vector(-1.5, -2.35)
 const pulley = Vector(start.x - 0.11, mast.y)
@@ -47,8 +46,8 @@ pub fn draw_landing(pen: Pen, stone: Outline, landing: Landing) {
 
 pub fn mark_chips(pen: Pen, landing: Landing, pose: Pose) {
   for chip in landing.chips {
-    fill(pen, pose.place(chip.shard), doomed)
-    border(pen, pose.place(chip.shard), doomed, 0.03)
+    fill(pen, pose.place(chip.shard), warning_red)
+    border(pen, pose.place(chip.shard), warning_red, 0.03)
   }
 }
 

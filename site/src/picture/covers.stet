@@ -59,11 +59,11 @@ fn draw_iron(pen: Pen, step: Int) {
 // square block.
 pub fn draw_small(pen: Pen, dressing: Dressing) {
   for step in 1..=stair.step_count {
-    middle = stair.nose(step) - Vector(0.45, 0.0)
+    middle = stair.mid_tread(step)
     match dressing.on(step) {
       :bare => {}
       :straw => line(pen, [middle, middle + Vector(0.2, -1.1)], straw, 0.3)
-      :iron => box(pen, middle.x - 0.45, middle.y - 0.3, 0.9, 0.75, iron)
+      :iron => box(pen, middle.x - stair.tread / 2.0, middle.y - 0.3, stair.tread, 0.75, iron)
     }
   }
 }

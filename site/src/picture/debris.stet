@@ -11,7 +11,7 @@ import ../rules/stair
 import ../rules/vector { Vector }
 import ../words
 import ./boulder
-import ./paint { Pen, border, chalk, disc, fill, gold, ink, line, noise, write }
+import ./paint { Pen, border, chalk, disc, fill, ink, line, noise, write }
 
 const flying_seconds = 0.7
 const label_seconds = 1.0
@@ -83,7 +83,7 @@ fn longest_face(corners: [Vector]) -> (Vector, F64) {
 }
 
 fn tag_place(step: Int, tags_above: Int) -> Vector {
-  stair.nose(step) + Vector(-0.45, stair.rise + 0.22 + 0.33 * F64(tags_above))
+  stair.mid_tread(step) + Vector(0.0, stair.rise + 0.22 + 0.33 * F64(tags_above))
 }
 
 fn draw_tag(pen: Pen, number: Int, place: Vector, color: Str) {

@@ -43,7 +43,7 @@ fn draw_step(pen: Pen, step: Int) {
   slab = [back, nose, Vector(nose.x, base), Vector(back.x - 0.2, base), back - Vector(0.2, 0.0)]
   fill(pen, slab, "hsl(20 15% {46 + (noise(step) * 7.0).to_int_clamped()}%)")
   line(pen, [back + Vector(0.02, 0.02), nose + Vector(-0.02, 0.02)], "#dcc0a0", 0.045)
-  write(pen, "{step}", Vector(nose.x - 0.45, base - 0.15), 0.22, "#2a2030")
+  write(pen, "{step}", Vector(stair.mid_tread(step).x, base - 0.15), 0.22, "#2a2030")
 }
 
 fn draw_yard(pen: Pen) {

@@ -2,29 +2,20 @@
 import browser
 import math { tau }
 import ../rules/dressing { Dressing }
-import ../rules/forecast { Landing }
 import ../rules/replay { Replay }
 import ../rules/stair
 import ../rules/vector { Vector }
-import ./aiming { doomed }
 import ./covers
 import ./debris
 import ./flight
-import ./paint { Pen, box, chalk, disc, line, stroke }
+import ./paint { Pen, box, chalk, disc, line, stroke, warning_red }
 
 const axis = -4.6
 const radius = 2.2
 const turn_length = stair.nose(stair.steps_per_turn).x
 
-pub fn draw(
-  pen: Pen,
-  screen: Vector,
-  history: Replay,
-  chip_count: Int,
-  stone: Vector,
-  dressing: Dressing,
-  landing: Landing?,
-) {
+// Leaves the pen working in the map's own meters, for the marks that go on it.
+pub fn draw_map(pen: Pen, screen: Vector, dressing: Dressing) {
   scale = min(screen.x / 100.0, 7.5)
   pen.translate(10.0 * scale, screen.y - 14.5 * scale)
   pen.scale(scale, scale)
@@ -36,25 +27,30 @@ pub fn draw(
   draw_tower(pen)
   line(pen, flight.profile() + [Vector(25.8, flight.ground)], "#9d8aa5", 0.2)
   covers.draw_small(pen, dressing)
-  if landing is some(ahead) { draw_ring(pen, ahead.lowest_step()) }
+}
+
+pub fn mark_landing(pen: Pen, step: Int) {
+  center = stair.mid_tread(step)
+  pen.begin_path()
+  pen.arc(center.x, center.y, 1.2, 0, tau)
+  stroke(pen, warning_red, 0.4)
+}
+
+pub fn mark_chips(pen: Pen, history: Replay, chip_count: Int) {
   var chips_on_step = [0; stair.step_count + 1]
   for chip in history.carving.chips[..chip_count] {
     chips_on_step[chip.blow.step] += 1
 
     // The dots pile up on whichever side of the flight has more room.
     spacing = if chip.blow.step <= stair.step_count * 2 / 3 { 0.75 } else { -0.75 }
-    drop = Vector(-0.45, spacing * F64(chips_on_step[chip.blow.step]))
-    disc(pen, stair.nose(chip.blow.step) + drop, 0.3, debris.color_of(history, chip))
+    drop = Vector(0.0, spacing * F64(chips_on_step[chip.blow.step]))
+    disc(pen, stair.mid_tread(chip.blow.step) + drop, 0.3, debris.color_of(history, chip))
   }
-
-  disc(pen, Vector(min(stone.x, 25.6), stone.y - 0.2), 0.65, chalk)
-  disc(pen, Vector(wound(min(stone.x, stair.foot)).x, stone.y), 0.55, chalk)
 }
 
-fn draw_ring(pen: Pen, step: Int) {
-  pen.begin_path()
-  pen.arc(stair.nose(step).x - 0.45, stair.nose(step).y, 1.2, 0, tau)
-  stroke(pen, doomed, 0.4)
+pub fn mark_stone(pen: Pen, stone: Vector) {
+  disc(pen, Vector(min(stone.x, 25.6), stone.y - 0.2), 0.65, chalk)
+  disc(pen, Vector(wound(min(stone.x, stair.foot)).x, stone.y), 0.55, chalk)
 }
 
 // Where a point of the flight is when it's wound back round the tower.

@@ -8,6 +8,7 @@ pub type Pen = CanvasRenderingContext2D
 pub const chalk = "#fff6e0"
 pub const gold = "#ffc247"
 pub const ink = "#221a2c"
+pub const warning_red = "#ff4636"
 
 // Gives a canvas one pixel for each of the screen's, and returns its size in CSS pixels.
 pub fn prepare(pen: Pen) -> Vector {

@@ -12,7 +12,7 @@ const bottom = stair.level_at(right)
 const brick = Vector(0.9, 0.42)
 
 // A place on the wall, this high above a step.
-fn above(step: Int, height: F64) -> Vector { stair.nose(step) - Vector(0.45, height) }
+fn above(step: Int, height: F64) -> Vector { stair.mid_tread(step) - Vector(0.0, height) }
 
 const windows: List<Vector> = [8, 12, 16, 20].map(step => above(step, 1.25))
 const torches: List<Vector> = [6, 10, 14, 18, 22].map(step => above(step, 1.6))

@@ -15,7 +15,7 @@ pub const yard = step_count + 1
 pub type Floor = Int where loft <= it <= yard
 
 pub const rise = 0.3
-const tread = 0.9
+pub const tread = 0.9
 const landing = 1.8
 
 // Years of boulders have worn the treads to a slope. A slab stays put on it, but a round stone
@@ -28,6 +28,9 @@ pub fn nose(floor: Int) -> Vector {
   x = F64(floor - landings) * tread + F64(landings) * landing
   Vector(x, F64(floor) * rise + x * wear)
 }
+
+// Half a tread back from a step's nose, and level with it. A step's number and marks line up here.
+pub fn mid_tread(step: Int) -> Vector { nose(step) - Vector(tread / 2.0, 0.0) }
 
 const ends: List<F64> = List.filled_by(yard, floor => nose(floor).x)
 
