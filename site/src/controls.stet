@@ -4,6 +4,7 @@ import ./rules/orders { whole_kilos }
 import ./rules/throw { Speed, Spin, Throw, Tilt }
 import ./words
 import ./workshop
+import ./workshop/playback
 
 pub view Controls() {
   live aim = workshop.aim
@@ -47,7 +48,7 @@ pub view Controls() {
         } else {
           "It will reach the yard without a chip."
         }
-      } else if workshop.mode == :descending {
+      } else if playback.mode == :descending {
         "The stairs are at work."
       } else {
         "You're watching the replay."

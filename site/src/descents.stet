@@ -5,6 +5,7 @@ import ./rules/descent { tick_seconds }
 import ./rules/replay { Descent, descents_per_block }
 import ./words
 import ./workshop
+import ./workshop/playback
 
 fn outcome(trip: Descent) -> Text {
   seconds = F64(trip.end - trip.start) * tick_seconds
@@ -21,7 +22,7 @@ fn scrap_block() {
 }
 
 pub view Descents() {
-  live seen = workshop.history.descents.size - (if workshop.mode == :descending { 1 } else { 0 })
+  live seen = workshop.history.descents.size - (if playback.mode == :descending { 1 } else { 0 })
 
   <section aria-label="The descents">
     <h2>"Descents"</h2>

@@ -4,6 +4,7 @@ import extra/data_table
 import ./picture/debris { descent_colors }
 import ./words
 import ./workshop
+import ./workshop/playback
 
 pub data Entry {
   number: Int,
@@ -19,7 +20,7 @@ pub Entry is fields.Fields
 
 fn entries() -> List<Entry> {
   var found = List<Entry>()
-  for at, chip in workshop.seen_chips {
+  for at, chip in playback.seen_chips {
     found.push(Entry {
       number: at + 1,
       descent: workshop.history.descent_number(chip.blow.tick),
@@ -35,7 +36,7 @@ fn entries() -> List<Entry> {
 }
 
 fn show(number: Int) {
-  workshop.pause_at(workshop.seen_chips[number - 1].blow.tick)
+  playback.pause_at(playback.seen_chips[number - 1].blow.tick)
   Window.scroll_into_view("tower")
 }
 
@@ -91,7 +92,7 @@ view ChipButton(entry: Entry) {
   <button
     class="link"
     aria-label="Show chip {entry.number}"
-    disabled={not workshop.can_replay}
+    disabled={not playback.can_replay}
     on.click={show(entry.number)}
   >
     <span class="tag" style.background-color={descent_colors[entry.descent - 1]}>

@@ -4,6 +4,7 @@ import ./picture/comparison
 import ./rules/orders { star_marks }
 import ./words
 import ./workshop
+import ./workshop/playback
 
 pub view OrderCard() {
   live order = workshop.order
@@ -37,13 +38,13 @@ pub view OrderCard() {
 
 view Comparison() {
   task repaint {
-    restart on workshop.fit, workshop.chip_count, workshop.aim.tilt
+    restart on workshop.fit, playback.chip_count, workshop.aim.tilt
 
     await next_draw()
     canvas = document.element("canvas#comparison")
     pen = canvas.get_context("2d") else return
     angle = F64(workshop.aim.tilt).to_radians()
-    comparison.draw(pen, workshop.history.carving, workshop.chip_count, workshop.fit.pattern, angle)
+    comparison.draw(pen, workshop.history.carving, playback.chip_count, workshop.fit.pattern, angle)
   }
 
   <canvas

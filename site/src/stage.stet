@@ -15,6 +15,7 @@ import ./rules/apprentice { Apprentice }
 import ./rules/replay { descents_per_block }
 import ./rules/stair
 import ./workshop
+import ./workshop/playback
 import ./rules/vector { Vector }
 
 fn animate(canvas: HTMLCanvasElement) {
@@ -43,7 +44,7 @@ fn draw(pen: Pen, lens: Camera, clock: F64) {
   covers.draw(pen, workshop.dressing)
   draw_onlookers(pen, clock)
   if workshop.is_aiming { draw_aim(pen) } else { draw_descent(pen) }
-  debris.draw(pen, workshop.history, workshop.playhead)
+  debris.draw(pen, workshop.history, playback.playhead)
   pen.restore()
   if not workshop.is_finished { draw_overview(pen, screen) }
 }
@@ -54,7 +55,7 @@ fn draw_overview(pen: Pen, screen: Vector) {
     overview.mark_landing(pen, landing.lowest_step())
   }
 
-  overview.mark_chips(pen, workshop.history, workshop.chip_count)
+  overview.mark_chips(pen, workshop.history, playback.chip_count)
   overview.mark_stone(pen, workshop.pose.middle)
 }
 
@@ -77,23 +78,23 @@ fn draw_onlookers(pen: Pen, clock: F64) {
 fn draw_aim(pen: Pen) {
   people.draw_apprentice(pen, Apprentice {})
   pose = workshop.pose
-  if workshop.landing is some(landing) { aiming.draw_landing(pen, workshop.stone, landing) }
+  if workshop.landing is some(landing) { aiming.draw_landing(pen, playback.stone, landing) }
   aiming.draw_hoist(pen, is_loaded: true)
-  boulder.draw(pen, workshop.history.carving, workshop.chip_count, pose)
+  boulder.draw(pen, workshop.history.carving, playback.chip_count, pose)
   if workshop.landing is some(landing) { aiming.mark_chips(pen, landing, pose) }
   comparison.draw_pattern(pen, pose.place(workshop.fit.pattern))
   aiming.draw_arrows(pen, workshop.aim)
 }
 
 fn draw_descent(pen: Pen) {
-  frame = workshop.history.frames[workshop.tick]
+  frame = workshop.history.frames[playback.tick]
   aiming.draw_hoist(pen, is_loaded: false)
 
   // By the time of the verdict, the apprentice has caught up, or made way if the stone rocked back.
   beside = Apprentice { x: min(frame.pose.middle.x, stair.bedding_edge) - 0.9 }
   helper = if workshop.is_finished { beside } else { frame.apprentice }
   people.draw_apprentice(pen, helper)
-  boulder.draw(pen, workshop.history.carving, workshop.chip_count, frame.pose)
+  boulder.draw(pen, workshop.history.carving, playback.chip_count, frame.pose)
   if workshop.is_finished {
     comparison.draw_pattern(pen, frame.pose.place(workshop.fit.pattern))
   }
@@ -113,12 +114,12 @@ pub view Stage() {
       on.mount={await animate(element)}
     ></canvas>
     <p class="caption" role="status">
-      if workshop.mode is :replaying | :paused { "Replay: " }
+      if playback.mode is :replaying | :paused { "Replay: " }
       "Descent {workshop.descent_number} of {descents_per_block}"
     </p>
-    if workshop.mode != :between {
-      <button class="corner" on.click={workshop.catch_up()}>
-        if workshop.mode == :descending { "Skip to the bottom" } else { "Leave the replay" }
+    if playback.mode != :between {
+      <button class="corner" on.click={playback.stop()}>
+        if playback.mode == :descending { "Skip to the bottom" } else { "Leave the replay" }
       </button>
     }
   </div>

@@ -4,6 +4,7 @@ import widgets/dialog
 import widgets/shortcuts { Command }
 import ./sound
 import ./workshop
+import ./workshop/playback
 
 type Action = tip | skip | replay | mute | help
 
@@ -22,8 +23,8 @@ pub fn press(event: KeyEvent) {
   chosen = @listener.press(event, @commands) else return
   match chosen {
     :tip => workshop.tip()
-    :skip => workshop.catch_up()
-    :replay => workshop.play_or_pause()
+    :skip => playback.stop()
+    :replay => playback.play_or_pause()
     :mute => sound.toggle()
     :help => @shows_help = true
   }

@@ -1,7 +1,5 @@
 // The state of the game: the order in hand, the block's history, and which moment of it is shown.
 import storage
-import ./rules/carving { Chip }
-import ./rules/descent { ticks_per_second }
 import ./rules/dressing { Cover, Dressing }
 import ./rules/forecast { first_landing }
 import ./rules/likeness
@@ -10,13 +8,7 @@ import ./rules/orders { Order, whole_kilos }
 import ./rules/replay { Replay }
 import ./rules/stair { StepNumber }
 import ./rules/throw { Throw }
-import ./sound
-
-// Between descents, the stone hangs in the loft, or lies in the yard once it's finished.
-pub type Mode = between | descending | replaying | paused
-
-// The picture stays in the yard after the stone has stopped, until the dust has settled.
-const lingering_ticks = 240
+import ./workshop/playback
 
 // Someone who tips the first block without touching a slider sees a good corner come off.
 const opening_aim = Throw { tilt: -20, speed: 35, spin: 20 }
@@ -36,32 +28,20 @@ pub var losses: List<Loss> = if @saved.is_unreadable { [:game] } else { @book.lo
 pub var order = @book.open_order()
 pub var history = @book.history(@order)
 pub var aim = opening_aim
-pub var mode = Mode.between
-pub var playhead = F64(@history.last_tick() + lingering_ticks)
-pub var is_slow = false
 
 // The dressing that was last set up again. The block may not have had the stock for all of it.
 var recalled = Dressing {}
 
-pub live tick = @playhead.to_int_clamped(0, @history.last_tick())
-live end = F64(@history.last_tick() + lingering_ticks)
-pub live is_aiming = @mode == :between and not @history.is_complete()
-pub live is_finished = @mode == :between and @history.is_complete()
-pub live can_replay = @mode != :descending and not @history.descents.is_empty()
+pub live is_aiming = playback.mode == :between and not @history.is_complete()
+pub live is_finished = playback.mode == :between and @history.is_complete()
 
-pub live chip_count = @history.chips_by(@tick)
-pub live stone = @history.carving.stone_after(@chip_count)
-pub live pose = if @is_aiming { @aim.launch(@stone).pose() } else { @history.frames[@tick].pose }
-pub live descent_number = @history.descent_number(@tick) + (if @is_aiming { 1 } else { 0 })
-pub live dressing = if @is_aiming { @aim.dressing } else { @history.dressing_at(@tick) }
+pub live pose = if @is_aiming { @aim.launch(playback.stone).pose() } else { @history.frames[playback.tick].pose }
+pub live descent_number = @history.descent_number(playback.tick) + (if @is_aiming { 1 } else { 0 })
+pub live dressing = if @is_aiming { @aim.dressing } else { @history.dressing_at(playback.tick) }
 pub live stock = @history.stock().less(@aim.dressing)
 
-// A descent is worked out ahead of time, but its chips stay secret until they've been watched.
-live seen_count = if @mode == :descending { @chip_count } else { @history.carving.chips.size }
-pub live seen_chips: List<Chip> = @history.carving.chips[..@seen_count]
-
-pub live fit = likeness.fit(@stone, @order.shape)
-pub live kilos = whole_kilos(@stone)
+pub live fit = likeness.fit(playback.stone, @order.shape)
+pub live kilos = whole_kilos(playback.stone)
 pub live verdict = @order.verdict(@fit.likeness, @kilos)
 
 pub live landing = first_landing(@history, @aim)
@@ -91,7 +71,7 @@ pub fn open(chosen: Order) {
   @aim = opening_aim
   clear_stair()
   @saved.change(it => it.open = chosen.name)
-  catch_up()
+  playback.stop()
 }
 
 pub fn open_next() { open(Order.all[(Int(@order) + 1) % Order.all.size]) }
@@ -100,7 +80,7 @@ pub fn start_over() {
   if not save_throws([]) { return }
   @history = Replay(@order.rock, @order.block())
   clear_stair()
-  catch_up()
+  playback.stop()
 }
 
 // This leaves the dressing alone, since it may have changed or been spent during a drag.
@@ -133,11 +113,10 @@ pub fn set_up_again(at: Int) {
 
 pub fn tip() {
   if not @is_aiming or not save_throws(@history.throws() + [@aim]) { return }
-  @playhead = F64(@history.frames.size)
+  start = @history.frames.size
   @history.tip(@aim)
   clear_stair()
-  @mode = :descending
-  sound.wake()
+  playback.play_descent(start)
   Window.scroll_into_view("tower")
 }
 
@@ -158,7 +137,7 @@ fn follow_save() {
   if @book.has_block(@order, @history.throws()) { return }
   @history = @book.history(@order)
   clear_stair()
-  catch_up()
+  playback.stop()
 }
 
 // Stars are booked when the verdict is shown, so that they don't give it away.
@@ -168,47 +147,4 @@ task book_stars {
 
   (job, stars) = (@order, @verdict.stars())
   @saved.change(it => it.award(job, stars))
-}
-
-// Jumps to the end of all that has happened.
-pub fn catch_up() {
-  @playhead = @end
-  @mode = :between
-}
-
-pub fn pause_at(moment: Int) {
-  if not @can_replay { return }
-  @playhead = F64(moment)
-  @mode = :paused
-}
-
-pub fn play_or_pause() {
-  if not @can_replay { return }
-  if @mode == :replaying {
-    @mode = :paused
-  } else {
-    if @tick == @history.last_tick() { @playhead = 0.0 }
-    @mode = :replaying
-    sound.wake()
-  }
-}
-
-pub fn toggle_slow_motion() { @is_slow = not @is_slow }
-
-task play {
-  run while @mode == :descending or @mode == :replaying
-
-  var last_frame = await Window.next_frame()
-  while @playhead < @end {
-    now = await Window.next_frame()
-
-    // A hidden tab gets no frames, so a long gap counts as a short one.
-    seconds = min(now - last_frame, 250.0) / 1000.0
-    last_tick = @tick
-    @playhead += seconds * F64(ticks_per_second) * (if @is_slow { 0.25 } else { 1.0 })
-    sound.play(@history, last_tick, @tick)
-    last_frame = now
-  }
-
-  catch_up()
 }
