@@ -5,9 +5,11 @@ import ./rules/throw { Speed, Spin, Throw, Tilt }
 import ./words
 import ./workshop
 import ./workshop/playback
+import ./workshop/preview
+import ./workshop/setup
 
 pub view Controls() {
-  live aim = workshop.aim
+  live aim = setup.aim
 
   <section class="controls" aria-label="The throw">
     <p id="wanted">
@@ -22,7 +24,7 @@ pub view Controls() {
         setting={@aim.tilt}
         min="-180"
         max="180"
-        on.slide={workshop.set_aim(Throw { ..@aim, tilt: Tilt.of(value) else return })}
+        on.slide={setup.set_aim(Throw { ..@aim, tilt: Tilt.of(value) else return })}
       />
       <Slider
         label="Speed"
@@ -30,7 +32,7 @@ pub view Controls() {
         setting={@aim.speed}
         min="0"
         max="60"
-        on.slide={workshop.set_aim(Throw { ..@aim, speed: Speed.of(value) else return })}
+        on.slide={setup.set_aim(Throw { ..@aim, speed: Speed.of(value) else return })}
       />
       <Slider
         label="Spin"
@@ -38,12 +40,12 @@ pub view Controls() {
         setting={@aim.spin}
         min="-120"
         max="120"
-        on.slide={workshop.set_aim(Throw { ..@aim, spin: Spin.of(value) else return })}
+        on.slide={setup.set_aim(Throw { ..@aim, spin: Spin.of(value) else return })}
       />
     </fieldset>
     <p id="forecast">
       if workshop.is_aiming {
-        if workshop.landing is some(landing) {
+        if preview.landing is some(landing) {
           <Forecast landing={landing}/>
         } else {
           "It will reach the yard without a chip."
@@ -54,7 +56,7 @@ pub view Controls() {
         "You're watching the replay."
       }
     </p>
-    left_off = words.covers(workshop.left_off)
+    left_off = words.covers(setup.left_off)
     if not left_off.is_empty() {
       <p id="left-off" class="warning" role="alert">
         "This block has too little left, so it goes without {left_off}."
@@ -69,7 +71,7 @@ pub view Controls() {
 view Forecast(landing: Landing) {
   live chips = landing.chips
 
-  if workshop.likeness_after_landing is some(likeness) {
+  if preview.likeness_after_landing is some(likeness) {
     steps = words.steps(@chips.map(chip => chip.blow.step))
     weight = words.kilos(@chips.sum(chip => chip.doubled_area))
     "{steps} will chip off {weight}, for a likeness of "

@@ -6,6 +6,7 @@ import ./rules/replay { Descent, descents_per_block }
 import ./words
 import ./workshop
 import ./workshop/playback
+import ./workshop/setup
 
 fn outcome(trip: Descent) -> Text {
   seconds = F64(trip.end - trip.start) * tick_seconds
@@ -53,7 +54,7 @@ pub view Descents() {
 
 view SetUpButton(at: Int) {
   fn press() {
-    workshop.set_up_again(at)
+    setup.set_up_again(at)
     Window.scroll_into_view("tower")
   }
 

@@ -32,7 +32,7 @@ const first_button = "Set up again: descent 1"
 const second_button = "Set up again: descent 2"
 
 // The sliders' readings, the steps that have straw, and those that have iron.
-fn setup(tab: BrowserTab) -> (Text, List<Int>, List<Int>) {
+fn controls_of(tab: BrowserTab) -> (Text, List<Int>, List<Int>) {
   (text_of(tab, ".reading"), steps_with(tab, "straw"), steps_with(tab, "iron"))
 }
 
@@ -43,7 +43,7 @@ fn tip_dressed(tab: BrowserTab) {
 }
 
 fn has_first_setup(tab: BrowserTab) -> Bool {
-  setup(tab) == ("-20° | 3.5 m/s | 20 rpm", [5, 6, 7, 9], [3])
+  controls_of(tab) == ("-20° | 3.5 m/s | 20 rpm", [5, 6, 7, 9], [3])
 }
 
 test "one press brings back a descent's throw and dressing, and doesn't tip the stone" {
@@ -82,12 +82,12 @@ test "setting up replaces what's laid, a second press changes nothing, and the p
   tab.click(first_button)
   expect tab.screen() == shown
   tab.click("Clear the stair")
-  expect setup(tab) == ("-20° | 3.5 m/s | 20 rpm", [], [])
+  expect controls_of(tab) == ("-20° | 3.5 m/s | 20 rpm", [], [])
 
   tab.click(first_button)
   tab.type("Spin", "21")
   lay(tab, "Straw", [6, 8])
-  expect setup(tab) == ("-20° | 3.5 m/s | 21 rpm", [5, 7, 8, 9], [3])
+  expect controls_of(tab) == ("-20° | 3.5 m/s | 21 rpm", [5, 7, 8, 9], [3])
   expect text_of(tab, "li strong, .covers") == "-20°, 3.5 m/s, 20 rpm | straw on 5–7, 9; iron on 3"
 }
 
@@ -108,7 +108,7 @@ test "each button has its own descent's setup, and a finished block has no butto
   wait(600ms)
   tab.click(role(:button, first_button))
   expect has_forecast(tab, "Step 2 will chip off 4.2 kg, for a likeness of 58%.")
-  expect setup(tab) == ("40° | 2.0 m/s | -60 rpm", steps(10, 20), [])
+  expect controls_of(tab) == ("40° | 2.0 m/s | -60 rpm", steps(10, 20), [])
 
   tab.click("Tip it down")
   expect tab.is_disabled(first_button) and tab.is_disabled(second_button)
@@ -127,7 +127,7 @@ test "a bare descent can be set up after a reload, from the keyboard too" {
   lay(tab, "Straw", [4])
   input = each("mouse", "enter", "space")
   if input == "mouse" { tab.click(first_button) } else { tab.press_in(first_button, input) }
-  expect setup(tab) == ("120° | 4.9 m/s | -35 rpm", [], [])
+  expect controls_of(tab) == ("120° | 4.9 m/s | -35 rpm", [], [])
   expect has_forecast(tab, "It will land on step 4 without a chip.")
 }
 
@@ -175,7 +175,7 @@ test "a dressing that the block can't pay for again is laid while it lasts, and 
   lay(tab, "Iron", [10, 11])
   for _ in 0..2 {
     tab.click(first_button)
-    expect setup(tab) == ("-20° | 3.5 m/s | 20 rpm", [4, 5, 6, 7], [1, 2])
+    expect controls_of(tab) == ("-20° | 3.5 m/s | 20 rpm", [4, 5, 6, 7], [1, 2])
     expect text_of(tab, "#stock") == "0 bales and 0 plates left"
     expect text_of(tab, "#left-off")
       == "This block has too little left, so it goes without straw on 8–23; iron on 3, 24."

@@ -4,6 +4,7 @@ import widgets/toasts
 import ./rules/dressing { Cover }
 import ./rules/stair { StepNumber, step_count }
 import ./workshop
+import ./workshop/setup
 
 table label(cover: Cover) -> Str {
   :bare  => "Bare"
@@ -17,7 +18,7 @@ var in_hand = Cover.straw
 // A step that already has what's in hand is bared, so a second press takes back the first.
 fn press(step: StepNumber) {
   cover = if workshop.dressing.on(step) == @in_hand { Cover.bare } else { @in_hand }
-  if not workshop.dress(step, cover) {
+  if not setup.dress(step, cover) {
     missing = if cover == :straw { "bales" } else { "plates" }
     toasts.show("This block has no {missing} left, so step {step} stays as it was.", kind: :warning)
   }
@@ -35,14 +36,14 @@ pub view Dresser() {
         }
       </div>
       <p id="stock" role="status">
-        "{workshop.stock.bales.with_noun("bale", "bales")} and "
-        "{workshop.stock.plates.with_noun("plate", "plates")} left"
+        "{setup.stock.bales.with_noun("bale", "bales")} and "
+        "{setup.stock.plates.with_noun("plate", "plates")} left"
       </p>
       <div class="row">
-        <button disabled={not workshop.can_lay_straw_below} on.click={workshop.lay_straw_below()}>
+        <button disabled={not setup.can_lay_straw_below} on.click={setup.lay_straw_below()}>
           "Straw below the landing"
         </button>
-        <button on.click={workshop.clear_stair()}>"Clear the stair"</button>
+        <button on.click={setup.clear_stair()}>"Clear the stair"</button>
       </div>
       <Steps/>
     </fieldset>

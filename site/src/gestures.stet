@@ -4,6 +4,7 @@ import ./picture/camera
 import ./rules/throw { Throw, start }
 import ./rules/vector { Vector }
 import ./workshop
+import ./workshop/setup
 
 const stone_reach = 1.0
 
@@ -14,12 +15,12 @@ var grip: Grip? = none
 
 pub fn press(event: PointerEvent) {
   if event.button == 0 and workshop.is_aiming and @grip is none {
-    @grip = Grip { press: event, aim: workshop.aim }
+    @grip = Grip { press: event, aim: setup.aim }
   }
 }
 
 pub fn move(event: PointerEvent) {
-  if @grip is some(grip) and grip.press.id == event.id { workshop.set_aim(grip.dragged_to(event)) }
+  if @grip is some(grip) and grip.press.id == event.id { setup.set_aim(grip.dragged_to(event)) }
 }
 
 pub fn release(event: PointerEvent) {
@@ -28,7 +29,7 @@ pub fn release(event: PointerEvent) {
 
 // The browser has taken over, usually to scroll, so the throw goes back to what it was.
 pub fn cancel(event: PointerEvent) {
-  if @grip is some(grip) and grip.press.id == event.id { workshop.set_aim(grip.aim) }
+  if @grip is some(grip) and grip.press.id == event.id { setup.set_aim(grip.aim) }
   release(event)
 }
 

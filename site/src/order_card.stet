@@ -5,6 +5,7 @@ import ./rules/orders { star_marks }
 import ./words
 import ./workshop
 import ./workshop/playback
+import ./workshop/setup
 
 pub view OrderCard() {
   live order = workshop.order
@@ -38,12 +39,12 @@ pub view OrderCard() {
 
 view Comparison() {
   task repaint {
-    restart on workshop.fit, playback.chip_count, workshop.aim.tilt
+    restart on workshop.fit, playback.chip_count, setup.aim.tilt
 
     await next_draw()
     canvas = document.element("canvas#comparison")
     pen = canvas.get_context("2d") else return
-    angle = F64(workshop.aim.tilt).to_radians()
+    angle = F64(setup.aim.tilt).to_radians()
     comparison.draw(pen, workshop.history.carving, playback.chip_count, workshop.fit.pattern, angle)
   }
 

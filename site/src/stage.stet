@@ -17,6 +17,8 @@ import ./rules/stair
 import ./workshop
 import ./workshop/playback
 import ./rules/vector { Vector }
+import ./workshop/preview
+import ./workshop/setup
 
 fn animate(canvas: HTMLCanvasElement) {
   pen = canvas.get_context("2d") else return
@@ -51,7 +53,7 @@ fn draw(pen: Pen, lens: Camera, clock: F64) {
 
 fn draw_overview(pen: Pen, screen: Vector) {
   overview.draw_map(pen, screen, workshop.dressing)
-  if workshop.is_aiming and workshop.landing is some(landing) {
+  if workshop.is_aiming and preview.landing is some(landing) {
     overview.mark_landing(pen, landing.lowest_step())
   }
 
@@ -78,12 +80,12 @@ fn draw_onlookers(pen: Pen, clock: F64) {
 fn draw_aim(pen: Pen) {
   people.draw_apprentice(pen, Apprentice {})
   pose = workshop.pose
-  if workshop.landing is some(landing) { aiming.draw_landing(pen, playback.stone, landing) }
+  if preview.landing is some(landing) { aiming.draw_landing(pen, playback.stone, landing) }
   aiming.draw_hoist(pen, is_loaded: true)
   boulder.draw(pen, workshop.history.carving, playback.chip_count, pose)
-  if workshop.landing is some(landing) { aiming.mark_chips(pen, landing, pose) }
+  if preview.landing is some(landing) { aiming.mark_chips(pen, landing, pose) }
   comparison.draw_pattern(pen, pose.place(workshop.fit.pattern))
-  aiming.draw_arrows(pen, workshop.aim)
+  aiming.draw_arrows(pen, setup.aim)
 }
 
 fn draw_descent(pen: Pen) {

@@ -27,8 +27,12 @@ pub live chip_count = workshop.history.chips_by(@tick)
 pub live stone = workshop.history.carving.stone_after(@chip_count)
 
 // A descent is worked out ahead of time, but its chips stay secret until they've been watched.
-live seen_count =
-  if @mode == :descending { @chip_count } else { workshop.history.carving.chips.size }
+live seen_count = if @mode == :descending {
+  @chip_count
+} else {
+  workshop.history.carving.chips.size
+}
+
 pub live seen_chips: List<Chip> = workshop.history.carving.chips[..@seen_count]
 
 pub fn play_descent(start: Int) {
