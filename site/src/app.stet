@@ -14,6 +14,7 @@ import ./stage { Stage }
 import ./toolbar { Toolbar }
 import ./words
 import ./workshop
+import ./workshop/save
 
 view Page() {
   <main class="dark" on.mount={double_press.guard()} on.keydown={toolbar.press(event)}>
@@ -22,7 +23,7 @@ view Page() {
       <p>"Why lift a chisel, when you have stairs?"</p>
       <Toolbar/>
     </header>
-    if not workshop.losses.is_empty() { <Losses/> }
+    if not save.losses.is_empty() { <Losses/> }
     <Customers/>
     <tabs.Panel id="orders" class="workshop">
       <div class="theater"><Stage/><ReplayBar/></div>
@@ -42,8 +43,8 @@ view Page() {
 
 view Losses() {
   <div class="losses">
-    <p id="damage" role="alert">{workshop.losses.map(words.loss).join(" ")}</p>
-    <button on.click={workshop.dismiss_losses()}>"Dismiss"</button>
+    <p id="damage" role="alert">{save.losses.map(words.loss).join(" ")}</p>
+    <button on.click={save.dismiss_losses()}>"Dismiss"</button>
   </div>
 }
 
@@ -56,7 +57,7 @@ view Customers() {
     on.select={workshop.open(value)}
   >
     view label(order) {
-      stars = workshop.book.best_stars(order)
+      stars = save.book.best_stars(order)
       <span class="token token-{order.shape.name}"></span>
       <span class="customer">{order.customer}</span>
       <span class="earned" role="img" aria-label="{stars} of 3 stars">{words.stars(stars)}</span>

@@ -2,11 +2,16 @@
 import ./rules/forecast { Landing }
 import ./rules/orders { whole_kilos }
 import ./rules/throw { Speed, Spin, Throw, Tilt }
+import ./stage
 import ./words
 import ./workshop
 import ./workshop/playback
 import ./workshop/preview
 import ./workshop/setup
+
+pub fn tip() {
+  if workshop.tip() { stage.bring_into_view() }
+}
 
 pub view Controls() {
   live aim = setup.aim
@@ -62,7 +67,7 @@ pub view Controls() {
         "This block has too little left, so it goes without {left_off}."
       </p>
     }
-    <button class="primary" disabled={not workshop.is_aiming} on.click={workshop.tip()}>
+    <button class="primary" disabled={not workshop.is_aiming} on.click={tip()}>
       "Tip it down"
     </button>
   </section>

@@ -3,6 +3,7 @@ import widgets/dialog
 import ./picture/debris { descent_colors }
 import ./rules/descent { tick_seconds }
 import ./rules/replay { Descent, descents_per_block }
+import ./stage
 import ./words
 import ./workshop
 import ./workshop/playback
@@ -55,7 +56,7 @@ pub view Descents() {
 view SetUpButton(at: Int) {
   fn press() {
     setup.set_up_again(at)
-    Window.scroll_into_view("tower")
+    stage.bring_into_view()
   }
 
   <button

@@ -2,6 +2,7 @@
 import fields
 import extra/data_table
 import ./picture/debris { descent_colors }
+import ./stage
 import ./words
 import ./workshop
 import ./workshop/playback
@@ -37,7 +38,7 @@ fn entries() -> List<Entry> {
 
 fn show(number: Int) {
   playback.pause_at(playback.seen_chips[number - 1].blow.tick)
-  Window.scroll_into_view("tower")
+  stage.bring_into_view()
 }
 
 pub view Ledger() {

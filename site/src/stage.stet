@@ -20,6 +20,11 @@ import ./rules/vector { Vector }
 import ./workshop/preview
 import ./workshop/setup
 
+const picture_id = "tower"
+
+// Scrolls only if some of the picture is off the screen.
+pub fn bring_into_view() { Window.scroll_into_view(picture_id) }
+
 fn animate(canvas: HTMLCanvasElement) {
   pen = canvas.get_context("2d") else return
   var lens = camera.on_loft, last_clock = 0.0
@@ -105,7 +110,7 @@ fn draw_descent(pen: Pen) {
 pub view Stage() {
   <div class="stage">
     <canvas
-      id="tower"
+      id={picture_id}
       role="img"
       aria-label="The stone, and the tower's {stair.step_count} numbered steps"
       class.aiming={workshop.is_aiming}

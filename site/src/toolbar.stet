@@ -2,8 +2,8 @@
 import icons { Icon }
 import widgets/dialog
 import widgets/shortcuts { Command }
+import ./controls
 import ./sound
-import ./workshop
 import ./workshop/playback
 
 type Action = tip | skip | replay | mute | help
@@ -22,7 +22,7 @@ var shows_help = false
 pub fn press(event: KeyEvent) {
   chosen = @listener.press(event, @commands) else return
   match chosen {
-    :tip => workshop.tip()
+    :tip => controls.tip()
     :skip => playback.stop()
     :replay => playback.play_or_pause()
     :mute => sound.toggle()
