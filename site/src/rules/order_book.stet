@@ -11,11 +11,11 @@ type Throws = List<Throw> where not stock_after(it).is_overdrawn()
 pub data Job { throws: Throws = [], best_stars: Stars = 0 }
 pub Job is Json
 
-pub type Loss = game | block(Order) | stars(Order)
+pub data OrderBook { open: Text = "", jobs: Map<Text, Job> = Map() }
+pub OrderBook is Json
 
-// `losses` has what couldn't be read when this book was, and isn't saved.
-pub data OrderBook { open: Text = "", jobs: Map<Text, Job> = Map(), losses: List<Loss> = [] }
-pub OrderBook is Json { skip losses }
+// A part of a save that couldn't be read.
+pub type Loss = game | block(Order) | stars(Order)
 
 // Each of these reads one half of a Job, and passes over the other.
 data ThrowsPart is Json { throws: Throws = [] }
@@ -25,24 +25,34 @@ data StarsPart is Json { best_stars: Stars = 0 }
 pub fn read_save(text: Str) -> OrderBook? {
   claim if json.try_decode<OrderBook>(text) is some(whole) { identical(result, some(whole)) }
 
-  json.try_decode<OrderBook>(text) else salvage(text)
+  json.try_decode<OrderBook>(text) else salvage(text).map(((book, _)) => book)
 }
 
-fn salvage(text: Str) -> OrderBook? {
+// What `read_save` has to leave out of this save.
+pub fn losses_in(text: Str) -> List<Loss> {
+  claim if json.try_decode<OrderBook>(text) is not none { result.is_empty() }
+
+  if json.try_decode<OrderBook>(text) is not none { return [] }
+  (_, losses) = salvage(text) else return [:game]
+  losses
+}
+
+fn salvage(text: Str) -> (OrderBook, List<Loss>)? {
   lenient = json.Options { allow_duplicates: true, keep_deeper_raw: true }
   save = json.parse_with(text, lenient) catch _ { return none }
   var book = OrderBook { open: save.at("open").as_text() else "" }
+  var losses = List<Loss>()
   for job in try save.at("jobs").as_object() {
     (name, part) = (job.name, job.value.json())
     throws = json.try_decode<ThrowsPart>(part)?.throws
     stars = json.try_decode<StarsPart>(part)?.best_stars
     book.jobs[name] = Job { throws: throws else [], best_stars: stars else 0 }
     order = Order.from_name(name) else continue
-    if throws is none { book.losses.push(:block(order)) }
-    if stars is none { book.losses.push(:stars(order)) }
+    if throws is none { losses.push(:block(order)) }
+    if stars is none { losses.push(:stars(order)) }
   }
 
-  book
+  (book, losses)
 }
 
 pub fn OrderBook.open_order(self) -> Order { Order.from_name(@open) else :miller }

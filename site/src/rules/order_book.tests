@@ -89,7 +89,8 @@ test "damage to a save costs just what's damaged" (
   })
 
   name = if open is some(order) { json.quote(order.name) } else { "7" }
-  book = read_save("\{\"open\":{name},\"jobs\":\{{jobs.join(",")}}}") else panic("all was lost")
+  save = "\{\"open\":{name},\"jobs\":\{{jobs.join(",")}}}"
+  book = read_save(save) else panic("all was lost")
   expect book.open_order() == (open else :miller)
   var losses = List<Loss>()
   for order in Order.all {
@@ -102,10 +103,10 @@ test "damage to a save costs just what's damaged" (
     if not keeps_stars { losses.push(:stars(order)) }
   }
 
-  expect book.losses == losses
+  expect losses_in(save) == losses
 
   // Once it has been saved again, it's sound.
-  expect read_save(json.encode(book)) == OrderBook { ..book, losses: [] }
+  expect read_save(json.encode(book)) == book and losses_in(json.encode(book)) == []
 }
 
 test "a customer who's saved twice costs nobody else their stars" {
@@ -114,5 +115,6 @@ test "a customer who's saved twice costs nobody else their stars" {
 }
 
 test "a save that has no customers' parts can't be read at all" {
-  expect read_save(each("", "[]", "7", `{"jobs":[1]}`, `{"jobs":{"miller":{"thr`)) is none
+  save = each("", "[]", "7", `{"jobs":[1]}`, `{"jobs":{"miller":{"thr`)
+  expect read_save(save) is none and losses_in(save) == [:game]
 }

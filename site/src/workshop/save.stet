@@ -5,8 +5,10 @@ import ../rules/orders { Order, Stars }
 import ../rules/throw { Throw }
 import ../workshop
 
+const slot_name = "order-book"
+
 live slot = storage.slot(
-  "order-book",
+  slot_name,
   OrderBook {},
   from_text: order_book.read_save,
   on.outside_change: hear_other_tab(),
@@ -14,12 +16,18 @@ live slot = storage.slot(
 
 pub live book = @slot.value
 
-// What couldn't be read. The next save mends the damage, so this remembers it for the player.
-pub var losses: List<Loss> = if @slot.is_unreadable { [:game] } else { @book.losses }
+// What the notice tells the player. The next save mends the damage, so this has to remember it.
+pub var losses: List<Loss> = losses_in_storage()
 
-// A tab that has slept through another's save comes here just before it makes its own.
+fn losses_in_storage() -> List<Loss> {
+  text = Storage.get(:local, slot_name) else return []
+  order_book.losses_in(text)
+}
+
+// A tab that has slept through another's save comes here just before it makes its own. A save that
+// can't be read at all never gets here, since an open tab keeps the book that it has.
 fn hear_other_tab() {
-  for loss in @book.losses {
+  for loss in losses_in_storage() {
     if not @losses.has(loss) { @losses.push(loss) }
   }
 
