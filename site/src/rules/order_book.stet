@@ -65,27 +65,36 @@ spec fn OrderBook.throws(self, order: Order) -> [Throw] {
   if @jobs.get(order.name) is some(job) { job.throws } else { [] }
 }
 
-// Whether the order's saved block is the one that these throws make.
-pub fn OrderBook.has_block(self, order: Order, throws: [Throw]) -> Bool {
-  job = @jobs.get(order.name) else return throws.is_empty()
-  job.throws[..min(job.throws.size, descents_per_block)] == throws
+// The claims' own account of which throws count, apart from the code's in `block_throws`.
+spec fn OrderBook.first_three(self, order: Order) -> [Throw] {
+  @throws(order)[..min(@throws(order).size, 3)]
 }
 
-// The order's own block, after the throws that were saved for it, or the first three of them.
+// The saved throws that make the order's block. The page never saves more than three, but a save
+// that's been edited by hand can have more. That doesn't count as damage, and the rest are ignored.
+fn OrderBook.block_throws(self, order: Order) -> [Throw] {
+  job = @jobs.get(order.name) else return []
+  job.throws[..min(job.throws.size, descents_per_block)]
+}
+
+// Whether the order's saved block is the one that these throws make.
+pub fn OrderBook.has_block(self, order: Order, throws: [Throw]) -> Bool {
+  @block_throws(order) == throws
+}
+
+// The order's own block, after the throws that were saved for it.
 pub fn OrderBook.history(self, order: Order) -> Replay {
   claim result.carving.rock == order.rock and result.carving.block == order.block()
-  claim result.descents.size == min(@throws(order).size, 3)
+  claim result.descents.size == @first_three(order).size
   claim every at, trip in result.descents { trip.throw == @throws(order)[at] }
 
   var history = Replay(order.rock, order.block())
-  if @jobs.get(order.name) is some(job) {
-    for done, throw in job.throws {
-      invariant history.descents.size == min(done, 3)
-      invariant history.throws() == job.throws[..min(done, 3)]
+  throws = @block_throws(order)
+  for done, throw in throws {
+    invariant history.descents.size == done and history.throws() == throws[..done]
 
-      prove not stock_after(job.throws[..done + 1]).is_overdrawn()
-      history.tip(throw)
-    }
+    prove not stock_after(@throws(order)[..done + 1]).is_overdrawn()
+    history.tip(throw)
   }
 
   history
@@ -98,8 +107,7 @@ pub fn OrderBook.set_throws(edit self, order: Order, seen: [Throw], throws: [Thr
   claim every other: Order { other == order or @throws(other) == (old self).throws(other) }
 
   // A block is only ever replaced by someone who has seen all of its descents.
-  spec before = (old self).throws(order)
-  claim result == (before[..min(before.size, 3)] == seen and not stock_after(throws).is_overdrawn())
+  claim result == ((old self).first_three(order) == seen and not stock_after(throws).is_overdrawn())
   claim if result { @throws(order) == throws } else { identical(self, old self) }
 
   // Whatever a tab sends, no saved block has used more than its stock.
