@@ -19,13 +19,6 @@ test "a descent plays out, and then the stone is back in the loft" {
   expect tab.is_enabled("Angle") and tab.is_enabled("Tip it down")
 }
 
-test "a double click uses up only one descent" {
-  tab = open_game()
-  tab.double_click("Tip it down")
-  tab.click("Skip to the bottom")
-  expect tab.is_visible("Descent 2 of 3")
-}
-
 test "muting outlasts a reload" {
   tab = open_game()
   expect tab.attribute("Mute", "aria-pressed") == "false"

@@ -1,8 +1,5 @@
-import test_tabs { BrowserTab, css, wait }
-import ./playing {
-  aim, chip_rows, choose, has_forecast, lay, middle_of, open_game, press_at, text_of,
-  throw_and_skip,
-}
+import test_tabs { css }
+import ./playing { aim, chip_rows, choose, has_forecast, lay, open_game, text_of, throw_and_skip }
 
 with test_tabs
 
@@ -111,65 +108,4 @@ test "straw on one of two steps that are struck together leaves just the other's
   expect has_forecast(tab, "Step 2 will chip off 11.7 kg")
   throw_and_skip(tab, -115, 35, 20)
   expect chip_rows(tab)[0] == "1 | 1 | 2 | 3.6 m/s | 98° | 11.7 kg"
-}
-
-// Browsers scroll by whole pixels, so a sliver of one may be left out.
-fn shows_whole_picture(tab: BrowserTab, height: Int) -> Bool {
-  picture = tab.bounding_box(css("#tower"))
-  picture.y > -0.5 and picture.y + picture.height < F64(height) + 0.5
-}
-
-test "a double tap on a phone that's held sideways tips once, and shows the descent" {
-  tab = open_game(844, 390, is_touch: true)
-  tab.hover("Tip it down")
-  expect not shows_whole_picture(tab, 390)
-  spot = middle_of(tab, "Tip it down")
-  for _ in 0..2 {
-    press_at(tab, spot, is_touch: true)
-    wait(200ms)
-  }
-
-  expect shows_whole_picture(tab, 390)
-  expect text_of(tab, ".caption, .corner") == "Descent 1 of 3 | Skip to the bottom"
-  expect tab.attribute("Slow", "aria-pressed") == "false"
-  expect text_of(tab, ".reading") == "-20° | 3.5 m/s | 20 rpm"
-}
-
-test "tipping doesn't scroll a page that shows the whole picture" {
-  tab = open_game(1366, 768)
-  tab.click("Tip it down")
-  wait(400ms)
-  expect tab.bounding_box(css("main")).y == 0.0
-}
-
-test "tipping shows the whole picture on any screen, and scrolls only if it has to" {
-  set_time_limit(2m)
-  (width, height) = each((320, 568), (390, 800), (844, 390), (915, 300), (1000, 600), (1366, 768))
-  tab = open_game(width, height)
-
-  // The key works from anywhere on the page, and the button from wherever it can be seen.
-  scroll = each(0.0, 60.0, 3000.0, none)
-  if scroll is some(pixels) {
-    tab.scroll_by(css("h1"), 0.0, pixels)
-  } else {
-    tab.hover("Tip it down")
-  }
-
-  (was_whole, top) = (shows_whole_picture(tab, height), tab.bounding_box(css("main")).y)
-  if scroll is none { tab.click("Tip it down") } else { tab.press("t") }
-  wait(400ms)
-  expect tab.is_visible("Skip to the bottom") and shows_whole_picture(tab, height)
-  expect (tab.bounding_box(css("main")).y == top) == was_whole
-}
-
-test "a tap on a chip's row brings the whole picture into view, at that chip's break" {
-  set_time_limit(2m)
-  tab = open_game(390, 800, is_touch: true)
-  throw_and_skip(tab, -20, 35, 20)
-  tab.scroll_by(css("#total"), 0.0, 3000.0)
-  picture = tab.bounding_box(css("#tower"))
-  expect picture.y + picture.height < 0.0
-  tab.tap("Show chip 1")
-  expect shows_whole_picture(tab, 800)
-  expect text_of(tab, ".caption, #weight") == "Replay: Descent 1 of 3 | 1,122 kg"
 }

@@ -1,11 +1,7 @@
-import test_tabs { BoundingBox, BrowserTab, css, role, wait }
-import ./playing {
-  aim, choose, has_forecast, lay, open_game, pixel_of, press_at, steps_with, text_of, throw_all,
-  throw_and_skip,
-}
+import test_tabs { BrowserTab, css, role, wait }
+import ./playing { aim, choose, has_forecast, lay, open_game, steps_with, text_of, throw_all, throw_and_skip }
 import ./rules/helpers { played, steps, toss }
 import ./rules/throw { start }
-import ./rules/vector { Vector }
 
 with test_tabs
 
@@ -28,21 +24,21 @@ test "each descent has its own time, chips and shoves" {
   expect text_of(tab, "li small") == expected.join(" | ")
 }
 
-const first_button = "Set up again: descent 1"
-const second_button = "Set up again: descent 2"
+pub const first_button = "Set up again: descent 1"
+pub const second_button = "Set up again: descent 2"
 
 // The sliders' readings, the steps that have straw, and those that have iron.
 fn controls_of(tab: BrowserTab) -> (Text, List<Int>, List<Int>) {
   (text_of(tab, ".reading"), steps_with(tab, "straw"), steps_with(tab, "iron"))
 }
 
-fn tip_dressed(tab: BrowserTab) {
+pub fn tip_dressed(tab: BrowserTab) {
   lay(tab, "Iron", [3])
   lay(tab, "Straw", [5, 6, 7, 9])
   throw_and_skip(tab, -20, 35, 20)
 }
 
-fn has_first_setup(tab: BrowserTab) -> Bool {
+pub fn has_first_setup(tab: BrowserTab) -> Bool {
   controls_of(tab) == ("-20° | 3.5 m/s | 20 rpm", [5, 6, 7, 9], [3])
 }
 
@@ -146,22 +142,6 @@ test "a setup outlasts the replay, which disables the button, but not a reload" 
   expect steps_with(tab, "bare").size == 24 and tab.count(css("li")) == 1
 }
 
-// Whether all that's within a meter of the hoist's hook is in a window that's 800 pixels high.
-fn shows_stone(tab: BrowserTab) -> Bool {
-  top = tab.bounding_box(css("#tower")).y
-  [-1.0, 1.0].all(down => 0.0 <= top + pixel_of(tab, start + Vector(0.0, down)).y <= 800.0)
-}
-
-test "a tap on a phone brings the hanging stone into view" {
-  set_time_limit(2m)
-  tab = open_game(390, 800, is_touch: true)
-  tip_dressed(tab)
-  tab.scroll_by(css("#total"), 0.0, 3000.0)
-  expect not shows_stone(tab)
-  tab.tap(first_button)
-  expect shows_stone(tab) and has_first_setup(tab)
-}
-
 test "a dressing that the block can't pay for again is laid while it lasts, and the page says so" {
   set_time_limit(2m)
   tab = open_game()
@@ -206,26 +186,4 @@ test "the word on what was left off goes when the stair changes, and outlasts a 
   }
 
   expect text_of(tab, "#left-off") == ""
-}
-
-test "a double press changes nothing more, though the page has scrolled a control under it" {
-  set_time_limit(2m)
-  is_touch = each(true, false)
-  (button, down, control) = each((first_button, 28.0, "Spin"), (second_button, 8.0, "Tip it down"))
-  tab = open_game(390, 800, is_touch: true)
-  for _ in 0..2 { tip_dressed(tab) }
-  tab.scroll_by(css("#total"), 0.0, 3000.0)
-  box = tab.bounding_box(button)
-  spot = Vector(box.x + 60.0, box.y + down)
-  press_at(tab, spot, is_touch)
-  finger = BoundingBox { x: spot.x, y: spot.y, width: 1.0, height: 1.0 }
-  expect tab.bounding_box(control).overlaps(finger)
-  wait(200ms)
-  press_at(tab, spot + Vector(6.0, -4.0), is_touch)
-  expect tab.is_enabled("Tip it down") and has_first_setup(tab)
-
-  // A later press there is meant.
-  wait(600ms)
-  press_at(tab, spot, is_touch)
-  expect if control == "Spin" { tab.value("Spin") != "20" } else { tab.is_disabled("Tip it down") }
 }

@@ -1,8 +1,10 @@
-import test_tabs { BrowserTab, css, wait }
+import test_tabs { BoundingBox, BrowserTab, css, wait }
+import ./descents { first_button, has_first_setup, second_button, tip_dressed }
 import ./playing {
-  middle_of, open_game, point_at_spot, press_at, save_elsewhere, save_of, steps_with,
+  drag, middle_of, open_game, point_at_spot, press_at, save_elsewhere, save_of, shows_whole_picture,
+  steps_with, text_of, throw_all,
 }
-import ./rules/helpers { toss }
+import ./rules/helpers { fine_wheel, toss }
 
 with test_tabs
 
@@ -109,4 +111,84 @@ test "a double tap outside the help shuts it, and leaves the slider that was beh
   }
 
   expect tab.count(css("dialog[open]")) == 0 and tab.value("Spin") == "20"
+}
+
+test "a double click uses up only one descent" {
+  tab = open_game()
+  tab.double_click("Tip it down")
+  tab.click("Skip to the bottom")
+  expect tab.is_visible("Descent 2 of 3")
+}
+
+test "a double tap on a phone that's held sideways tips once, and shows the descent" {
+  tab = open_game(844, 390, is_touch: true)
+  tab.hover("Tip it down")
+  expect not shows_whole_picture(tab, 390)
+  spot = middle_of(tab, "Tip it down")
+  for _ in 0..2 {
+    press_at(tab, spot, is_touch: true)
+    wait(200ms)
+  }
+
+  expect shows_whole_picture(tab, 390)
+  expect text_of(tab, ".caption, .corner") == "Descent 1 of 3 | Skip to the bottom"
+  expect tab.attribute("Slow", "aria-pressed") == "false"
+  expect text_of(tab, ".reading") == "-20° | 3.5 m/s | 20 rpm"
+}
+
+test "a double tap on a phone gives a new block and leaves the spin, which a later tap moves" {
+  set_time_limit(2m)
+  tab = open_game(390, 800, is_touch: true)
+  throw_all(tab, fine_wheel)
+  spot = middle_of(tab, "Try a new block")
+  press_at(tab, spot, is_touch: true)
+  wait(200ms)
+  press_at(tab, spot, is_touch: true)
+  expect text_of(tab, "#weight") == "1,166 kg"
+  expect text_of(tab, ".reading") == "-50° | 0.7 m/s | 115 rpm"
+  wait(1s)
+  press_at(tab, spot, is_touch: true)
+  expect text_of(tab, ".reading") == "-50° | 0.7 m/s | -73 rpm"
+}
+
+test "a double press on Set up again changes nothing more, though the page has scrolled a control under it" {
+  set_time_limit(2m)
+  is_touch = each(true, false)
+  (button, down, control) = each((first_button, 28.0, "Spin"), (second_button, 8.0, "Tip it down"))
+  tab = open_game(390, 800, is_touch: true)
+  for _ in 0..2 { tip_dressed(tab) }
+  tab.scroll_by(css("#total"), 0.0, 3000.0)
+  box = tab.bounding_box(button)
+  spot = Vector(box.x + 60.0, box.y + down)
+  press_at(tab, spot, is_touch)
+  finger = BoundingBox { x: spot.x, y: spot.y, width: 1.0, height: 1.0 }
+  expect tab.bounding_box(control).overlaps(finger)
+  wait(200ms)
+  press_at(tab, spot + Vector(6.0, -4.0), is_touch)
+  expect tab.is_enabled("Tip it down") and has_first_setup(tab)
+
+  // A later press there is meant.
+  wait(600ms)
+  press_at(tab, spot, is_touch)
+  expect if control == "Spin" { tab.value("Spin") != "20" } else { tab.is_disabled("Tip it down") }
+}
+
+test "a double click that slips a pixel leaves the throw, as the picture sweeps back to the loft" {
+  set_time_limit(2m)
+  button = each("Skip to the bottom", "Leave the replay")
+  tab = open_game(1366, 768)
+  tab.click("Tip it down")
+  wait(4s)
+  if button == "Leave the replay" {
+    tab.press("s")
+    tab.click("Show chip 12")
+    wait(3s)
+  }
+
+  tab.set_frame_rate(30)
+  spot = middle_of(tab, button)
+  tab.click(button)
+  wait(100ms)
+  drag(tab, spot, 80ms, Vector(1.0, 0.0))
+  expect text_of(tab, ".reading") == "-20° | 3.5 m/s | 20 rpm"
 }

@@ -1,7 +1,5 @@
 import test_tabs { BrowserTab, becomes_true, css, wait }
-import ./playing {
-  aim, choose, middle_of, open_game, pixel_of, point_at_spot, steps_with, text_of, throw_all,
-}
+import ./playing { aim, choose, drag, open_game, pixel_of, point_at_spot, steps_with, text_of, throw_all }
 import ./rules/helpers { fine_wheel }
 
 with test_tabs
@@ -46,35 +44,6 @@ test "a drag that outlasts a descent doesn't bring its dressing back" {
   tab.press("s")
   point(tab, 2.9, 0.0)
   expect tab.value("Speed") == "55" and steps_with(tab, "straw") == []
-}
-
-// Presses the mouse at a spot on the screen, holds it for a while, moves it and lets go.
-fn drag(tab: BrowserTab, spot: Vector, hold: Duration, travel: Vector) {
-  point_at_spot(tab, spot)
-  tab.pointer_down()
-  wait(hold)
-  point_at_spot(tab, spot + travel)
-  tab.pointer_up()
-}
-
-test "a double click that slips a pixel leaves the throw, as the picture sweeps back to the loft" {
-  set_time_limit(2m)
-  button = each("Skip to the bottom", "Leave the replay")
-  tab = open_game(1366, 768)
-  tab.click("Tip it down")
-  wait(4s)
-  if button == "Leave the replay" {
-    tab.press("s")
-    tab.click("Show chip 12")
-    wait(3s)
-  }
-
-  tab.set_frame_rate(30)
-  spot = middle_of(tab, button)
-  tab.click(button)
-  wait(100ms)
-  drag(tab, spot, 80ms, Vector(1.0, 0.0))
-  expect text_of(tab, ".reading") == "-20° | 3.5 m/s | 20 rpm"
 }
 
 test "a drag just after a descent sets the speed that it would later" {

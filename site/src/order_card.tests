@@ -1,5 +1,5 @@
 import test_tabs { TestColor, css, wait }
-import ./playing { aim, middle_of, open_game, press_at, text_of, throw_all, throw_and_skip }
+import ./playing { aim, open_game, text_of, throw_all, throw_and_skip }
 import ./rules/helpers { fine_wheel }
 
 with test_tabs
@@ -63,19 +63,4 @@ test "a stone that's still a block is refused" {
   playing.choose(tab, "Carter")
   for _ in 0..3 { throw_and_skip(tab, 0, 10, 0) }
   expect text_of(tab, ".stars, .verdict h2") == "☆☆☆ | Refused: not a wheel"
-}
-
-test "a double tap on a phone gives a new block and leaves the spin, which a later tap moves" {
-  set_time_limit(2m)
-  tab = open_game(390, 800, is_touch: true)
-  throw_all(tab, fine_wheel)
-  spot = middle_of(tab, "Try a new block")
-  press_at(tab, spot, is_touch: true)
-  wait(200ms)
-  press_at(tab, spot, is_touch: true)
-  expect text_of(tab, "#weight") == "1,166 kg"
-  expect text_of(tab, ".reading") == "-50° | 0.7 m/s | 115 rpm"
-  wait(1s)
-  press_at(tab, spot, is_touch: true)
-  expect text_of(tab, ".reading") == "-50° | 0.7 m/s | -73 rpm"
 }

@@ -1,6 +1,6 @@
 // Steps that the page tests share.
 import json
-import test_tabs { BrowserTab, css, open_blank_tab }
+import test_tabs { BrowserTab, css, open_blank_tab, wait }
 import ./picture/camera { Camera }
 import ./rules/order_book { Job, OrderBook }
 import ./rules/orders { Order, Stars }
@@ -106,4 +106,19 @@ pub fn save_of(jobs: [(Order, List<Throw>, Stars)]) -> Text {
 // Stores a save as another tab would. A tab that's asleep doesn't hear of it.
 pub fn save_elsewhere(tab: BrowserTab, save: Str, is_heard: Bool = true) {
   tab.store(:local, "order-book", save, is_heard: is_heard)
+}
+
+// Presses the mouse at a spot on the screen, holds it for a while, moves it and lets go.
+pub fn drag(tab: BrowserTab, spot: Vector, hold: Duration, travel: Vector) {
+  point_at_spot(tab, spot)
+  tab.pointer_down()
+  wait(hold)
+  point_at_spot(tab, spot + travel)
+  tab.pointer_up()
+}
+
+// Browsers scroll by whole pixels, so a sliver of one may be left out.
+pub fn shows_whole_picture(tab: BrowserTab, height: Int) -> Bool {
+  picture = tab.bounding_box(css("#tower"))
+  picture.y > -0.5 and picture.y + picture.height < F64(height) + 0.5
 }

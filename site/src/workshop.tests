@@ -1,8 +1,6 @@
 import json
 import test_tabs { BrowserTab, css, wait }
-import ./playing {
-  choose, lay, open_game, save_elsewhere, save_of, steps_with, text_of, throw_all, throw_and_skip,
-}
+import ./playing { choose, lay, open_game, save_elsewhere, save_of, steps_with, text_of, throw_all, throw_and_skip }
 import ./rules/helpers { dressed, fine_wheel, steps, toss, winning_throws }
 
 with test_tabs

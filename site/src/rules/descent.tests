@@ -1,7 +1,5 @@
 import ./carving { Chip }
-import ./helpers {
-  bare_then_dressed, dressed, played, played_with, rounded, shape, square, steps, toss,
-}
+import ./helpers { bare_then_dressed, dressed, played, played_with, rounded, shape, square, steps, toss }
 import ./orders { Order, weigh }
 import ./outline { Point }
 import ./polygon
