@@ -1,7 +1,8 @@
 import test_tabs { BrowserTab, css, role, wait }
-import ./playing { aim, choose, has_forecast, lay, open_game, steps_with, text_of, throw_all, throw_and_skip }
+import ./playing {
+  aim, choose, has_forecast, lay, open_game, steps_with, text_of, throw_all, throw_and_skip,
+}
 import ./rules/helpers { played, steps, toss }
-import ./rules/throw { start }
 
 with test_tabs
 

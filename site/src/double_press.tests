@@ -1,9 +1,6 @@
 import test_tabs { BoundingBox, BrowserTab, css, wait }
 import ./descents { first_button, has_first_setup, second_button, tip_dressed }
-import ./playing {
-  drag, middle_of, open_game, point_at_spot, press_at, save_elsewhere, save_of, shows_whole_picture,
-  steps_with, text_of, throw_all,
-}
+import ./playing { drag, middle_of, open_game, point_at_spot, press_at, save_elsewhere, save_of, shows_whole_picture, steps_with, text_of, throw_all }
 import ./rules/helpers { fine_wheel, toss }
 
 with test_tabs

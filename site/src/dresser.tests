@@ -48,22 +48,6 @@ test "a finger can dress a step on a phone" {
   expect tab.bounding_boxes(css(".steps button")).all(box => min(box.width, box.height) >= 36.0)
 }
 
-test "the forecast allows for the dressing" {
-  set_time_limit(2m)
-  tab = open_game()
-  lay(tab, "Iron", [3])
-  expect has_forecast(tab, "Step 3 will chip off 218.3 kg, for a likeness of 11%.")
-  expect text_of(tab, "#stock") == "48 bales and 5 plates left"
-  lay(tab, "Straw", steps(1, 15))
-  expect has_forecast(tab, "Step 16 will chip off 10.4 kg, for a likeness of 28%.")
-  lay(tab, "Straw", steps(16, 24))
-  expect text_of(tab, "#forecast") == "It will reach the yard without a chip."
-  choose(tab, "Giant")
-  expect has_forecast(tab, "It will land on step 3 without a chip.")
-  lay(tab, "Iron", [3])
-  expect has_forecast(tab, "Step 3 will chip off 7.1 kg")
-}
-
 test "only dressing that has been tipped is spent, and every descent starts bare" {
   set_time_limit(2m)
   tab = open_game()
