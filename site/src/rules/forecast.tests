@@ -4,6 +4,7 @@ import ./helpers { bare_then_dressed, dressed, played, steps, toss }
 import ./orders { Order }
 import ./outline { Point }
 import ./polygon
+import ./yard { expect_to_reach_yard }
 
 // Tips a throw, and compares what happens with what was forecast.
 fn comes_true(edit history: Replay, throw: Throw) {
@@ -21,8 +22,7 @@ fn comes_true(edit history: Replay, throw: Throw) {
       == landing.chips
   } else {
     expect history.carving.chips.size == before
-    expect history.frames[start..].any(frame => frame.pose.middle.x >= stair.bedding_edge)
-    expect history.frames[history.last_tick()].pose.middle.x > stair.foot
+    expect_to_reach_yard(history, history.descents[history.descents.size - 1])
   }
 }
 
