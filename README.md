@@ -15,7 +15,7 @@ Run these commands from the project's folder.
 
 ## A first game
 
-The game opens on the Miller, who wants a wheel of at least 550 kg, and on a block of 1,166 kg. For
+A new game opens on the Miller, who wants a wheel of at least 550 kg from a block of 1,166 kg. For
 each row below, set the three sliders and press **Tip it down**. Watch the stone fall, or press
 **Skip to the bottom**. The arrow keys move a slider by one notch.
 

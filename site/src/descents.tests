@@ -1,5 +1,7 @@
 import test_tabs { BrowserTab, css, role, wait }
-import ./playing { aim, choose, has_forecast, lay, open_game, steps_with, text_of, throw_all, throw_and_skip }
+import ./playing {
+  aim, choose, has_forecast, lay, open_game, steps_with, text_of, throw_all, throw_and_skip,
+}
 import ./rules/helpers { played, steps, toss }
 
 with test_tabs

@@ -1,6 +1,9 @@
 import test_tabs { BoundingBox, BrowserTab, css, wait }
 import ./descents { first_button, has_first_setup, second_button, tip_dressed }
-import ./playing { drag, middle_of, open_game, point_at_spot, press_at, save_elsewhere, save_of, shows_whole_picture, steps_with, text_of, throw_all }
+import ./playing {
+  drag, middle_of, open_game, point_at_spot, press_at, save_elsewhere, save_of, shows_whole_picture,
+  steps_with, text_of, throw_all,
+}
 import ./rules/helpers { fine_wheel, toss }
 
 with test_tabs
@@ -148,7 +151,7 @@ test "a double tap on a phone gives a new block and leaves the spin, which a lat
   expect text_of(tab, ".reading") == "-50° | 0.7 m/s | -73 rpm"
 }
 
-test "a double press on Set up again changes nothing more, though the page has scrolled a control under it" {
+test "a double press on Set up again does no more, though it scrolls a control under the finger" {
   set_time_limit(2m)
   is_touch = each(true, false)
   (button, down, control) = each((first_button, 28.0, "Spin"), (second_button, 8.0, "Tip it down"))

@@ -1,5 +1,7 @@
 import test_tabs { BrowserTab, becomes_true, css, wait }
-import ./playing { aim, choose, drag, open_game, pixel_of, point_at_spot, steps_with, text_of, throw_all }
+import ./playing {
+  aim, choose, drag, open_game, pixel_of, point_at_spot, steps_with, text_of, throw_all,
+}
 import ./rules/helpers { fine_wheel }
 
 with test_tabs

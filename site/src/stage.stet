@@ -14,9 +14,9 @@ import ./picture/scene
 import ./rules/apprentice { Apprentice }
 import ./rules/replay { descents_per_block }
 import ./rules/stair
+import ./rules/vector { Vector }
 import ./workshop
 import ./workshop/playback
-import ./rules/vector { Vector }
 import ./workshop/preview
 import ./workshop/setup
 

@@ -1,6 +1,8 @@
 // Tabs that share a save, whether they hear of each change or sleep through it.
 import test_tabs { css, wait }
-import ../playing { choose, lay, open_game, save_elsewhere, save_of, steps_with, text_of, throw_all, throw_and_skip }
+import ../playing {
+  choose, lay, open_game, save_elsewhere, save_of, steps_with, text_of, throw_all, throw_and_skip,
+}
 import ../rules/helpers { dressed, fine_wheel, steps, toss }
 
 with test_tabs
